@@ -1,0 +1,8 @@
+// Why a chapter stopped the delivery.
+pub data Failure {
+  reason: Text,
+  // What the checker or the service had to say. It may have any characters, on many lines.
+  details: Text = "",
+  // An upload may have been carried out, though the service never confirmed it.
+  may_be_published: Bool = false,
+}

@@ -1,0 +1,156 @@
+// Decides which chapter may be checked or uploaded next, and where the book is cut off. A chapter
+// is named by its index in reading order.
+import ./failure { Failure }
+
+pub type Stage =
+  | pending
+  | checking
+  | waiting(text: List<u8>)  // It passed with this text, and is waiting for its turn.
+  | uploading
+  | published(is_new: Bool)
+  | failed(Failure)
+  | canceled
+
+pub data Upload { index: Size, text: List<u8> }
+
+pub type Schedule {
+  pub readonly stages: List<Stage>,
+  // How many chapters may be under way besides the one that's due.
+  buffer_size: Size,
+  // The first chapter that isn't published.
+  pub readonly due: Size = 0,
+  // How many chapters have had their checks started.
+  started: Size = 0,
+  // The earliest chapter that failed, or the number of chapters if none has.
+  pub readonly cutoff: Size,
+  // The chapters that were the cutoff until an earlier one failed, in the order that they failed.
+  pub readonly former_cutoffs: List<Size> = [],
+}
+  claim @due <= @cutoff <= @stages.size and @due <= @started <= @stages.size
+  // What's published is the start of the book, with no gaps, and only the next chapter is uploaded.
+  claim every i, stage in @stages { (stage is :published(_)) == (i < @due) }
+  claim every i, stage in @stages {
+    if stage is :uploading { i == @due }
+  }
+  // The cutoff has failed. Nothing before it has been given up, and everything after it has.
+  claim if @cutoff < @stages.size { @stages[@cutoff] is :failed(_) }
+  claim every i, stage in @stages { (stage is :failed(_) | :canceled) == (i >= @cutoff) }
+  // Chapters start in reading order, and never further ahead than the buffer has room for.
+  claim every i, stage in @stages {
+    if i < @cutoff { (stage is :pending) == (i >= @started) }
+  }
+  claim @started <= @due + 1 + @buffer_size
+
+pub fn Schedule.new(chapter_count: Size, buffer_size: Size) -> Schedule {
+  claim result.stages.size == chapter_count and result.buffer_size == buffer_size
+  claim every stage in result.stages { stage is :pending }
+
+  Schedule { stages: List.filled(chapter_count, Stage.pending), buffer_size, cutoff: chapter_count }
+}
+
+pub fn Schedule.has_checks_to_start(self) -> Bool { @started < @cutoff }
+
+pub fn Schedule.is_finished(self) -> Bool {
+  claim result == every i in 0..@cutoff { @stages[i] is :published(_) }
+
+  @due == @cutoff
+}
+
+pub fn Schedule.is_canceled(self, index: Size) -> Bool { index > @cutoff }
+
+// Returns the next chapter to check, or none if the buffer is full or no chapter is left.
+pub fn Schedule.start_check(edit self) -> Size? {
+  claim if result is some(index) {
+    (old @stages)[index] is :pending and has_one_change(old @stages, @stages, index, :checking)
+  } else {
+    identical(self, old self)
+  }
+
+  // Only a full buffer holds a chapter back, and it never holds back the one that's due.
+  claim if result is none {
+    every i, stage in @stages {
+      if stage is :pending { i > @due + @buffer_size }
+    }
+  }
+
+  if not @has_checks_to_start() or @started - @due > @buffer_size { return none }
+
+  index = @started
+  @stages[index] = :checking
+  @started += 1
+  index
+}
+
+// Records that a chapter passed its checks. That counts for nothing if it was canceled meanwhile.
+pub fn Schedule.pass(edit self, index: Size, take text: List<u8>) {
+  require index < @stages.size and @stages[index] is :checking | :canceled
+  claim if (old @stages)[index] is :checking {
+    has_one_change(old @stages, @stages, index, :waiting(old text))
+  } else {
+    identical(self, old self)
+  }
+
+  if not @is_canceled(index) { @stages[index] = :waiting(text) }
+}
+
+// Hands over the chapter that's due, if it has passed.
+pub fn Schedule.start_upload(edit self) -> Upload? {
+  claim (result is not none) == (@due < @stages.size and (old @stages)[@due] is :waiting(_))
+  claim if result is some(upload) {
+    upload.index == @due
+      and (old @stages)[@due] == :waiting(upload.text)
+      and has_one_change(old @stages, @stages, @due, :uploading)
+  } else {
+    identical(self, old self)
+  }
+
+  if @is_finished() { return none }
+
+  :waiting(text) = @stages[@due] else return none
+  upload = Upload { index: @due, text }
+  @stages[@due] = :uploading
+  upload
+}
+
+// Records that the service has the chapter that was being uploaded.
+pub fn Schedule.confirm_upload(edit self, is_new: Bool) {
+  require @due < @stages.size and @stages[@due] is :uploading
+  claim has_one_change(old @stages, @stages, old @due, :published(is_new))
+
+  @stages[@due] = :published(is_new)
+  @due += 1
+}
+
+// Makes a chapter the cutoff and cancels the later ones, unless it's been canceled itself.
+pub fn Schedule.cut_off(edit self, index: Size, take failure: Failure) {
+  require index < @stages.size and @stages[index] is :checking | :uploading | :canceled
+  claim @cutoff == min(old @cutoff, index) and @stages.size == (old @stages).size
+  claim every i in 0..index { @stages[i] == (old @stages)[i] }
+  claim if index < old @cutoff { @stages[index] == :failed(old failure) }
+  claim @former_cutoffs
+    == if index < old @cutoff < @stages.size {
+      old @former_cutoffs + [old @cutoff]
+    } else {
+      old @former_cutoffs
+    }
+
+  if @is_canceled(index) { return }
+
+  if @cutoff < @stages.size { @former_cutoffs.push(@cutoff) }
+  for later in index + 1..@cutoff { @stages[later] = :canceled }
+  @stages[index] = :failed(failure)
+  @cutoff = index
+}
+
+spec fn has_one_change(before: [Stage], after: [Stage], index: Int, stage: Stage) -> Bool {
+  after.size == before.size and every i in 0..after.size {
+    after[i] == if i == index { stage } else { before[i] }
+  }
+}
+
+// The buffer never overflows: each chapter that's under way is due, or has one of its places.
+pub proof fn buffer_never_overflows(schedule: Schedule) {
+  claim every i, stage in schedule.stages {
+    if stage is :checking | :waiting(_) { schedule.due <= i <= schedule.due + schedule.buffer_size }
+  }
+}
