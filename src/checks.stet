@@ -1,0 +1,99 @@
+// Runs the editor's checking programs on a chapter.
+import exec
+import io
+import shlex
+import system
+import ./failure { Failure }
+
+// How long a checker has to clean up, between SIGTERM and SIGKILL.
+pub const grace = 2s
+
+// The report shows this much of what a checker printed. The rest is read and dropped.
+const max_shown_bytes = 8192
+
+pub type Checker { command_line: Text, program: Text, arguments: List<Text> }
+
+// Splits a command line into words as a shell would, but expands nothing.
+pub fn Checker.parse(command_line: Str) -> Checker? {
+  words = try shlex.split(command_line)
+  program = try words.first()
+  if program.is_empty() { return none }
+
+  Checker { command_line, program, arguments: words[1..] }
+}
+
+pub data Checks { checkers: List<Checker>, timeout: Duration }
+
+// Runs each checker in turn, and returns the text that passed them all. Canceling the task stops
+// the checker that's running, and fails the call.
+pub fn Checks.run(self, file: Path) -> List<u8> {
+  // Checkers get the file itself, since they may look for settings and pictures beside it. So an
+  // edit while they run would let unchecked text through, if it weren't noticed.
+  before = Snapshot.of(file)
+  for checker in @checkers { checker.run(file, @timeout) }
+  if Snapshot.of(file) != before {
+    fail Failure { reason: "it changed while it was being checked" }
+  }
+
+  before.text
+}
+
+// The stat shows an edit that was undone, and the text shows one that kept the size and the time.
+type Snapshot { stat: io.Stat, text: List<u8> }
+
+fn Snapshot.of(file: Path) -> Snapshot {
+  {
+    stat = io.stat(file) else fail io.error(file, :missing)
+    if stat.kind is not :file {
+      fail io.error(file, if stat.kind is :folder { :is_folder } else { :not_file })
+    }
+
+    Snapshot { stat, text: io.read(file) }
+  } catch e {
+    fail Failure { reason: "it can't be read: {e.reason}" }
+  }
+}
+
+fn Checker.run(self, file: Path, timeout: Duration) {
+  command = exec.any_program(@program, @arguments + [exec.path_argument(file)])
+
+  // A checker may be a script, so whatever it starts is stopped along with it.
+  options = exec.Start { error: :same_as_output, group: :tree(grace) }
+  var output = Output {}
+  result = exec.run_streaming(
+    command,
+    options,
+    timeout: timeout,
+    stop: exec.StopOptions { grace },
+    chunk => output.add(chunk),
+  ) catch e {
+    e.result
+  }
+
+  problem: Text = match result.status {
+    :exited(0) if result.complete => return
+    :exited(0) => "left a process running"
+    :exited(code) => "exited with code {code}"
+    :killed(signal) => "was killed by signal {signal}"
+    :timed_out => "timed out after {timeout}"
+    :needs_terminal => "tried to use the terminal"
+    :not_runnable => "couldn't be started: it isn't a program"
+    :failed(e) => "couldn't be started: {e}"
+    :canceled | :too_large => "was stopped"
+  }
+
+  fail Failure { reason: "the check `{@command_line}` {problem}", details: output.text() }
+}
+
+type Output { kept: List<u8> = [], is_cut: Bool = false }
+
+fn Output.add(edit self, chunk: [u8]) {
+  room = max_shown_bytes - @kept.size
+  @kept.extend(chunk.first_items(room))
+  if chunk.size > room { @is_cut = true }
+}
+
+fn Output.text(self) -> Text {
+  if not @is_cut { return @kept.utf8_lossy() }
+  "{@kept.trim_partial_char().utf8_lossy()}\n(the rest of its output is left out)"
+}
