@@ -58,6 +58,12 @@ pub fn Schedule.is_finished(self) -> Bool {
 
 pub fn Schedule.is_canceled(self, index: Size) -> Bool { index > @cutoff }
 
+pub fn Schedule.cutoff_failure(self) -> Failure? {
+  claim (result is none) == (@cutoff == @stages.size)
+
+  if @stages.get(@cutoff) is some(:failed(failure)) { failure } else { none }
+}
+
 // Returns the next chapter to check, or none if the buffer is full or no chapter is left.
 pub fn Schedule.start_check(edit self) -> Size? {
   claim if result is some(index) {

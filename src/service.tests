@@ -1,0 +1,79 @@
+import web { FakeHttp, reply }
+
+// This is the SHA-256 of "abc", from FIPS 180.
+const receipt = `{"sha256":"ba7816bf8f01cfea414140de5dae2223b00361a396177a9cb410ff61f20015ad"}`
+
+with Http = FakeHttp {}, Log = system.FakeLog.new()
+
+fn publish() -> Bool {
+  api = web.Client { site: web.site("https://press.example") catch _ { panic("it's valid") } }
+  Service { api, book: "moby dick", max_attempts: 3, timeout: 10s }.publish(7, "abc")
+}
+
+test "a chapter is put at its number" {
+  Http.replies = [reply(201, receipt), reply(200, receipt)]
+  expect publish() and not publish()
+  expect Http.sent[0].method == "PUT" and Http.sent[0].body == "abc".bytes
+  expect Http.sent[0].url == "https://press.example/books/moby%20dick/chapters/7"
+}
+
+test "a temporary failure is retried" {
+  first = each(reply(408), reply(429), reply(500), reply(503), :timed_out, :not_sent(:timed_out))
+  Http.replies = [first, reply(201, receipt)]
+  expect publish() and Http.sent.size == 2
+}
+
+test "a chapter whose reply was lost still counts as new" {
+  Http.replies = [:timed_out, reply(200, receipt)]
+  expect publish()
+}
+
+test "a refusal isn't retried" {
+  status: u16 = each(400, 401, 404, 409, 413)
+  Http.replies = [reply(status, "no thanks")]
+  expect publish() fails Failure {
+    reason: "the upload failed after 1 attempt: the service answered {status}",
+    details: "no thanks",
+    may_be_published: false,
+  }
+}
+
+test "a failure to connect that won't pass by itself isn't retried" {
+  Http.replies = [:not_sent(:tls_mismatch)]
+  expect publish() fails Failure { may_be_published: false, .. }
+  expect Http.sent.size == 1
+}
+
+test "the attempts run out" {
+  Http.replies = List.filled(4, reply(429))
+  expect publish() fails Failure {
+    reason: "the upload failed after 3 attempts: the service answered 429",
+    may_be_published: false,
+    ..,
+  }
+
+  expect Http.sent.size == 3
+}
+
+test "a refusal after a lost reply leaves the chapter in doubt" {
+  Http.replies = [each(:timed_out, reply(408), reply(502)), reply(429), reply(401)]
+  expect publish() fails Failure { may_be_published: true, .. }
+}
+
+test "only a receipt for the same text confirms an upload" {
+  answer =
+    each(reply(200, "<html>"), reply(201, receipt.replace("ba78", "0000")), reply(202, receipt))
+  Http.replies = List.filled(3, answer)
+  expect publish() fails Failure { may_be_published: true, .. }
+  expect Http.sent.size == 3
+}
+
+test "Retry-After is obeyed, up to five minutes" {
+  began = Clock.monotonic()
+  Http.replies = [
+    reply(503, "", [("retry-after", "300")]),
+    reply(429, "", [("retry-after", "301")]),
+  ]
+  expect publish() fails failure and failure.reason.ends_with("asked for a wait of over 300s")
+  expect 300s <= Clock.monotonic() - began < 301s
+}
