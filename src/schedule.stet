@@ -48,6 +48,8 @@ pub fn Schedule.new(chapter_count: Size, buffer_size: Size) -> Schedule {
   Schedule { stages: List.filled(chapter_count, Stage.pending), buffer_size, cutoff: chapter_count }
 }
 
+pub fn Schedule.snapshot(self) -> Schedule { self }
+
 pub fn Schedule.has_checks_to_start(self) -> Bool { @started < @cutoff }
 
 pub fn Schedule.is_finished(self) -> Bool {

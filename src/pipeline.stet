@@ -1,0 +1,80 @@
+// Runs the delivery. Several tasks check chapters and one uploads them, as the schedule allows.
+import cli
+import tasks
+import ./checks { Checks }
+import ./schedule { Schedule, Upload }
+import ./service { Service }
+
+pub data Pipeline {
+  files: List<cli.File>,
+  checks: Checks,
+  service: Service,
+  jobs: Int,
+  buffer_size: Size,
+}
+
+shared port Progress = Schedule {
+  has_checks_to_start,
+  is_finished,
+  is_canceled,
+  start_check,
+  pass,
+  start_upload,
+  confirm_upload,
+  cut_off,
+  snapshot,
+}
+
+// This has to be woken after each change that another task may be waiting for.
+const progressed = tasks.Notify.new()
+
+// Returns the schedule as it ended, once every checker has exited.
+pub fn Pipeline.run(self) -> Schedule {
+  with Progress = Schedule.new(@files.size, @buffer_size) {
+    _ = tasks.all(
+      () => @upload_chapters(),
+      () => tasks.each_index(min(@jobs, @files.size), _ => @check_chapters()),
+    )
+    Progress.snapshot()
+  }
+}
+
+fn Pipeline.check_chapters(self) {
+  while tasks.may_wait() and Progress.has_checks_to_start() {
+    if Progress.start_check() is some(index) { @check(index) } else { _ = progressed.wait() }
+  }
+}
+
+fn Pipeline.check(self, index: Size) {
+  {
+    text = tasks.cancel_when(
+      () => @checks.run(@files[index].path()),
+      () => {
+        _ = progressed.wait_until(forever, () => Progress.is_canceled(index))
+      },
+    )
+    Progress.pass(index, text)
+  } catch failure {
+    Progress.cut_off(index, failure)
+  }
+
+  progressed.wake_all()
+}
+
+fn Pipeline.upload_chapters(self) {
+  while tasks.may_wait() and not Progress.is_finished() {
+    if Progress.start_upload() is some(upload) { @upload(upload) } else { _ = progressed.wait() }
+  }
+}
+
+fn Pipeline.upload(self, upload: Upload) {
+  number = upload.index + 1
+  {
+    Progress.confirm_upload(@service.publish(number, upload.text))
+    Log.line("chapter {number} of {@files.size} is published")
+  } catch failure {
+    Progress.cut_off(upload.index, failure)
+  }
+
+  progressed.wake_all()
+}
