@@ -3,8 +3,10 @@ import codec
 import exec { Script }
 import json
 import sha256
+import tasks
 import server/scenarios {
-  CommandResult, FakeResponse, PeerRequest, Peers, peer_address, run_command, set_peer, write_file,
+  CommandResult, FakeResponse, PeerRequest, Peers, peer_address, remove_file, run_command, set_peer,
+  start_command, wait, write_file,
 }
 
 with scenarios
@@ -113,5 +115,155 @@ test "a mistake in the command line stops it before anything is checked" {
     )
     expect run.exit_code == 2 and run.stdout == "" and run.stderr != ""
     expect Exec.calls.is_empty() and Peers.uploads == 0
+  })
+}
+
+test "an earlier chapter that then times out becomes the cutoff" {
+  with_book(() => {
+    script_checks([(30, 0), (1000, 0), (1, 0), (5, 1), (1, 0)])
+    run = run_command("{command} --check-timeout 40s")
+    expect run.exit_code == 1 and Peers.chapters == ["one"]
+    expect run.stdout == """
+      1. 1.md: published
+      2. 2.md: FAILED: the check `spell` timed out after 40s
+      3. 3.md: canceled
+      4. 4.md: FAILED: the check `spell` exited with code 1
+          checked
+      5. 5.md: canceled
+
+      Published 1 of 5 chapters.
+      The cutoff is chapter 2 (2.md).
+      The cutoff moved back: it was chapter 4, until chapter 2 failed too.
+
+      """
+  })
+}
+
+test "a refused upload becomes the cutoff, and stops the later checkers" {
+  with_book(() => {
+    Peers.chapters = ["one", "another two"]
+    script_checks([(10, 0), (10, 0), (50, 0), (5, 1), (1, 0)])
+    began = Clock.monotonic()
+    run = run_command(command)
+    expect Clock.monotonic() - began < 15s
+    expect run.exit_code == 1 and Peers.chapters == ["one", "another two"]
+    expect run.stdout.starts_with("""
+      1. 1.md: already published
+      2. 2.md: FAILED: the upload failed after 1 attempt: the service answered 409
+          a different text is published
+      3. 3.md: canceled
+      """)
+    expect run.stdout.ends_with("it was chapter 4, until chapter 2 failed too.\n")
+  })
+}
+
+test "a full buffer holds back new checks, until the chapter that's due is published" {
+  with_book(() => {
+    buffer = each(0..4)
+    script_checks([(50, 0), (1, 0), (1, 0), (1, 0), (1, 0)])
+    process = start_command("{command} --jobs {each(2, 5)} --buffer {buffer}")
+    wait(45s)
+    expect Exec.calls.size == 1 + buffer and Peers.uploads == 0
+    expect process.wait_for_exit(15s) == 0 and Peers.chapters == texts
+  })
+}
+
+test "no more chapters are checked at once than --jobs allows" {
+  with_book(() => {
+    script_checks(List.filled(5, (10, 0)))
+    process = start_command("{command} --jobs 2")
+    wait(5s)
+    for started in [2, 4, 5] {
+      expect Exec.calls.size == started
+      wait(10s)
+    }
+
+    expect process.exit_code() == 0
+  })
+}
+
+test "a second run carries on from a chapter that was missing" {
+  with_book(() => {
+    Exec.register("spell", Script {})
+    remove_file("3.md")
+    expect run_command(command).exit_code == 1 and Peers.chapters == ["one", "two"]
+
+    write_file("3.md", "three")
+    run = run_command(command)
+    expect run.exit_code == 0 and Peers.chapters == texts
+    expect run.stdout.contains("2. 2.md: already published\n3. 3.md: published\n")
+  })
+}
+
+test "a chapter that's edited while it waits is published as it was checked" {
+  with_book(() => {
+    script_checks([(50, 0), (1, 0), (1, 0), (1, 0), (1, 0)])
+    process = start_command(command)
+    wait(20s)
+    write_file("2.md", "tow")
+    expect process.wait_for_exit(1m) == 0 and Peers.chapters == texts
+  })
+}
+
+test "a chapter whose replies are all too late is reported as unconfirmed" {
+  with_book(() => {
+    Exec.register("spell", Script {})
+    set_peer("press", :slow(3s))
+    run = run_command("{command} --upload-timeout 2s --attempts 2")
+    expect run.exit_code == 3 and run.stdout.starts_with("1. 1.md: UNCONFIRMED: ")
+    wait(5s)
+    expect Peers.chapters == ["one"] and Peers.uploads == 2
+  })
+}
+
+// ## Any timing, and any failure
+
+type Seconds = Int where 0 <= it <= 5
+type Small = Int where 0 <= it <= 4
+data Plan { seconds: Seconds, luck: Small }
+
+test "just the chapters before the first bad one are published" (
+  plans: [Plan; 5],
+  more_jobs: Small,
+  buffer: Small,
+) {
+  with_book(() => {
+    script_checks(plans.map(plan => (plan.seconds, if plan.luck == 4 { 1 } else { 0 })))
+    run = run_command("{command} --jobs {1 + more_jobs} --buffer {buffer}")
+
+    good = plans.find_where(plan => plan.luck == 4) else 5
+    expect Peers.chapters == texts[..good] and Peers.uploads == good
+    expect run.exit_code == if good == 5 { 0 } else { 1 }
+    expect good == 5 or run.stdout.contains("The cutoff is chapter {good + 1} ")
+  })
+}
+
+fn expect_true_report(report: Str) {
+  for index, line in report.lines().first_items(5) {
+    if line.contains("UNCONFIRMED") { continue }
+    expect line.ends_with(" published") == (index < Peers.chapters.size)
+  }
+}
+
+test "whatever fails, the report is true, and another run publishes the rest" {
+  with_book(() => {
+    script_checks([(2, 0), (1, 0), (0, 0), (0, 1), (0, 0)])
+    run = simulate(() => run_command("{command} --buffer 2 --attempts 2"))
+    wait(1m)  // The service may still act on a call that was given up on.
+    expect_true_report(run.stdout)
+
+    expect run_command(command).exit_code == 1 and Peers.chapters == texts[..3]
+  })
+}
+
+test "two editors can deliver the same book at once, to a flaky service" {
+  with_book(() => {
+    Exec.register("spell", Script {})
+    set_peer("press", :flaky(30))
+    runs = simulate(only: [], () => tasks.map_index(2, _ => run_command(command)))
+    for run in runs { expect run.exit_code != 0 or Peers.chapters == texts }
+
+    set_peer("press", :ok)
+    expect run_command(command).exit_code == 0 and Peers.chapters == texts
   })
 }
