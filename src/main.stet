@@ -1,6 +1,7 @@
 import cli
 import client
 import io
+import sockets
 import web
 import ./checks { Checker, Checks }
 import ./pipeline { Pipeline }
@@ -96,14 +97,22 @@ fn exit_for(schedule: Schedule) -> Exit {
 }
 
 fn deliver(pipeline: Pipeline) -> u8 {
-  // The service's client logs each failed attempt, so the pool needn't.
-  schedule = with Http = client.new_pool(quiet: true) { pipeline.run() }
+  // After a signal there's time for the upload that's under way, and for the checkers to exit.
+  grace = pipeline.service.timeout + checks.grace + 15s
+  (schedule, received) = sockets.until_signal([:int, :term, :hup], grace, () => {
+    // The service's client logs each failed attempt, so the pool needn't.
+    with Http = client.new_pool(quiet: true) { pipeline.run() }
+  })
+
   names = pipeline.files.map(file => Text(file.text()))
-  io.write_stdout(report.text(names, schedule)) catch e {
-    return io.report(Exit.report_lost.code, "deliver: the report was lost: {e}")
+  var code = exit_for(schedule).code
+  io.write_stdout(report.text(names, schedule, was_interrupted: received is not none)) catch e {
+    code = io.report(Exit.report_lost.code, "deliver: the report was lost: {e}")
   }
 
-  exit_for(schedule).code
+  // Shells expect a program to end by the signal that it received.
+  if received is some(signal) { Signals.exit_with_signal(signal) }
+  code
 }
 
 fn main() -> u8 {

@@ -4,6 +4,7 @@ import exec { Script }
 import json
 import sha256
 import tasks
+import unix
 import server/scenarios {
   CommandResult, FakeResponse, PeerRequest, Peers, peer_address, remove_file, run_command, set_peer,
   start_command, wait, write_file,
@@ -213,6 +214,62 @@ test "a chapter whose replies are all too late is reported as unconfirmed" {
     expect run.exit_code == 3 and run.stdout.starts_with("1. 1.md: UNCONFIRMED: ")
     wait(5s)
     expect Peers.chapters == ["one"] and Peers.uploads == 2
+  })
+}
+
+// ## Interrupts
+
+test "an interrupt stops the checkers, and lets the upload that's under way finish" {
+  with_book(() => {
+    script_checks([(1, 0), (1, 0), (50, 0), (2, 1), (1, 0)])
+    set_peer("press", :slow(20s))
+    process = start_command(command)
+    wait(10s)
+    (signal, code) = each((unix.SignalKind.int, 130), (unix.SignalKind.term, 143))
+    process.signal(signal)
+
+    expect process.wait_for_exit(15s) == code and Peers.chapters == ["one"]
+    expect process.stdout() == """
+      1. 1.md: published
+      2. 2.md: unfinished
+      3. 3.md: unfinished
+      4. 4.md: FAILED: the check `spell` exited with code 1
+          checked
+      5. 5.md: canceled
+
+      The run was interrupted.
+      Published 1 of 5 chapters.
+      The cutoff is chapter 4 (4.md).
+
+      """
+  })
+}
+
+test "an upload isn't retried after an interrupt" {
+  with_book(() => {
+    Exec.register("spell", Script {})
+    set_peer("press", :stall)
+    process = start_command(command)
+    wait(10s)
+    process.signal(:int)
+
+    expect process.wait_for_exit(25s) == 130
+    expect process.stdout().starts_with("1. 1.md: UNCONFIRMED: the upload failed after 1 attempt: ")
+  })
+}
+
+test "whenever it's interrupted, the report is true" {
+  with_book(() => {
+    script_checks([(2, 0), (1, 0), (3, 0), (1, 0), (1, 0)])
+    set_peer("press", :slow(1s), optional: true)  // An early interrupt comes before any upload.
+    process = start_command("{command} --buffer 2")
+    wait(500ms * each(1..14))
+    process.signal(:int)
+
+    expect process.wait_for_exit(2s) == 130 and not process.stdout().contains("cutoff")
+    wait(5s)
+    expect process.stdout().contains("Published {Peers.chapters.size} of 5")
+    expect_true_report(process.stdout())
   })
 }
 

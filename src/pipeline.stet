@@ -28,7 +28,8 @@ shared port Progress = Schedule {
 // This has to be woken after each change that another task may be waiting for.
 const progressed = tasks.Notify.new()
 
-// Returns the schedule as it ended, once every checker has exited.
+// Returns the schedule as it ended, once every checker has exited. Canceling the task stops the
+// checkers and starts nothing more, but waits for the reply to an upload that's been sent.
 pub fn Pipeline.run(self) -> Schedule {
   with Progress = Schedule.new(@files.size, @buffer_size) {
     _ = tasks.all(
@@ -55,7 +56,8 @@ fn Pipeline.check(self, index: Size) {
     )
     Progress.pass(index, text)
   } catch failure {
-    Progress.cut_off(index, failure)
+    // An interrupt also fails the checks, but that's no fault of the chapter's.
+    if not tasks.is_canceled() { Progress.cut_off(index, failure) }
   }
 
   progressed.wake_all()

@@ -4,7 +4,7 @@ import ./failure { Failure }
 import ./schedule { Schedule, Stage }
 
 // `names` has the name of each of the schedule's chapters.
-pub fn text(names: [Text], schedule: Schedule) -> Text {
+pub fn text(names: [Text], schedule: Schedule, was_interrupted: Bool = false) -> Text {
   var lines = List<Text>()
   for index, stage in schedule.stages {
     lines.push("{index + 1}. {names[index]}: {describe(stage)}")
@@ -14,6 +14,7 @@ pub fn text(names: [Text], schedule: Schedule) -> Text {
   }
 
   lines.push("")
+  if was_interrupted { lines.push("The run was interrupted.") }
   lines.append(summary(names, schedule))
 
   // File names, checkers and the service mustn't be able to control the terminal.

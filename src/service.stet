@@ -58,7 +58,8 @@ fn Service.attempt(self, number: Int, text: [u8]) -> Attempt {
     truncate_body: true,
   }
 
-  sent = @api.send("/books/{@book}/chapters/{number}", request)
+  // Dropping a request at an interrupt would leave the chapter in doubt. It has its own time limit.
+  sent = tasks.uncanceled(forever, () => @api.send("/books/{@book}/chapters/{number}", request))
   judge(sent, codec.hex(sha256.sha256(text)), Clock.now())
 }
 
