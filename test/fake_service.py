@@ -1,0 +1,56 @@
+"""A publishing service that keeps its books in memory, for the scripts and for trying the command.
+
+Usage: python3 fake_service.py PORT
+"""
+import hashlib
+import http.server
+import json
+import re
+import sys
+
+TOKEN = "placeholder"
+
+
+class Handler(http.server.BaseHTTPRequestHandler):
+    def do_PUT(self):
+        text = self.rfile.read(int(self.headers["content-length"]))
+        route = re.fullmatch(r"/books/([^/]+)/chapters/([1-9][0-9]*)", self.path)
+        if self.headers["authorization"] != f"Bearer {TOKEN}":
+            return self.reply(401, "the token is wrong")
+        if not route:
+            return self.reply(404, "no such route")
+
+        chapters, number = self.server.books.setdefault(route[1], []), int(route[2])
+        self.server.uploads.append(number)
+        is_new = number == len(chapters) + 1
+        if is_new:
+            chapters.append(text)
+        if number > len(chapters):
+            return self.reply(409, "an earlier chapter is missing")
+        if chapters[number - 1] != text:
+            return self.reply(409, "a different text is published under this number")
+        if is_new and self.server.drops_first_replies:
+            return
+
+        self.reply(201 if is_new else 200, json.dumps({"sha256": hashlib.sha256(text).hexdigest()}))
+
+    def reply(self, status, body):
+        self.send_response(status)
+        self.send_header("content-length", len(body))
+        self.end_headers()
+        self.wfile.write(body.encode())
+
+    def log_message(self, *_):
+        pass
+
+
+class Service(http.server.HTTPServer):
+    def __init__(self, port):
+        super().__init__(("127.0.0.1", port), Handler)
+        self.books = {}
+        self.uploads = []
+        self.drops_first_replies = False
+
+
+if __name__ == "__main__":
+    Service(int(sys.argv[1])).serve_forever()

@@ -1,0 +1,107 @@
+#!/usr/bin/env python3
+"""Runs the built program with real checkers, signals and sockets."""
+import os
+import signal
+import subprocess
+import sys
+import tempfile
+import threading
+import time
+import unittest
+from pathlib import Path
+
+sys.dont_write_bytecode = True
+import fake_service
+
+# Each chapter is a shell script that plays its own checker. This one starts a process that ignores
+# SIGTERM, and records its id.
+HANGS = """sh -c 'trap "" TERM; echo $$ > pid.new; mv pid.new pid; exec sleep 100' & wait"""
+AWAITS_PID = "until [ -e pid ]; do sleep 0.05; done"
+
+
+class Delivery(unittest.TestCase):
+    def setUp(self):
+        self.folder = Path(self.enterContext(tempfile.TemporaryDirectory(dir=".")))
+        self.service = self.enterContext(fake_service.Service(0))
+        threading.Thread(target=self.service.serve_forever, daemon=True).start()
+        self.addCleanup(self.service.shutdown)
+
+    def start(self, chapters, *options, check="sh"):
+        names = [f"{index + 1}.md" for index in range(len(chapters))]
+        for name, text in zip(names, chapters):
+            (self.folder / name).write_bytes(text if isinstance(text, bytes) else text.encode())
+
+        url = f"http://127.0.0.1:{self.service.server_port}"
+        process = subprocess.Popen(
+            [os.environ["PROGRAM"], "--book", "tale", "--check", check, *options, *names],
+            cwd=self.folder,
+            env={**os.environ, "PUBLISH_URL": url, "PUBLISH_TOKEN": fake_service.TOKEN},
+            stdout=subprocess.PIPE,
+            stderr=subprocess.PIPE,
+            text=True,
+        )
+        self.addCleanup(process.kill)
+        return process
+
+    def finish(self, process, code, published):
+        report, log = process.communicate(timeout=50)
+        self.assertEqual(process.returncode, code, report[-2000:] + log[-2000:])
+        self.assertEqual(len(self.service.books.get("tale", [])), published)
+        return report
+
+    def assert_checker_is_gone(self):
+        with self.assertRaises(ProcessLookupError):
+            os.kill(int((self.folder / "pid").read_text()), 0)
+
+    def test_a_failure_kills_all_that_a_later_checker_started(self):
+        chapters = [f"{AWAITS_PID}; sleep 1", f"{AWAITS_PID}; echo teh >&2; exit 1", HANGS]
+        report = self.finish(self.start(chapters), code=1, published=1)
+        self.assertIn("exited with code 1\n    teh\n3. 3.md: canceled\n", report)
+        self.assert_checker_is_gone()
+
+    def test_a_timeout_kills_a_checker(self):
+        report = self.finish(self.start([HANGS], "--check-timeout", "2s"), code=1, published=0)
+        self.assertIn("timed out after 2s", report)
+        self.assert_checker_is_gone()
+
+    def test_an_interrupt_kills_the_checkers_and_reports(self):
+        process = self.start(["true", HANGS])
+        while process.poll() is None and not (self.service.uploads and (self.folder / "pid").exists()):
+            time.sleep(0.05)
+
+        process.send_signal(signal.SIGINT)
+        report = self.finish(process, code=-signal.SIGINT, published=1)
+        self.assertIn("1. 1.md: published\n2. 2.md: unfinished\n", report)
+        self.assert_checker_is_gone()
+
+    def test_a_checker_that_leaves_work_running_has_not_passed(self):
+        report = self.finish(self.start([HANGS.replace("wait", AWAITS_PID)]), code=1, published=0)
+        self.assertIn("left a process running", report)
+        self.assert_checker_is_gone()
+
+    def test_a_checker_that_crashes_has_not_passed(self):
+        report = self.finish(self.start(["kill -KILL $$"]), code=1, published=0)
+        self.assertIn("killed by signal 9", report)
+
+    def test_a_checker_is_not_given_the_token(self):
+        self.finish(self.start(['test -z "$PUBLISH_TOKEN"']), code=0, published=1)
+
+    def test_a_flood_of_output_is_cut(self):
+        report = self.finish(self.start(["yes typo | head -c 200000000; exit 1"]), code=1, published=0)
+        self.assertLess(len(report), 20_000)
+
+    def test_a_lost_reply_publishes_nothing_twice(self):
+        self.service.drops_first_replies = True
+        report = self.finish(self.start(["# one", "# two"]), code=0, published=2)
+        self.assertIn("1. 1.md: published\n2. 2.md: published\n", report)
+        self.assertEqual(self.service.uploads, [1, 1, 2, 2])
+
+    def test_a_long_book_arrives_intact(self):
+        chapters = [b"", os.urandom(50 << 20)] + [f"chapter {n}".encode() for n in range(1998)]
+        process = self.start(chapters, "--jobs", "16", "--buffer", "32", check="true")
+        self.finish(process, code=0, published=2000)
+        self.assertTrue(self.service.books["tale"] == chapters)
+        self.assertEqual(self.service.uploads, list(range(1, 2001)))
+
+
+unittest.main()
