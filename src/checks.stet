@@ -27,6 +27,11 @@ pub data Checks { checkers: List<Checker>, timeout: Duration }
 // Runs each checker in turn, and returns the text that passed them all. Canceling the task stops
 // the checker that's running, and fails the call.
 pub fn Checks.run(self, file: Path) -> List<u8> {
+  // No check is skipped, and no failure is overlooked.
+  claim if succeeds {
+    Checker.run.calls.size == @checkers.size and Checker.run never failed
+  }
+
   // Checkers get the file itself, since they may look for settings and pictures beside it. So an
   // edit while they run would let unchecked text through, if it weren't noticed.
   before = Snapshot.of(file)
@@ -55,23 +60,31 @@ fn Snapshot.of(file: Path) -> Snapshot {
 }
 
 fn Checker.run(self, file: Path, timeout: Duration) {
+  claim if succeeds {
+    last exec.run_streaming returned run and run.status is :exited(0)
+  }
+
   command = exec.any_program(@program, @arguments + [exec.path_argument(file)])
 
   // A checker may be a script, so whatever it starts is stopped along with it.
   options = exec.Start { error: :same_as_output, group: :tree(grace) }
   var output = Output {}
-  result = exec.run_streaming(
-    command,
-    options,
-    timeout: timeout,
-    stop: exec.StopOptions { grace },
-    chunk => output.add(chunk),
-  ) catch e {
-    e.result
+  status = {
+    result = exec.run_streaming(
+      command,
+      options,
+      timeout: timeout,
+      stop: exec.StopOptions { grace },
+      chunk => output.add(chunk),
+    )
+    if result.status is :exited(0) { return }
+
+    result.status
+  } catch e {
+    e.result.status
   }
 
-  problem: Text = match result.status {
-    :exited(0) if result.complete => return
+  problem: Text = match status {
     :exited(0) => "left a process running"
     :exited(code) => "exited with code {code}"
     :killed(signal) => "was killed by signal {signal}"

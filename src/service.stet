@@ -27,6 +27,15 @@ type Attempt = stored(is_new: Bool) | failed(Failure, retry_after: Duration?)
 // Publishes `text` as the chapter with this number, and returns false if the service had it
 // already. Repeating an upload is harmless, since the service stores each number only once.
 pub fn Service.publish(self, number: Int, text: [u8]) -> Bool {
+  claim if succeeds { last Service.attempt returned :stored(_) }
+
+  // A chapter is only called unpublished if no attempt at all may have stored it.
+  claim if fails Failure(failure) and not failure.may_be_published {
+    every Service.attempt(_, _, _) returned attempt {
+      attempt is :failed(why, _) and not why.may_be_published
+    }
+  }
+
   var delays = backoff.Backoff.new(@max_attempts, first_retry_delay, max_retry_delay)
   var attempts = 0, may_be_published = false
   loop {
