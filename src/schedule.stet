@@ -40,6 +40,12 @@ pub type Schedule {
     if i < @cutoff { (stage is :pending) == (i >= @started) }
   }
   claim @started <= @due + 1 + @buffer_size
+  // The buffer never grows, and no move of the cutoff is forgotten.
+  claim every method {
+    @buffer_size == old @buffer_size
+      and (@cutoff < old @cutoff
+        or (@cutoff == old @cutoff and @former_cutoffs == old @former_cutoffs))
+  }
 
 pub fn Schedule.new(chapter_count: Size, buffer_size: Size) -> Schedule {
   claim result.stages.size == chapter_count and result.buffer_size == buffer_size

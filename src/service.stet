@@ -60,6 +60,11 @@ pub fn Service.publish(self, number: Int, text: [u8]) -> Bool {
 }
 
 fn Service.attempt(self, number: Int, text: [u8]) -> Attempt {
+  // The result is the judgment of what the one request got.
+  claim web.Client.send.calls.size == 1
+  claim before judge(answer, _, _) { last web.Client.send returned got and identical(got, answer) }
+  claim last judge returned judgment and judgment == result
+
   request = web.Request {
     method: "PUT",
     body: :bytes("application/octet-stream", text),
