@@ -14,12 +14,17 @@ with scenarios
 
 // ## The fake service
 
-shared type Press { chapters: List<Text> = [], uploads: Int = 0 }
+// `tells` is false for a service that takes uploads, and refuses every other call.
+shared type Press { chapters: List<Text> = [], uploads: Int = 0, tells: Bool = true }
 
 Press is Peers {
   fn respond(edit self, request: PeerRequest) -> FakeResponse {
     if request.header("authorization") != "Bearer placeholder" {
       return FakeResponse { status: 401 }
+    }
+
+    if @tells and request.route is ["GET", "books", "tale"] {
+      return FakeResponse { body: json.object().put("chapters", @chapters.size).finish() }
     }
 
     ["PUT", "books", "tale", "chapters", digits] = request.route
@@ -31,7 +36,7 @@ Press is Peers {
     is_new = number > @chapters.size
     if is_new { @chapters.push(request.body) }
     if @chapters[number - 1] != request.body {
-      return FakeResponse { status: 409, body: "a different text is published" }
+      return FakeResponse { status: 409, body: "a different text is published under this number" }
     }
 
     body = json.object().put("sha256", codec.hex(sha256.sha256(request.body))).finish()
@@ -151,7 +156,7 @@ test "a refused upload becomes the cutoff, and stops the later checkers" {
     expect run.stdout.starts_with("""
       1. 1.md: already published
       2. 2.md: FAILED: the upload failed after 1 attempt: the service answered 409
-          a different text is published
+          a different text is published under this number
       3. 3.md: canceled
       """)
     expect run.stdout.ends_with("it was chapter 4, until chapter 2 failed too.\n")
@@ -270,6 +275,139 @@ test "whenever it's interrupted, the report is true" {
     wait(5s)
     expect process.stdout().contains("Published {Peers.chapters.size} of 5")
     expect_true_report(process.stdout())
+  })
+}
+
+// ## A second run
+
+const serial_command = "--book tale --check 'grep -q ^#' 1.md 2.md 3.md"
+
+// The files hold `drafts`, and an earlier run published "# One" and "# Two".
+fn with_serial(drafts: [Str], check_time: Duration = 0s, scene: fn()) {
+  with_book(() => {
+    Peers.chapters = ["# One", "# Two"]
+    for index, draft in drafts {
+      write_file("{index + 1}.md", draft)
+      script = Script {
+        code: if draft.starts_with("#") { 0 } else { 1 },
+        steps: [:sleep(check_time)],
+      }
+
+      Exec.register("grep", script, ["-q", "^#", "{index + 1}.md"])
+    }
+
+    scene()
+  })
+}
+
+test "published chapters still count when one of them has been edited" {
+  with_serial(["# One!", "# Two", "# Three"], () => {
+    run = run_command(serial_command)
+    expect run.exit_code == 1 and Peers.chapters == ["# One", "# Two"]
+    expect run.stdout == """
+      1. 1.md: FAILED: the upload failed after 1 attempt: the service answered 409 (an earlier run published this number)
+          a different text is published under this number
+      2. 2.md: canceled (an earlier run published this number)
+      3. 3.md: canceled
+
+      Published 2 of 3 chapters.
+      The cutoff is chapter 1 (1.md).
+
+      """
+  })
+}
+
+test "a published chapter still counts when it fails a check" {
+  with_serial(["# One", "Two", "# Three"], () => {
+    run = run_command(serial_command)
+    expect run.exit_code == 1
+    expect run.stdout == """
+      1. 1.md: already published
+      2. 2.md: FAILED: the check `grep -q ^#` exited with code 1 (an earlier run published this number)
+      3. 3.md: canceled
+
+      Published 2 of 3 chapters.
+      The cutoff is chapter 2 (2.md).
+
+      """
+  })
+}
+
+test "published chapters still count after an interrupt" {
+  with_serial(["# One", "# Two", "# Three"], check_time: 50s, () => {
+    process = start_command(serial_command)
+    wait(10s)
+    process.signal(:int)
+
+    expect process.wait_for_exit(3s) == 130
+    expect process.stdout() == """
+      1. 1.md: unfinished (an earlier run published this number)
+      2. 2.md: unfinished (an earlier run published this number)
+      3. 3.md: unfinished
+
+      The run was interrupted.
+      Published 2 of 3 chapters.
+
+      """
+  })
+}
+
+test "the count says \"at least\" when the service is down" {
+  with_serial(["# One", "# Two", "# Three"], () => {
+    set_peer("press", :down)
+    run = run_command("{serial_command} --attempts 1")
+    expect run.exit_code == 1 and not run.stdout.contains("an earlier run")
+    expect run.stdout.starts_with("1. 1.md: FAILED: the upload failed after 1 attempt: ")
+    expect run.stdout.cut('\n').1 == """
+      2. 2.md: canceled
+      3. 3.md: canceled
+
+      Published at least 0 of 3 chapters.
+      The service didn't say what it already has.
+      The cutoff is chapter 1 (1.md).
+
+      """
+  })
+}
+
+test "a service that won't say what it has still gets the book" {
+  with_serial(["# One", "# Two", "# Three"], () => {
+    Peers.tells = false
+    run = run_command(serial_command)
+    expect run.exit_code == 0 and Peers.chapters == ["# One", "# Two", "# Three"]
+    expect run.stdout.ends_with("3. 3.md: published\n\nPublished 3 of 3 chapters.\n")
+  })
+}
+
+test "only the listed chapters are counted" {
+  with_serial(["One", "# Two", "# Three"], () => {
+    Peers.chapters.append(["# Three", "# Four", "# Five"])
+    run = run_command(serial_command)
+    expect run.exit_code == 1
+    expect run.stdout == """
+      1. 1.md: FAILED: the check `grep -q ^#` exited with code 1 (an earlier run published this number)
+      2. 2.md: canceled (an earlier run published this number)
+      3. 3.md: canceled (an earlier run published this number)
+
+      Published 3 of 3 chapters.
+      The cutoff is chapter 1 (1.md).
+
+      """
+  })
+}
+
+test "a book that the service has never heard of has an exact count" {
+  with_serial(["# One", "Two", "# Three"], () => {
+    Peers.chapters = []
+    expect run_command(serial_command).stdout == """
+      1. 1.md: published
+      2. 2.md: FAILED: the check `grep -q ^#` exited with code 1
+      3. 3.md: canceled
+
+      Published 1 of 3 chapters.
+      The cutoff is chapter 2 (2.md).
+
+      """
   })
 }
 
