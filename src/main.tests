@@ -6,8 +6,9 @@ import sha256
 import tasks
 import unix
 import server/scenarios {
-  CommandResult, FakeResponse, PeerRequest, Peers, peer_address, remove_file, run_command, set_peer,
-  start_command, wait, write_file,
+  Behavior, CommandResult, FakeResponse, PeerRequest, PeerResponse, Peers, read_file,
+  set_peer_behavior, peer_address, remove_file, run_command, set_peer, start_command, wait,
+  write_file,
 }
 
 with scenarios
@@ -65,6 +66,11 @@ fn script_checks(plans: [(Int, Int)]) {
     script = Script { code, steps: [:sleep(1s * seconds), :stdout("checked\n")] }
     Exec.register("spell", script, ["{index + 1}.md"])
   }
+}
+
+// Changes how the service responds to uploads, and to nothing else.
+fn set_uploads(response: PeerResponse, optional: Bool = false) {
+  set_peer_behavior("press", Behavior { response, path: "/books/tale/chapters/" }, optional)
 }
 
 // ## Tests
@@ -433,21 +439,100 @@ test "just the chapters before the first bad one are published" (
   })
 }
 
-fn expect_true_report(report: Str) {
-  for index, line in report.lines().first_items(5) {
-    if line.contains("UNCONFIRMED") { continue }
-    expect line.ends_with(" published") == (index < Peers.chapters.size)
+// Holds a report against the service, which had `had` chapters when the run began.
+fn expect_true_report(report: Str, had: Int = 0) {
+  lines = report.lines().filter(line => line.contains(".md: "))
+  is_lower_bound = report.contains("at least")
+  var receipts = 0, in_doubt = 0
+  for index, line in lines {
+    has_receipt = line.ends_with(": published") or line.ends_with(": already published")
+    is_marked = line.ends_with(" (an earlier run published this number)")
+    expect is_marked == (index < had and not has_receipt and not is_lower_bound)
+    if has_receipt { receipts += 1 }
+
+    if index < had { continue }
+
+    is_live = index < Peers.chapters.size
+    if line.contains("UNCONFIRMED") {
+      if is_live { in_doubt += 1 }
+    } else {
+      expect has_receipt == is_live
+    }
   }
+
+  expect lines.size == 5
+  if is_lower_bound {
+    expect receipts < 5 and report.contains("""
+      Published at least {receipts} of 5 chapters.
+      The service didn't say what it already has.
+      """)
+  } else {
+    expect report.contains("Published {min(Peers.chapters.size, 5) - in_doubt} of 5 chapters.")
+    expect not report.contains("didn't say")
+  }
+}
+
+type EarlierChapters = Int where 0 <= it <= 6
+type Mishap = edited | fails_check | missing
+type Trouble = refuses_uploads | loses_replies | is_down | is_flaky
+type Position = Int where 0 <= it < 5
+
+test "whatever earlier runs published, and however this one ends, the report is true" (
+  had: EarlierChapters,
+  mishaps: [(Position, Mishap)?; 2],
+  tells: Bool,
+  trouble: Trouble?,
+  interrupt_at: Seconds?,
+) {
+  with_book(() => {
+    Peers.chapters = (texts + ["six"])[..had]
+    Peers.tells = tells
+    var plans = List.filled(5, (1, 0))
+    for mishap in mishaps {
+      (index, kind) = mishap else continue
+      match kind {
+        :edited => write_file("{index + 1}.md", "edited")
+        :fails_check => plans[index] = (1, 1)
+        :missing => if read_file("{index + 1}.md") is not none { remove_file("{index + 1}.md") }
+      }
+    }
+
+    script_checks(plans)
+    match trouble {
+      some(:refuses_uploads) => set_uploads(:status(403), optional: true)
+      some(:loses_replies) => set_uploads(:slow(3s), optional: true)
+      some(:is_down) => set_peer("press", :down, optional: true)
+      some(:is_flaky) => set_peer("press", :flaky(50), optional: true)
+      none => {}
+    }
+
+    process = start_command("{command} --jobs 1 --attempts 2 --upload-timeout 2s")
+    if interrupt_at is some(seconds) {
+      wait(500ms + 1s * seconds)
+      if process.exit_code() is none { process.signal(:int) }
+    }
+
+    expect process.wait_for_exit(1m) is not none
+    wait(1m)  // The service may still act on a call that was given up on.
+    expect_true_report(process.stdout(), had)
+
+    // A report can't get by on "at least" when the service would have told.
+    if tells and trouble is not some(:is_down | :is_flaky) {
+      expect not process.stdout().contains("at least")
+    }
+  })
 }
 
 test "whatever fails, the report is true, and another run publishes the rest" {
   with_book(() => {
+    had = each(0, 4)
+    Peers.chapters = texts[..had]
     script_checks([(2, 0), (1, 0), (0, 0), (0, 1), (0, 0)])
     run = simulate(() => run_command("{command} --buffer 2 --attempts 2"))
     wait(1m)  // The service may still act on a call that was given up on.
-    expect_true_report(run.stdout)
+    expect_true_report(run.stdout, had)
 
-    expect run_command(command).exit_code == 1 and Peers.chapters == texts[..3]
+    expect run_command(command).exit_code == 1 and Peers.chapters == texts[..max(had, 3)]
   })
 }
 
