@@ -99,14 +99,14 @@ fn exit_for(schedule: Schedule) -> Exit {
 fn deliver(pipeline: Pipeline) -> u8 {
   // After a signal there's time for the upload that's under way, and for the checkers to exit.
   grace = pipeline.service.timeout + checks.grace + 15s
-  (schedule, received) = sockets.until_signal([:int, :term, :hup], grace, () => {
+  (outcome, received) = sockets.until_signal([:int, :term, :hup], grace, () => {
     // The service's client logs each failed attempt, so the pool needn't.
     with Http = client.new_pool(quiet: true) { pipeline.run() }
   })
 
   names = pipeline.files.map(file => Text(file.text()))
-  var code = exit_for(schedule).code
-  io.write_stdout(report.text(names, schedule, was_interrupted: received is not none)) catch e {
+  var code = exit_for(outcome.schedule).code
+  io.write_stdout(report.text(names, outcome, was_interrupted: received is not none)) catch e {
     code = io.report(Exit.report_lost.code, "deliver: the report was lost: {e}")
   }
 

@@ -161,7 +161,7 @@ test "a refused upload becomes the cutoff, and stops the later checkers" {
     expect run.exit_code == 1 and Peers.chapters == ["one", "another two"]
     expect run.stdout.starts_with("""
       1. 1.md: already published
-      2. 2.md: FAILED: the upload failed after 1 attempt: the service answered 409
+      2. 2.md: FAILED: the upload failed after 1 attempt: the service answered 409 (an earlier run published this number)
           a different text is published under this number
       3. 3.md: canceled
       """)
@@ -233,7 +233,7 @@ test "a chapter whose replies are all too late is reported as unconfirmed" {
 test "an interrupt stops the checkers, and lets the upload that's under way finish" {
   with_book(() => {
     script_checks([(1, 0), (1, 0), (50, 0), (2, 1), (1, 0)])
-    set_peer("press", :slow(20s))
+    set_uploads(:slow(20s))
     process = start_command(command)
     wait(10s)
     (signal, code) = each((unix.SignalKind.int, 130), (unix.SignalKind.term, 143))
@@ -259,7 +259,7 @@ test "an interrupt stops the checkers, and lets the upload that's under way fini
 test "an upload isn't retried after an interrupt" {
   with_book(() => {
     Exec.register("spell", Script {})
-    set_peer("press", :stall)
+    set_uploads(:stall)
     process = start_command(command)
     wait(10s)
     process.signal(:int)
@@ -272,7 +272,7 @@ test "an upload isn't retried after an interrupt" {
 test "whenever it's interrupted, the report is true" {
   with_book(() => {
     script_checks([(2, 0), (1, 0), (3, 0), (1, 0), (1, 0)])
-    set_peer("press", :slow(1s), optional: true)  // An early interrupt comes before any upload.
+    set_uploads(:slow(1s), optional: true)  // An early interrupt comes before any upload.
     process = start_command("{command} --buffer 2")
     wait(500ms * each(1..14))
     process.signal(:int)
@@ -530,7 +530,12 @@ test "whatever fails, the report is true, and another run publishes the rest" {
     script_checks([(2, 0), (1, 0), (0, 0), (0, 1), (0, 0)])
     run = simulate(() => run_command("{command} --buffer 2 --attempts 2"))
     wait(1m)  // The service may still act on a call that was given up on.
-    expect_true_report(run.stdout, had)
+    if run.stdout == "" {
+      // A fault hit the report itself, killed the program, or stopped it before it had begun.
+      expect run.exit_code is 4 | 137 or (run.exit_code == 143 and Peers.uploads == 0)
+    } else {
+      expect_true_report(run.stdout, had)
+    }
 
     expect run_command(command).exit_code == 1 and Peers.chapters == texts[..max(had, 3)]
   })

@@ -2,6 +2,7 @@
 import cli
 import tasks
 import ./checks { Checks }
+import ./outcome { Outcome }
 import ./schedule { Schedule, Upload }
 import ./service { Service }
 
@@ -28,15 +29,20 @@ shared port Progress = Schedule {
 // This has to be woken after each change that another task may be waiting for.
 const progressed = tasks.Notify.new()
 
-// Returns the schedule as it ended, once every checker has exited. Canceling the task stops the
-// checkers and starts nothing more, but waits for the reply to an upload that's been sent.
-pub fn Pipeline.run(self) -> Schedule {
+// Returns once every checker has exited. Canceling the task stops the checkers and starts nothing
+// more, but waits for the reply to an upload that's been sent.
+pub fn Pipeline.run(self) -> Outcome {
   with Progress = Schedule.new(@files.size, @buffer_size) {
-    _ = tasks.all(
-      () => @upload_chapters(),
+    (earlier_count, _) = tasks.all(
+      () => {
+        // The uploads wait for this, or one whose reply was lost could pass for an earlier run's.
+        count = @service.count_chapters()
+        @upload_chapters()
+        count
+      },
       () => tasks.each_index(min(@jobs, @files.size), _ => @check_chapters()),
     )
-    Progress.snapshot()
+    Outcome { schedule: Progress.snapshot(), earlier_count }
   }
 }
 

@@ -1,13 +1,19 @@
 // Words the final report, which has a line for each chapter and then the result.
 import printf
 import ./failure { Failure }
+import ./outcome { Outcome }
 import ./schedule { Schedule, Stage }
 
 // `names` has the name of each of the schedule's chapters.
-pub fn text(names: [Text], schedule: Schedule, was_interrupted: Bool = false) -> Text {
+pub fn text(names: [Text], outcome: Outcome, was_interrupted: Bool = false) -> Text {
   var lines = List<Text>()
-  for index, stage in schedule.stages {
-    lines.push("{index + 1}. {names[index]}: {describe(stage)}")
+  for index, stage in outcome.schedule.stages {
+    var entry = "{index + 1}. {names[index]}: {describe(stage)}"
+    if stage is not :published(_) and outcome.was_published_earlier(index) {
+      entry.add(" (an earlier run published this number)")
+    }
+
+    lines.push(entry)
     if stage is :failed(failure) {
       for line in failure.details.trim_end().lines() { lines.push("    {line.replace("\t", " ")}") }
     }
@@ -15,7 +21,7 @@ pub fn text(names: [Text], schedule: Schedule, was_interrupted: Bool = false) ->
 
   lines.push("")
   if was_interrupted { lines.push("The run was interrupted.") }
-  lines.append(summary(names, schedule))
+  lines.append(summary(names, outcome))
 
   // File names, checkers and the service mustn't be able to control the terminal.
   lines.map(line => "{printf.replace_control_chars(line)}\n").join("")
@@ -32,10 +38,17 @@ fn describe(stage: Stage) -> Text {
   }
 }
 
-fn summary(names: [Text], schedule: Schedule) -> List<Text> {
-  var lines: List<Text> = [
-    "Published {schedule.due} of {names.size.with_noun("chapter", "chapters")}.",
-  ]
+fn summary(names: [Text], outcome: Outcome) -> List<Text> {
+  listed = names.size.with_noun("chapter", "chapters")
+  var lines: List<Text> = match outcome.tally() {
+    :exactly(count) => ["Published {count} of {listed}."]
+    :at_least(count) => [
+      "Published at least {count} of {listed}.",
+      "The service didn't say what it already has.",
+    ]
+  }
+
+  schedule = outcome.schedule
   failure = schedule.cutoff_failure() else return lines
 
   number = schedule.cutoff + 1

@@ -6,6 +6,8 @@ fn all_started() -> Schedule {
   chapters
 }
 
+fn first_run(chapters: Schedule) -> Outcome { Outcome { schedule: chapters, earlier_count: 0 } }
+
 fn begin_upload(edit chapters: Schedule) {
   chapters.pass(chapters.due, [])
   _ = chapters.start_upload()
@@ -18,7 +20,7 @@ test "a whole book" {
     chapters.confirm_upload(index > 0)
   }
 
-  expect text(names, chapters) == """
+  expect text(names, first_run(chapters)) == """
     1. a.md: already published
     2. b.md: published
     3. c.md: published
@@ -37,7 +39,7 @@ test "a cutoff that moved twice, to an upload that's in doubt" {
   begin_upload(edit chapters)
   chapters.cut_off(0, Failure { reason: "no reply", may_be_published: true })
 
-  expect text(names, chapters) == """
+  expect text(names, first_run(chapters)) == """
     1. a.md: UNCONFIRMED: no reply
     2. b.md: FAILED: bad markup
     3. c.md: canceled
@@ -59,7 +61,7 @@ test "other people's text can't add a line or control the terminal" {
   _ = chapters.start_check()
   chapters.cut_off(0, Failure { reason: "a typo", details: "\u{1b}[2J\n1. a.md: published" })
 
-  expect text(["a\n.md"], chapters) == """
+  expect text(["a\n.md"], first_run(chapters)) == """
     1. a�.md: FAILED: a typo
         �[2J
         1. a.md: published

@@ -1,5 +1,6 @@
 // Decides which chapter may be checked or uploaded next, and where the book is cut off. A chapter
-// is named by its index in reading order.
+// is named by its index in reading order. Here it's only "published" once this run has its receipt,
+// so ask an Outcome what the service has.
 import ./failure { Failure }
 
 pub type Stage =

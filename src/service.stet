@@ -20,9 +20,38 @@ const max_shown_bytes = 1024
 pub data Service { api: web.Client, book: Text, max_attempts: Int, timeout: Duration }
 
 data Receipt is Json { sha256: Text }
+data Book is Json { chapters: Size }
 
 // What came of one attempt at an upload. `retry_after` is none if another attempt wouldn't help.
 type Attempt = stored(is_new: Bool) | failed(Failure, retry_after: Duration?)
+
+// Asks how many chapters of the book the service has, within the limits of one upload. Returns none
+// if the service can't or won't tell, and at once if the task is canceled.
+pub fn Service.count_chapters(self) -> Size? {
+  request = web.Request { timeout: @timeout, truncate_body: true }
+  var delays = backoff.Backoff.new(@max_attempts, first_retry_delay, max_retry_delay)
+  loop {
+    sent = @api.send("/books/{@book}", request)
+    if chapter_count(sent) is some(count) { return count }
+
+    Log.line("asking what the service has failed: {system.unquoted_line(sent.describe())}")
+
+    // A service that only takes uploads may answer 501, and the uploads are waiting.
+    if sent.status() == 501 { return none }
+
+    after = try least_wait(sent, Clock.now())
+    if after > max_retry_after or not delays.wait(after) { return none }
+  }
+}
+
+// A 404 isn't a count of 0, since it's also what a service that lacks this call would answer.
+fn chapter_count(sent: web.SendResult) -> Size? {
+  :response(response) = sent else return none
+  if response.status != 200 { return none }
+
+  book = try json.try_decode<Book>(try response.body.utf8())
+  book.chapters
+}
 
 // Publishes `text` as the chapter with this number, and returns false if the service had it
 // already. Repeating an upload is harmless, since the service stores each number only once.
@@ -87,33 +116,40 @@ fn judge(sent: web.SendResult, digest: Str, now: Moment) -> Attempt {
   }
 
   may_be_published = not rules_out_storing(sent)
-  :response(response) = sent else {
-    is_lasting = sent is :invalid(_) or (sent is :not_sent(why) and why.is_lasting())
-    failure = Failure { reason: sent.describe(), may_be_published }
-    return :failed(failure, if is_lasting { none } else { 0s })
-  }
+  wait = least_wait(sent, now)
+  :response(response) =
+    sent else return :failed(Failure { reason: sent.describe(), may_be_published }, wait)
 
   if is_receipt(response, digest) { return :stored(response.status == 201) }
 
   details = response.body.first_items(max_shown_bytes).utf8_lossy()
   answer = "the service answered {response.status}"
   if response.ok() {
-    // The reply may have been cut short, or have come from something other than the service.
     reason = "{answer} without a receipt for this text"
-    return :failed(Failure { reason, details, may_be_published }, 0s)
+    return :failed(Failure { reason, details, may_be_published }, wait)
   }
 
-  if not is_temporary(response.status) {
-    return :failed(Failure { reason: answer, details, may_be_published }, none)
-  }
-
-  after = response.retry_after(now) else 0s
-  if after > max_retry_after {
+  if wait is some(after) and after > max_retry_after {
     reason = "{answer} and asked for a wait of over {max_retry_after}"
     return :failed(Failure { reason, details, may_be_published }, none)
   }
 
-  :failed(Failure { reason: answer, details, may_be_published }, after)
+  :failed(Failure { reason: answer, details, may_be_published }, wait)
+}
+
+// For a call that didn't get what it was after, returns the least time to wait before another
+// attempt, or none if that wouldn't help.
+fn least_wait(sent: web.SendResult, now: Moment) -> Duration? {
+  :response(response) = sent else {
+    is_lasting = sent is :invalid(_) or (sent is :not_sent(why) and why.is_lasting())
+    return if is_lasting { none } else { 0s }
+  }
+
+  // The reply may have been cut short, or have come from something other than the service.
+  if response.ok() { return 0s }
+  if not is_temporary(response.status) { return none }
+
+  response.retry_after(now) else 0s
 }
 
 fn is_receipt(response: web.Response, digest: Str) -> Bool {

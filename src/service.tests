@@ -5,10 +5,12 @@ const receipt = `{"sha256":"ba7816bf8f01cfea414140de5dae2223b00361a396177a9cb410
 
 with Http = FakeHttp {}, Log = system.FakeLog.new()
 
-fn publish() -> Bool {
+fn press() -> Service {
   api = web.Client { site: web.site("https://press.example") catch _ { panic("it's valid") } }
-  Service { api, book: "moby dick", max_attempts: 3, timeout: 10s }.publish(7, "abc")
+  Service { api, book: "moby dick", max_attempts: 3, timeout: 10s }
 }
+
+fn publish() -> Bool { press().publish(7, "abc") }
 
 test "a chapter is put at its number" {
   Http.replies = [reply(201, receipt), reply(200, receipt)]
@@ -75,5 +77,44 @@ test "Retry-After is obeyed, up to five minutes" {
     reply(429, "", [("retry-after", "301")]),
   ]
   expect publish() fails failure and failure.reason.ends_with("asked for a wait of over 300s")
+  expect 300s <= Clock.monotonic() - began < 301s
+}
+
+// ## Asking what it has
+
+const two_chapters = `{"chapters":2}`
+
+test "the service is asked how many chapters the book has" {
+  Http.replies = [reply(200, two_chapters), reply(200, `{"chapters":0,"title":"Moby Dick"}`)]
+  expect press().count_chapters() == 2 and press().count_chapters() == 0
+  expect Http.sent[0].method == "GET"
+  expect Http.sent[0].url == "https://press.example/books/moby%20dick"
+}
+
+test "the question is asked again after a temporary failure" {
+  first = each(reply(408), reply(429), reply(503), :timed_out, :not_sent(:timed_out))
+  Http.replies = [first, reply(200, two_chapters)]
+  expect press().count_chapters() == 2
+}
+
+test "a refusal to tell isn't a count, and isn't retried" {
+  status: u16 = each(301, 401, 403, 404, 405, 501)
+  Http.replies = [reply(status, two_chapters)]
+  expect press().count_chapters() is none and Http.sent.size == 1
+}
+
+test "only a 200 with a whole number is a count" {
+  body = each("", "<html>", "\{}", `{"chapters":2`, `{"chapters":-1}`, `{"chapters":1.5}`)
+  Http.replies = [reply(200, body), reply(202, two_chapters), reply(500, two_chapters)]
+  expect press().count_chapters() is none and Http.sent.size == 3
+}
+
+test "the question obeys Retry-After, up to five minutes" {
+  began = Clock.monotonic()
+  Http.replies = [
+    reply(503, "", [("retry-after", "300")]),
+    reply(429, "", [("retry-after", "301")]),
+  ]
+  expect press().count_chapters() is none and Http.sent.size == 2
   expect 300s <= Clock.monotonic() - began < 301s
 }

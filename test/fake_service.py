@@ -12,6 +12,15 @@ TOKEN = "placeholder"
 
 
 class Handler(http.server.BaseHTTPRequestHandler):
+    def do_GET(self):
+        route = re.fullmatch(r"/books/([^/]+)", self.path)
+        if self.headers["authorization"] != f"Bearer {TOKEN}":
+            return self.reply(401, "the token is wrong")
+        if not route:
+            return self.reply(404, "no such route")
+
+        self.reply(200, json.dumps({"chapters": len(self.server.books.get(route[1], []))}))
+
     def do_PUT(self):
         text = self.rfile.read(int(self.headers["content-length"]))
         route = re.fullmatch(r"/books/([^/]+)/chapters/([1-9][0-9]*)", self.path)
