@@ -284,6 +284,18 @@ test "whenever it's interrupted, the report is true" {
   })
 }
 
+test "an interrupt just as the delivery ends doesn't lose the report" {
+  with_book(() => {
+    script_checks([(1, 0), (1, 1)])
+    process = start_command("--book tale --check spell 1.md 2.md")
+    wait(1s + 1ms * each(0..40))
+    if process.exit_code() is none { process.signal(:int) }
+
+    expect process.wait_for_exit(3s) is some(1 | 130)
+    expect process.stdout().contains("Published {Peers.chapters.size} of 2 chapters.")
+  })
+}
+
 // ## A second run
 
 const serial_command = "--book tale --check 'grep -q ^#' 1.md 2.md 3.md"
