@@ -2,8 +2,10 @@ import cli
 import client
 import io
 import sockets
+import tasks
 import web
 import ./checks { Checker, Checks }
+import ./outcome { Outcome }
 import ./pipeline { Pipeline }
 import ./report
 import ./schedule { Schedule }
@@ -99,20 +101,27 @@ fn exit_for(schedule: Schedule) -> Exit {
 fn deliver(pipeline: Pipeline) -> u8 {
   // After a signal there's time for the upload that's under way, and for the checkers to exit.
   grace = pipeline.service.timeout + checks.grace + 15s
-  (outcome, received) = sockets.until_signal([:int, :term, :hup], grace, () => {
+  (code, received) = sockets.until_signal([:int, :term, :hup], grace, () => {
     // The service's client logs each failed attempt, so the pool needn't.
-    with Http = client.new_pool(quiet: true) { pipeline.run() }
-  })
+    outcome = with Http = client.new_pool(quiet: true) { pipeline.run() }
 
-  names = pipeline.files.map(file => Text(file.text()))
-  var code = exit_for(outcome.schedule).code
-  io.write_stdout(report.text(names, outcome, was_interrupted: received is not none)) catch e {
-    code = io.report(Exit.report_lost.code, "deliver: the report was lost: {e}")
-  }
+    // Signals are still caught here, so one that comes just as the delivery ends loses no report.
+    print_report(pipeline.files, outcome, was_interrupted: tasks.is_canceled())
+  })
 
   // Shells expect a program to end by the signal that it received.
   if received is some(signal) { Signals.exit_with_signal(signal) }
   code
+}
+
+// Returns the exit code.
+fn print_report(files: [cli.File], outcome: Outcome, was_interrupted: Bool) -> u8 {
+  text = report.text(files.map(file => Text(file.text())), outcome, was_interrupted)
+  tasks.uncanceled(forever, () => io.write_stdout(text)) catch e {
+    return io.report(Exit.report_lost.code, "deliver: the report was lost: {e}")
+  }
+
+  exit_for(outcome.schedule).code
 }
 
 fn main() -> u8 {
