@@ -15,8 +15,15 @@ with scenarios
 
 // ## The fake service
 
-// `tells` is false for a service that takes uploads, and refuses every other call.
-shared type Press { chapters: List<Text> = [], uploads: Int = 0, tells: Bool = true }
+shared type Press {
+  chapters: List<Text> = [],
+  uploads: Int = 0,
+  questions: Int = 0,
+  // If this is false, it takes uploads and refuses every other call.
+  tells: Bool = true,
+  // How long it takes to say what it has.
+  telling_time: Duration = 0s,
+}
 
 Press is Peers {
   fn respond(edit self, request: PeerRequest) -> FakeResponse {
@@ -25,7 +32,9 @@ Press is Peers {
     }
 
     if @tells and request.route is ["GET", "books", "tale"] {
-      return FakeResponse { body: json.object().put("chapters", @chapters.size).finish() }
+      @questions += 1
+      count = json.object().put("chapters", @chapters.size).finish()
+      return FakeResponse { body: count, delay_ms: @telling_time.ms() }
     }
 
     ["PUT", "books", "tale", "chapters", digits] = request.route
@@ -426,6 +435,59 @@ test "a book that the service has never heard of has an exact count" {
       The cutoff is chapter 2 (2.md).
 
       """
+  })
+}
+
+test "a question that's never answered takes no more than an upload may" {
+  with_serial(["# One", "# Two", "Three"], () => {
+    Peers.telling_time = 10m
+    process = start_command("{serial_command} --attempts 3 --upload-timeout 10s")
+    wait(5s)
+    expect Exec.calls.size == 3  // The checks don't wait for it.
+
+    // That's 30 s for the attempts, and up to 1.5 s between them.
+    expect process.wait_for_exit(27s) == 1 and Peers.questions == 3
+    expect process.stdout() == """
+      1. 1.md: already published
+      2. 2.md: already published
+      3. 3.md: FAILED: the check `grep -q ^#` exited with code 1
+
+      Published at least 2 of 3 chapters.
+      The service didn't say what it already has.
+      The cutoff is chapter 3 (3.md).
+
+      """
+  })
+}
+
+test "an interrupt doesn't wait for the service to say what it has" {
+  with_serial(["# One", "# Two", "# Three"], () => {
+    // The interrupt comes either during an attempt or between two.
+    busy = Behavior { response: :status(503), headers: [("retry-after", "60")] }
+    set_peer_behavior("press", each(Behavior { response: :stall }, busy))
+    process = start_command(serial_command)
+    wait(10s)
+    process.signal(:int)
+
+    expect process.wait_for_exit(100ms) == 130
+    expect process.stdout().ends_with("""
+      The run was interrupted.
+      Published at least 0 of 3 chapters.
+      The service didn't say what it already has.
+
+      """)
+  })
+}
+
+test "an upload whose reply is lost isn't taken for an earlier run's" {
+  with_serial(["# One", "# Two", "# Three"], () => {
+    Peers.chapters = []
+    set_peer("press", :slow(5s))
+    set_uploads(:late(0s))
+    run = run_command("{serial_command} --attempts 1")
+    expect run.exit_code == 3 and Peers.chapters == ["# One"]
+    expect run.stdout.starts_with("1. 1.md: UNCONFIRMED: ") and not run.stdout.contains("earlier")
+    expect run.stdout.contains("Published 0 of 3 chapters.")
   })
 }
 

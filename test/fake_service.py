@@ -14,6 +14,8 @@ TOKEN = "placeholder"
 class Handler(http.server.BaseHTTPRequestHandler):
     def do_GET(self):
         route = re.fullmatch(r"/books/([^/]+)", self.path)
+        if not self.server.tells:
+            return self.reply(501, "it only takes uploads")
         if self.headers["authorization"] != f"Bearer {TOKEN}":
             return self.reply(401, "the token is wrong")
         if not route:
@@ -59,6 +61,7 @@ class Service(http.server.HTTPServer):
         self.books = {}
         self.uploads = []
         self.drops_first_replies = False
+        self.tells = True
 
 
 if __name__ == "__main__":

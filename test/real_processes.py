@@ -96,12 +96,27 @@ class Delivery(unittest.TestCase):
         self.assertIn("1. 1.md: published\n2. 2.md: published\n", report)
         self.assertEqual(self.service.uploads, [1, 1, 2, 2])
 
+    def test_a_second_run_counts_what_the_first_published(self):
+        self.finish(self.start(["# One", "# Two"]), code=0, published=2)
+        report = self.finish(self.start(["# One!", "# Two", "# Three"]), code=1, published=2)
+        self.assertIn("2. 2.md: canceled (an earlier run published this number)\n", report)
+        self.assertIn("3. 3.md: canceled\n\nPublished 2 of 3 chapters.\n", report)
+
+    def test_a_service_that_only_takes_uploads_still_gets_them(self):
+        self.service.tells = False
+        report = self.finish(self.start(["true", "false"]), code=1, published=1)
+        self.assertIn("Published at least 1 of 2 chapters.\n", report)
+
     def test_a_long_book_arrives_intact(self):
         chapters = [b"", os.urandom(50 << 20)] + [f"chapter {n}".encode() for n in range(1998)]
         process = self.start(chapters, "--jobs", "16", "--buffer", "32", check="true")
         self.finish(process, code=0, published=2000)
         self.assertTrue(self.service.books["tale"] == chapters)
         self.assertEqual(self.service.uploads, list(range(1, 2001)))
+
+        report = self.finish(self.start(chapters, check="false"), code=1, published=2000)
+        self.assertEqual(report.count(" (an earlier run published this number)\n"), 2000)
+        self.assertIn("Published 2000 of 2,000 chapters.\n", report)
 
 
 unittest.main()
