@@ -12,15 +12,47 @@ pub data Outcome {
 // How many of the listed chapters the service has.
 pub type Tally = exactly(Int) | at_least(Int)
 
+spec fn Tally.count(self) -> Int {
+  match self {
+    :exactly(count) | :at_least(count) => count
+  }
+}
+
 pub fn Outcome.was_published_earlier(self, index: Int) -> Bool {
   @earlier_count is some(count) and index < count
 }
 
 pub fn Outcome.tally(self) -> Tally {
+  // It's only "at least" if the service didn't say, and some chapter has no receipt.
+  claim (result is :at_least(_))
+    == (@earlier_count is none and any stage in @schedule.stages { stage is not :published(_) })
+
+  // The count is of just the listed chapters that have a receipt, or that the service said it had.
+  claim 0 <= result.count() <= @schedule.stages.size
+  claim every i, stage in @schedule.stages {
+    (i < result.count()) == (stage is :published(_) or @was_published_earlier(i))
+  }
+
   listed = @schedule.stages.size
   receipts = @schedule.due
   match @earlier_count {
     some(count) => :exactly(max(receipts, min(count, listed)))
     none => if receipts == listed { :exactly(receipts) } else { :at_least(receipts) }
   }
+}
+
+// Suppose that the service had `had` chapters when the run began and has `has` now, and that its
+// answer and its receipts were true. Then the count misleads nobody.
+pub proof fn tally_is_true(outcome: Outcome, had: Size, has: Size) {
+  require had <= has
+  require if outcome.earlier_count is some(told) { had <= told <= has }
+  require every i, stage in outcome.schedule.stages {
+    if stage is :published(_) { i < has }
+  }
+
+  // No listed chapter that readers already had is left out, unless it says "at least".
+  claim if outcome.tally() is :exactly(count) { count >= min(had, outcome.schedule.stages.size) }
+
+  // No chapter is counted that readers don't have.
+  claim outcome.tally().count() <= has
 }

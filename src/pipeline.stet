@@ -32,6 +32,8 @@ const progressed = tasks.Notify.new()
 // Returns once every checker has exited. Canceling the task stops the checkers and starts nothing
 // more, but waits for the reply to an upload that's been sent.
 pub fn Pipeline.run(self) -> Outcome {
+  claim before Service.publish(_, _, _) { Service.count_chapters returned _ }
+
   with Progress = Schedule.new(@files.size, @buffer_size) {
     (earlier_count, _) = tasks.all(
       () => {

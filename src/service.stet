@@ -28,6 +28,13 @@ type Attempt = stored(is_new: Bool) | failed(Failure, retry_after: Duration?)
 // Asks how many chapters of the book the service has, within the limits of one upload. Returns none
 // if the service can't or won't tell, and at once if the task is canceled.
 pub fn Service.count_chapters(self) -> Size? {
+  // It never guesses: a count is the one in the service's last answer.
+  claim if result is not none {
+    last web.Client.send returned got and chapter_count(got) == result
+  }
+
+  claim web.Client.send.calls.size <= max(@max_attempts, 1)
+
   request = web.Request { timeout: @timeout, truncate_body: true }
   var delays = backoff.Backoff.new(@max_attempts, first_retry_delay, max_retry_delay)
   loop {
@@ -46,6 +53,8 @@ pub fn Service.count_chapters(self) -> Size? {
 
 // A 404 isn't a count of 0, since it's also what a service that lacks this call would answer.
 fn chapter_count(sent: web.SendResult) -> Size? {
+  claim if result is not none { sent.status() == 200 }
+
   :response(response) = sent else return none
   if response.status != 200 { return none }
 
