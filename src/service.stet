@@ -35,7 +35,14 @@ pub fn Service.count_chapters(self) -> Size? {
 
   claim web.Client.send.calls.size <= max(@max_attempts, 1)
 
-  request = web.Request { timeout: @timeout, truncate_body: true }
+  // If a kept connection broke, the client would ask again unbidden, or the first upload would be
+  // left in doubt.
+  request = web.Request {
+    headers: [("connection", "close")],
+    timeout: @timeout,
+    truncate_body: true,
+  }
+
   var delays = backoff.Backoff.new(@max_attempts, first_retry_delay, max_retry_delay)
   loop {
     sent = @api.send("/books/{@book}", request)

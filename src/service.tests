@@ -87,7 +87,7 @@ const two_chapters = `{"chapters":2}`
 test "the service is asked how many chapters the book has" {
   Http.replies = [reply(200, two_chapters), reply(200, `{"chapters":0,"title":"Moby Dick"}`)]
   expect press().count_chapters() == 2 and press().count_chapters() == 0
-  expect Http.sent[0].method == "GET"
+  expect Http.sent[0].method == "GET" and Http.sent[0].header("connection") == "close"
   expect Http.sent[0].url == "https://press.example/books/moby%20dick"
 }
 
