@@ -1,24 +1,28 @@
 # Notes
 
 ## Open questions about the spec
-- **When is the buffer full?** A chapter takes its place in the buffer when its checks start, and
-  not when they end. So the buffer never overflows and a finished check never waits for room, but
-  at most `--buffer` + 1 chapters are checked at once, whatever `--jobs` says.
-- **Does "each published once" hold across runs?** It's taken to. The service stores a chapter under
-  its number, so an upload can be repeated, and a published chapter is never replaced.
+- **Does an UNCONFIRMED upload count in `Published N of M`?** Only if an earlier run published its
+  number. The service is asked once, before the uploads, so it may have one more than N. The report
+  then says that it may have published that chapter.
 
 ## Rules that must always hold
 1. Readers get the chapters in reading order, with no gaps.
-2. No chapter is published twice, even if a reply is lost or I run the command again.
+2. No chapter is published twice, even if a reply is lost or I run the command again. A published
+   chapter is never replaced.
 3. Only text that passed every check is published.
 4. No more chapters wait than the buffer holds, and a full buffer never holds up the chapter that's
    due next.
 5. When a chapter fails, nothing after it is published and those checkers are stopped, while the
    chapters before it still finish.
 6. The report is true. Its cutoff is the earliest chapter that failed, and it never calls a chapter
-   unpublished if the service may have it.
+   unpublished if the service may have it, from this run or an earlier one.
+7. The report never counts fewer chapters than the service had when the run began, among those
+   listed, unless it says "at least".
+8. The report never counts a chapter that the service doesn't have.
 
 ## Other rules
+- A chapter takes its place in the buffer when its checks start. So at most `--buffer` + 1 chapters
+  are checked at once, whatever `--jobs` says.
 - A chapter fails in its turn if it's missing, unreadable or not a regular file, or if a checker
   can't be started. An empty chapter is left to the checkers.
 - A file that's listed twice, even by another name, is a mistake in the command line.
@@ -38,3 +42,6 @@
   pass by itself isn't retried.
 - A failed upload is UNCONFIRMED if any attempt was sent and got no refusal, which is a 4xx other
   than 408 or 499.
+- The service is asked what it has while the first checks run. No upload starts, and no report is
+  printed, until it has answered or the asking has ended. An interrupt ends the asking at once.
+- What another run publishes after that answer is only counted if this run gets a receipt for it.
