@@ -31,9 +31,9 @@ a chapter's number is its place in the list. The report goes to standard output,
 standard error.
 
 The count covers the listed chapters whose number the service has, from this run or an earlier one.
-If the service already had a chapter's number, and this run got no receipt for it, its line ends with
-`(an earlier run published this number)`. If the service doesn't say what it has, the delivery goes
-on. Unless every chapter then gets a receipt, the report counts those that did:
+If the service already had a chapter's number, and this run got no receipt for it, its line ends
+with `(an earlier run published this number)`. If the service doesn't say what it has, the delivery
+goes on. Unless every chapter then gets a receipt, the report counts those that did:
 
 ```text
 Published at least 1 of 3 chapters.

@@ -606,7 +606,13 @@ test "whatever fails, the report is true, and another run publishes the rest" {
     wait(1m)  // The service may still act on a call that was given up on.
     if run.stdout == "" {
       // A fault hit the report itself, killed the program, or stopped it before it had begun.
-      expect run.exit_code is 4 | 137 or (run.exit_code == 143 and Peers.uploads == 0)
+      was_lost = run.stderr.contains("the report was lost")
+      expect match run.exit_code {
+        4 => was_lost
+        137 => true
+        143 => was_lost or Peers.uploads == 0
+        else => false
+      }
     } else {
       expect_true_report(run.stdout, had)
     }
