@@ -15,6 +15,12 @@ pub type Checker { command_line: Text, program: Text, arguments: List<Text> }
 
 // Splits a command line into words as a shell would, but expands nothing.
 pub fn Checker.parse(command_line: Str) -> Checker? {
+  claim match result {
+    some(checker) => checker.command_line == command_line
+      and shlex.split(command_line) == [checker.program] + checker.arguments
+    none => not (shlex.split(command_line) is some([program, ..]) and program != "")
+  }
+
   words = try shlex.split(command_line)
   program = try words.first()
   if program.is_empty() { return none }
@@ -32,6 +38,29 @@ pub fn Checks.run(self, file: Path) -> List<u8> {
     Checker.run.calls.size == @checkers.size and Checker.run never failed
   }
 
+  claim if succeeds {
+    every checker in @checkers { Checker.run(checker, file) returned _ }
+  }
+
+  // They run in the order given, on this file, and none runs after one has failed.
+  claim before Checker.run(checker, checked, timeout) {
+    checker == @checkers.get(Checker.run.calls.size) and checked == file and timeout == @timeout
+  }
+
+  claim before Checker.run(_, _, _) { Checker.run never failed }
+
+  // The text is what this file held before the first checker, and still held after the last.
+  claim before Snapshot.of(source) { source == file }
+  claim before Checker.run(_, _, _) { Snapshot.of returned _ }
+  claim if succeeds {
+    after Checker.run(_, _, _) returned _ { Snapshot.of returned _ }
+  }
+
+  claim if succeeds { last Snapshot.of returned seen and seen.text == result }
+
+  // A chapter fails just if a checker does, or if its file can't be read or is seen to change.
+  claim fails == (Checker.run failed _ or Snapshot.of failed _ or is_seen_to_change())
+
   // Checkers get the file itself, since they may look for settings and pictures beside it. So an
   // edit while they run would let unchecked text through, if it weren't noticed.
   before = Snapshot.of(file)
@@ -46,7 +75,17 @@ pub fn Checks.run(self, file: Path) -> List<u8> {
 // The stat shows an edit that was undone, and the text shows one that kept the size and the time.
 type Snapshot { stat: io.Stat, text: List<u8> }
 
+spec fn is_seen_to_change() -> Bool {
+  any Snapshot.of(_) returned one {
+    any Snapshot.of(_) returned other { one != other }
+  }
+}
+
 fn Snapshot.of(file: Path) -> Snapshot {
+  claim if succeeds {
+    io.stat(file) returned some(result.stat) and io.read(file) returned result.text
+  }
+
   {
     stat = io.stat(file) else fail io.error(file, :missing)
     if stat.kind is not :file {
@@ -60,11 +99,18 @@ fn Snapshot.of(file: Path) -> Snapshot {
 }
 
 fn Checker.run(self, file: Path, timeout: Duration) {
-  claim if succeeds {
-    last exec.run_streaming returned run and run.status is :exited(0)
+  // It's run once, and the chapter passes just if it exits with 0.
+  claim exec.run_streaming.calls.size == 1
+  claim succeeds == (last exec.run_streaming returned run and run.status is :exited(0))
+
+  // What's run is this checker, with the file as its last argument, and under the time limit.
+  claim before exec.run_streaming(command, _, limit, _, _, _) {
+    limit == timeout and any exec.path_argument(path) returned name {
+      path == file and identical(command, @command(name))
+    }
   }
 
-  command = exec.any_program(@program, @arguments + [exec.path_argument(file)])
+  command = @command(exec.path_argument(file))
 
   // A checker may be a script, so whatever it starts is stopped along with it.
   options = exec.Start { error: :same_as_output, group: :tree(grace) }
@@ -96,6 +142,15 @@ fn Checker.run(self, file: Path, timeout: Duration) {
   }
 
   fail Failure { reason: "the check `{@command_line}` {problem}", details: output.text() }
+}
+
+fn Checker.command(self, file_name: Text) -> exec.Command {
+  // One that can't be passed to the system, as when it has a NUL, has no words and never starts.
+  claim exec.argv_of(result)
+      == [@program.bytes] + @arguments.map(word => word.bytes) + [file_name.bytes]
+    or exec.argv_of(result).is_empty()
+
+  exec.any_program(@program, @arguments + [file_name])
 }
 
 type Output { kept: List<u8> = [], is_cut: Bool = false }

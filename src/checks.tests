@@ -84,6 +84,17 @@ test "a chapter that's edited during its checks fails" {
   ) fails Failure { reason: "it changed while it was being checked", .. }
 }
 
+test "a chapter fails even if the edit was undone, since a checker may have read it" {
+  register(Script { steps: [:sleep(5s)] })
+  expect tasks.all(
+    () => run_checks(),
+    () => for text in ["Once upon a tiem", "Once upon a time"] {
+      _ = tasks.sleep(1s)
+      io.open_to_write("book/one.md").write_at(0, text) catch _ { panic("the fake disk has room") }
+    },
+  ) fails Failure { reason: "it changed while it was being checked", .. }
+}
+
 test "a chapter has to be a file" {
   expect run_checks("book/two.md") fails Failure {
     reason: "it can't be read: no such file or folder",
