@@ -28,9 +28,18 @@ type Attempt = stored(is_new: Bool) | failed(Failure, retry_after: Duration?)
 // Asks how many chapters of the book the service has, within the limits of one upload. Returns none
 // if the service can't or won't tell, and at once if the task is canceled.
 pub fn Service.count_chapters(self) -> Size? {
-  // It never guesses: a count is the one in the service's last answer.
-  claim if result is not none {
-    last web.Client.send returned got and chapter_count(got) == result
+  // It never guesses, and never ignores a count: the result is what the service's last answer said.
+  claim last web.Client.send returned got and chapter_count(got) == result
+  claim before web.Client.send(_, _, _) {
+    every web.Client.send(_, _, _) returned got { chapter_count(got) is none }
+  }
+
+  // It only asks, and about this book.
+  claim before web.Client.send(api, path, call) {
+    identical(api, @api)
+      and is_address(path, "/books/{@book.percent_encode()}")
+      and call.method == "GET"
+      and call.timeout == @timeout
   }
 
   claim web.Client.send.calls.size <= max(@max_attempts, 1)
@@ -60,7 +69,13 @@ pub fn Service.count_chapters(self) -> Size? {
 
 // A 404 isn't a count of 0, since it's also what a service that lacks this call would answer.
 fn chapter_count(sent: web.SendResult) -> Size? {
-  claim if result is not none { sent.status() == 200 }
+  claim every count: Size {
+    (result == count)
+      == (sent is :response(response)
+        and response.status == 200
+        and is_utf8(response.body)
+        and json.means(response.body, Book { chapters: count }))
+  }
 
   :response(response) = sent else return none
   if response.status != 200 { return none }
@@ -72,13 +87,33 @@ fn chapter_count(sent: web.SendResult) -> Size? {
 // Publishes `text` as the chapter with this number, and returns false if the service had it
 // already. Repeating an upload is harmless, since the service stores each number only once.
 pub fn Service.publish(self, number: Int, text: [u8]) -> Bool {
-  claim if succeeds { last Service.attempt returned :stored(_) }
+  claim succeeds == (last Service.attempt returned :stored(_))
 
-  // A chapter is only called unpublished if no attempt at all may have stored it.
-  claim if fails Failure(failure) and not failure.may_be_published {
-    every Service.attempt(_, _, _) returned attempt {
-      attempt is :failed(why, _) and not why.may_be_published
-    }
+  // Each attempt is for this number and this text, and none follows a receipt.
+  claim before Service.attempt(service, sent_number, sent_text) {
+    identical(service, self) and sent_number == number and sent_text == text
+  }
+
+  claim before Service.attempt(_, _, _) { Service.attempt never returned :stored(_) }
+
+  // It only tries again if that may help, and no more often than it's allowed to.
+  claim before Service.attempt(_, _, _) { Service.attempt never returned :failed(_, none) }
+  claim Service.attempt.calls.size <= max(@max_attempts, 1)
+
+  // After a temporary failure, it only gives up if the backoff says to.
+  claim if fails {
+    last Service.attempt returned :failed(_, none) or last backoff.Backoff.wait returned false
+  }
+
+  // It only says that the service had the chapter already if the service said so.
+  claim if succeeds and not result { last Service.attempt returned :stored(false) }
+
+  // A chapter is called unpublished just if no attempt at all may have stored it.
+  claim if fails Failure(failure) {
+    (not failure.may_be_published)
+      == every Service.attempt(_, _, _) returned attempt {
+        attempt is :failed(why, _) and not why.may_be_published
+      }
   }
 
   var delays = backoff.Backoff.new(@max_attempts, first_retry_delay, max_retry_delay)
@@ -105,9 +140,25 @@ pub fn Service.publish(self, number: Int, text: [u8]) -> Bool {
 }
 
 fn Service.attempt(self, number: Int, text: [u8]) -> Attempt {
-  // The result is the judgment of what the one request got.
+  // The one request puts this text at this number of this book.
   claim web.Client.send.calls.size == 1
-  claim before judge(answer, _, _) { last web.Client.send returned got and identical(got, answer) }
+  claim before web.Client.send(api, path, call) {
+    identical(api, @api)
+      and is_address(path, "/books/{@book.percent_encode()}/chapters/{number}")
+      and call.method == "PUT"
+      and call.body is :bytes(_, body)
+      and body == text
+      and call.timeout == @timeout
+      and call.max_redirects == 0
+  }
+
+  // The result is the judgment of what that request got, against this text's hash.
+  claim before judge(answer, digest, _) {
+    last web.Client.send returned got
+      and identical(got, answer)
+      and digest == codec.hex_of(sha256.sha256_of(text))
+  }
+
   claim last judge returned judgment and judgment == result
 
   request = web.Request {
@@ -122,13 +173,24 @@ fn Service.attempt(self, number: Int, text: [u8]) -> Attempt {
   judge(sent, codec.hex(sha256.sha256(text)), Clock.now())
 }
 
-fn judge(sent: web.SendResult, digest: Str, now: Moment) -> Attempt {
-  // A chapter only counts as published on a receipt for its exact text.
-  claim if result is :stored(_) { sent is :response(response) and is_receipt(response, digest) }
+// A book's name that can't be part of a path makes an invalid address, to which nothing is sent.
+spec fn is_address(path: Url, expected: [u8]) -> Bool {
+  path.as_str() == expected or not path.is_valid()
+}
 
-  // It only counts as unpublished if the request never left, or the service turned it down.
-  claim if result is :failed(failure, _) and not failure.may_be_published {
-    sent is :not_sent(_) | :invalid(_) or (sent.status() is some(status) and 400 <= status <= 499)
+fn judge(sent: web.SendResult, digest: Str, now: Moment) -> Attempt {
+  // A chapter counts as published just on a receipt for its exact text, and as new on a 201.
+  claim (result is :stored(_)) == (sent is :response(response) and is_receipt(response, digest))
+  claim if result is :stored(is_new) { is_new == (sent.status() == 201) }
+
+  // It counts as unpublished just if the request never left, or the service turned it down.
+  claim if result is :failed(failure, _) {
+    (not failure.may_be_published)
+      == (sent is :not_sent(_) | :invalid(_) or sent.status() is some(400..=407 | 409..=498))
+  }
+
+  claim if result is :failed(_, retry_after) {
+    (retry_after is not none) == is_worth_retrying(sent, now)
   }
 
   may_be_published = not rules_out_storing(sent)
@@ -153,6 +215,20 @@ fn judge(sent: web.SendResult, digest: Str, now: Moment) -> Attempt {
   :failed(Failure { reason: answer, details, may_be_published }, wait)
 }
 
+// The temporary failures in README.md, unless the service asks for a wait of over five minutes.
+spec fn is_worth_retrying(sent: web.SendResult, now: Moment) -> Bool {
+  match sent {
+    :response(response) => match response.status {
+      200..=299 => true
+      408 | 429 | 500..=599 => (response.retry_after(now) else 0s) <= 5m
+      else => false
+    }
+    :not_sent(why) => not why.is_lasting()
+    :invalid(_) => false
+    :too_large(_, _) | :truncated(_, _) | :lost(_) | :timed_out | :canceled(_) => true
+  }
+}
+
 // For a call that didn't get what it was after, returns the least time to wait before another
 // attempt, or none if that wouldn't help.
 fn least_wait(sent: web.SendResult, now: Moment) -> Duration? {
@@ -169,6 +245,11 @@ fn least_wait(sent: web.SendResult, now: Moment) -> Duration? {
 }
 
 fn is_receipt(response: web.Response, digest: Str) -> Bool {
+  claim result
+    == (response.status is 200 | 201
+      and is_utf8(response.body)
+      and json.means(response.body, Receipt { sha256: digest }))
+
   response.status is 200 | 201
     and response.body.utf8() is some(body)
     and json.try_decode<Receipt>(body) is some(receipt)

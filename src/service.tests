@@ -70,6 +70,35 @@ test "only a receipt for the same text confirms an upload" {
   expect Http.sent.size == 3
 }
 
+test "a receipt may say more, but its hash has to be whole and in lower case" {
+  Http.replies = [reply(201, receipt.replace("}", `, "words": 1}`))]
+  expect publish()
+
+  body = each(receipt.replace("ba", "BA"), receipt.replace("15ad", ""), `{"sha256":""}`, "\{}")
+  Http.replies = List.filled(3, reply(201, body))
+  expect publish() fails Failure { may_be_published: true, .. }
+}
+
+test "a redirect or a gateway's 499 isn't retried, and leaves the chapter in doubt" {
+  status: u16 = each(301, 303, 307, 499)
+  Http.replies = [reply(status, "", [("location", "/books/moby%20dick/chapters/8")])]
+  expect publish() fails Failure { may_be_published: true, .. }
+  expect Http.sent.size == 1
+}
+
+test "only the first 1 KiB of an error is kept" {
+  Http.replies = [reply(400, "x".repeat(1025))]
+  expect publish() fails failure and failure.details == "x".repeat(1024)
+}
+
+test "the waits between attempts start at up to 0.5 s, and double up to 30 s" {
+  (attempts, longest) = each((2, 500ms), (3, 1500ms), (7, 31_500ms), (12, 181_500ms))
+  Http.replies = List.filled(attempts, reply(503))
+  began = Clock.monotonic()
+  expect Service { ..press(), max_attempts: attempts }.publish(7, "abc") fails Failure { .. }
+  expect Http.sent.size == attempts and longest / 2 <= Clock.monotonic() - began <= longest
+}
+
 test "Retry-After is obeyed, up to five minutes" {
   began = Clock.monotonic()
   Http.replies = [
