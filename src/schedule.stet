@@ -36,6 +36,11 @@ pub type Schedule {
   // The cutoff has failed. Nothing before it has been given up, and everything after it has.
   claim if @cutoff < @stages.size { @stages[@cutoff] is :failed(_) }
   claim every i, stage in @stages { (stage is :failed(_) | :canceled) == (i >= @cutoff) }
+  // The former cutoffs are just the other chapters that failed.
+  claim every former in @former_cutoffs { @cutoff < former < @stages.size }
+  claim every i, stage in @stages {
+    (stage is :failed(_) and i != @cutoff) == @former_cutoffs.has(i)
+  }
   // Chapters start in reading order, and never further ahead than the buffer has room for.
   claim every i, stage in @stages {
     if i < @cutoff { (stage is :pending) == (i >= @started) }
@@ -47,17 +52,47 @@ pub type Schedule {
       and (@cutoff < old @cutoff
         or (@cutoff == old @cutoff and @former_cutoffs == old @former_cutoffs))
   }
+  // No chapter goes back a stage, so none is checked or uploaded twice, and no result is rewritten.
+  claim every method {
+    @stages.size == (old @stages).size
+      and every i, stage in @stages { may_become((old @stages)[i], stage) }
+  }
+  // A text only comes to wait for its upload by passing.
+  claim every method except [pass] {
+    every i, stage in @stages {
+      if stage is :waiting(_) { (old @stages).get(i) == stage }
+    }
+  }
+
+spec fn may_become(before: Stage, after: Stage) -> Bool {
+  after == before or match before {
+    :pending => true
+    :checking => after is not :pending
+    :waiting(_) => after is :uploading | :published(_) | :failed(_) | :canceled
+    :uploading => after is :published(_) | :failed(_)
+    :published(_) | :failed(_) | :canceled => false
+  }
+}
 
 pub fn Schedule.new(chapter_count: Size, buffer_size: Size) -> Schedule {
   claim result.stages.size == chapter_count and result.buffer_size == buffer_size
   claim every stage in result.stages { stage is :pending }
+  claim result.former_cutoffs.is_empty()
 
   Schedule { stages: List.filled(chapter_count, Stage.pending), buffer_size, cutoff: chapter_count }
 }
 
-pub fn Schedule.snapshot(self) -> Schedule { self }
+pub fn Schedule.snapshot(self) -> Schedule {
+  claim result == self
 
-pub fn Schedule.has_checks_to_start(self) -> Bool { @started < @cutoff }
+  self
+}
+
+pub fn Schedule.has_checks_to_start(self) -> Bool {
+  claim result == any stage in @stages { stage is :pending }
+
+  @started < @cutoff
+}
 
 pub fn Schedule.is_finished(self) -> Bool {
   claim result == every i in 0..@cutoff { @stages[i] is :published(_) }
@@ -65,10 +100,18 @@ pub fn Schedule.is_finished(self) -> Bool {
   @due == @cutoff
 }
 
-pub fn Schedule.is_canceled(self, index: Size) -> Bool { index > @cutoff }
+pub fn Schedule.is_canceled(self, index: Size) -> Bool {
+  // A chapter is given up just if an earlier one has failed.
+  claim if index < @stages.size {
+    result == any i in 0..index { @stages[i] is :failed(_) }
+  }
+
+  index > @cutoff
+}
 
 pub fn Schedule.cutoff_failure(self) -> Failure? {
   claim (result is none) == (@cutoff == @stages.size)
+  claim if result is some(failure) { @stages[@cutoff] == :failed(failure) }
 
   if @stages.get(@cutoff) is some(:failed(failure)) { failure } else { none }
 }
