@@ -32,7 +32,44 @@ const progressed = tasks.Notify.new()
 // Returns once every checker has exited. Canceling the task stops the checkers and starts nothing
 // more, but waits for the reply to an upload that's been sent.
 pub fn Pipeline.run(self) -> Outcome {
+  claim Schedule.new(@files.size, @buffer_size) called
   claim before Service.publish(_, _, _) { Service.count_chapters returned _ }
+
+  // These three rules follow a text from its file to the service. The schedule's claims cover the
+  // part in between, where it waits under its chapter's index.
+  claim before Checks.run(checks, file) {
+    checks == @checks
+      and any Schedule.start_check(_) returned some(index) { @has_file(index, file) }
+  }
+
+  claim before Schedule.pass(_, index, text) {
+    any Checks.run(_, file) returned checked { @has_file(index, file) and checked == text }
+  }
+
+  claim before Service.publish(service, number, text) {
+    identical(service, @service)
+      and any Schedule.start_upload(_) returned some(upload) {
+        number == upload.index + 1 and text == upload.text
+      }
+  }
+
+  // A chapter is only blamed for a failure of its own checks or upload.
+  claim before Schedule.cut_off(_, index, failure) {
+    (any Checks.run(_, file) failed why { @has_file(index, file) and why == failure })
+      or (any Service.publish(_, number, _) failed why { number == index + 1 and why == failure })
+  }
+
+  // As many tasks check chapters as `jobs` allows, and just one uploads them.
+  claim if succeeds {
+    Pipeline.check_chapters.calls.size == max(min(@jobs, @files.size), 0)
+  }
+
+  claim never uses Checks.run except [Pipeline.check_chapters]
+  claim never uses Progress.start_check except [Pipeline.check_chapters]
+  claim Pipeline.upload_chapters.calls.size == 1
+  claim never uses Service.publish except [Pipeline.upload_chapters]
+  claim never uses Progress.start_upload except [Pipeline.upload_chapters]
+  claim never uses Progress.confirm_upload except [Pipeline.upload_chapters]
 
   with Progress = Schedule.new(@files.size, @buffer_size) {
     (earlier_count, _) = tasks.all(
@@ -48,36 +85,107 @@ pub fn Pipeline.run(self) -> Outcome {
   }
 }
 
+spec fn Pipeline.has_file(self, index: Int, file: Path) -> Bool {
+  0 <= index < @files.size and file == @files[index].path()
+}
+
+// Claims can't ask about std's calls on tasks, so they ask about these.
+fn may_go_on() -> Bool { tasks.may_wait() }
+fn is_interrupted() -> Bool { tasks.is_canceled() }
+
 fn Pipeline.check_chapters(self) {
-  while tasks.may_wait() and Progress.has_checks_to_start() {
+  // It checks each chapter that it takes, once, before it takes another.
+  claim before Pipeline.check(_, index) {
+    last Progress.start_check returned some(index)
+      and Pipeline.check.calls.size + 1 == checks_taken()
+  }
+
+  claim before Progress.start_check() { Pipeline.check.calls.size == checks_taken() }
+  claim if succeeds { Pipeline.check.calls.size == checks_taken() }
+
+  // Only an interrupt makes it leave a chapter unchecked, and it takes none after that.
+  claim may_go_on returned false or Progress.has_checks_to_start returned false
+  claim before Progress.start_check() { last may_go_on returned true }
+
+  while may_go_on() and Progress.has_checks_to_start() {
     if Progress.start_check() is some(index) { @check(index) } else { _ = progressed.wait() }
   }
 }
 
+spec fn checks_taken() -> Int {
+  Progress.start_check.calls.count(call => call.result is some(some(_)))
+}
+
 fn Pipeline.check(self, index: Size) {
+  // The result of this chapter's checks is recorded once, unless an interrupt may have caused it.
+  claim Checks.run.calls.size == 1
+  claim before Checks.run(_, file) { @has_file(index, file) }
+  claim before Progress.pass(passed, _) { passed == index }
+  claim before Progress.cut_off(failed, _) { failed == index }
+  claim Progress.pass.calls.size == if Checks.run returned _ { 1 } else { 0 }
+  claim Progress.cut_off.calls.size
+    == if Checks.run failed _ and not is_interrupted returned true { 1 } else { 0 }
+
+  // It's this chapter's cancellation that stops the checker.
+  claim before wait_until_canceled(watched) { watched == index }
+
   {
-    text = tasks.cancel_when(
-      () => @checks.run(@files[index].path()),
-      () => {
-        _ = progressed.wait_until(forever, () => Progress.is_canceled(index))
-      },
-    )
+    text =
+      tasks.cancel_when(() => @checks.run(@files[index].path()), () => wait_until_canceled(index))
     Progress.pass(index, text)
   } catch failure {
     // An interrupt also fails the checks, but that's no fault of the chapter's.
-    if not tasks.is_canceled() { Progress.cut_off(index, failure) }
+    if not is_interrupted() { Progress.cut_off(index, failure) }
   }
 
   progressed.wake_all()
 }
 
+fn wait_until_canceled(index: Size) {
+  claim before Progress.is_canceled(watched) { watched == index }
+
+  _ = progressed.wait_until(forever, () => Progress.is_canceled(index))
+}
+
 fn Pipeline.upload_chapters(self) {
-  while tasks.may_wait() and not Progress.is_finished() {
+  // It uploads each chapter that it takes, once, before it takes another.
+  claim before Pipeline.upload(_, upload) {
+    last Progress.start_upload returned some(upload)
+      and Pipeline.upload.calls.size + 1 == uploads_taken()
+  }
+
+  claim before Progress.start_upload() { Pipeline.upload.calls.size == uploads_taken() }
+  claim if succeeds { Pipeline.upload.calls.size == uploads_taken() }
+  claim never uses Service.publish except [Pipeline.upload]
+  claim never uses Progress.confirm_upload except [Pipeline.upload]
+
+  // Only an interrupt makes it stop short of the cutoff, and it takes no chapter after that.
+  claim may_go_on returned false or Progress.is_finished returned true
+  claim before Progress.start_upload() { last may_go_on returned true }
+
+  while may_go_on() and not Progress.is_finished() {
     if Progress.start_upload() is some(upload) { @upload(upload) } else { _ = progressed.wait() }
   }
 }
 
+spec fn uploads_taken() -> Int {
+  Progress.start_upload.calls.count(call => call.result is some(some(_)))
+}
+
 fn Pipeline.upload(self, upload: Upload) {
+  // The chapter is sent under its own number, and then it's either confirmed or the cutoff.
+  claim Service.publish.calls.size == 1
+  claim before Service.publish(_, number, text) {
+    number == upload.index + 1 and text == upload.text
+  }
+
+  claim before Progress.confirm_upload(is_new) { Service.publish returned is_new }
+  claim before Progress.cut_off(index, failure) {
+    index == upload.index and Service.publish failed failure
+  }
+
+  claim Progress.confirm_upload.calls.size + Progress.cut_off.calls.size == 1
+
   number = upload.index + 1
   {
     Progress.confirm_upload(@service.publish(number, upload.text))
