@@ -1,5 +1,6 @@
 import cli
 import client
+import exec
 import io
 import sockets
 import tasks
@@ -48,6 +49,24 @@ table Exit      | code: u8 {
 data BadUsage { message: LogLine }
 
 fn configure(options: Options) -> Pipeline {
+  // Each chapter, checker and limit on the command line is the one that's used.
+  claim if succeeds {
+    result.files == options.chapters
+      and result.checks.checkers.size == options.checks.size
+      and every i, line in options.checks { Checker.parse(line) == result.checks.checkers[i] }
+  }
+
+  claim if succeeds {
+    result.service.book == options.book
+      and result.jobs == options.jobs
+      and result.buffer_size == options.buffer
+      and result.checks.timeout == options.check_timeout
+      and result.service.timeout == options.upload_timeout
+      and result.service.max_attempts == options.attempts
+  }
+
+  claim if succeeds { refuse_repeats(options.chapters) returned _ }
+
   refuse_repeats(options.chapters)
   checkers = options.checks.map(line => {
     Checker.parse(line)
@@ -89,6 +108,9 @@ fn refuse_repeats(files: [cli.File]) {
 
 fn exit_for(schedule: Schedule) -> Exit {
   claim (result is :all_published) == every stage in schedule.stages { stage is :published(_) }
+  claim (result is :unconfirmed)
+    == (schedule.stages.get(schedule.cutoff) is some(:failed(failure)) and failure.may_be_published)
+  claim result is :all_published | :unconfirmed | :cut_off
 
   if schedule.due == schedule.stages.size { return :all_published }
   if schedule.cutoff_failure() is some(failure) and failure.may_be_published {
@@ -99,6 +121,15 @@ fn exit_for(schedule: Schedule) -> Exit {
 }
 
 fn deliver(pipeline: Pipeline) -> u8 {
+  // There's one delivery, and one report, which is of that delivery.
+  claim Pipeline.run.calls.size == 1 and print_report.calls.size == 1
+  claim before print_report(files, outcome, _) {
+    files == pipeline.files and Pipeline.run(pipeline) returned outcome
+  }
+
+  claim print_report returned result
+  claim never uses Stdout except [print_report]
+
   // After a signal there's time for the upload that's under way, and for the checkers to exit.
   grace = pipeline.service.timeout + checks.grace + 15s
   (code, received) = sockets.until_signal([:int, :term, :hup], grace, () => {
@@ -116,6 +147,15 @@ fn deliver(pipeline: Pipeline) -> u8 {
 
 // Returns the exit code.
 fn print_report(files: [cli.File], outcome: Outcome, was_interrupted: Bool) -> u8 {
+  // What's printed is the report of this outcome, and the exit code agrees with it.
+  claim io.write_stdout.calls.size == 1
+  claim never uses Stdout except [io.write_stdout]
+  claim before io.write_stdout(bytes) {
+    bytes == report.text(files.map(file => Text(file.text())), outcome, was_interrupted).bytes
+  }
+
+  claim result == if io.write_stdout failed _ { 4 } else { exit_for(outcome.schedule).code }
+
   text = report.text(files.map(file => Text(file.text())), outcome, was_interrupted)
   tasks.uncanceled(forever, () => io.write_stdout(text)) catch e {
     return io.report(Exit.report_lost.code, "deliver: the report was lost: {e}")
@@ -124,7 +164,25 @@ fn print_report(files: [cli.File], outcome: Outcome, was_interrupted: Bool) -> u
   exit_for(outcome.schedule).code
 }
 
+// The functions whose claims describe them are the only ways to reach the service or a checker.
+claim never uses network except [web.Client.send, exec.run_streaming]
+claim never uses web.Client.send except [Service.count_chapters, Service.attempt]
+claim never uses Service.attempt except [Service.publish]
+claim never uses Service.publish except [Pipeline.run]
+claim never uses Pipeline.run except [deliver]
+claim never uses programs except [exec.run_streaming]
+claim never uses exec.run_streaming except [Checker.run]
+claim never uses Checker.run except [Checks.run]
+
 fn main() -> u8 {
+  claim deliver.calls.size <= 1
+  claim before configure(options) { cli.read<Options> returned options }
+  claim before deliver(pipeline) {
+    any configure(_) returned configured { identical(configured, pipeline) }
+  }
+
+  claim if result == 0 { deliver returned 0 or cli.report returned 0 }
+
   options = cli.read<Options>("deliver") catch e { return cli.report(e) }
   pipeline = configure(options) catch e {
     return io.report(Exit.bad_usage.code, "deliver: {e.message}")

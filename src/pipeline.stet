@@ -33,7 +33,17 @@ const progressed = tasks.Notify.new()
 // more, but waits for the reply to an upload that's been sent.
 pub fn Pipeline.run(self) -> Outcome {
   claim Schedule.new(@files.size, @buffer_size) called
+
+  // The outcome has what the service said before any upload.
+  claim Service.count_chapters.calls.size == 1
+  claim Service.count_chapters(@service) returned result.earlier_count
   claim before Service.publish(_, _, _) { Service.count_chapters returned _ }
+
+  // It has the schedule as the tasks left it, so no upload is still under way.
+  claim Schedule.snapshot returned result.schedule
+  claim before Schedule.snapshot(_) {
+    Pipeline.upload_chapters returned _ and Pipeline.run_checkers returned _
+  }
 
   // These three rules follow a text from its file to the service. The schedule's claims cover the
   // part in between, where it waits under its chapter's index.
@@ -79,7 +89,7 @@ pub fn Pipeline.run(self) -> Outcome {
         @upload_chapters()
         count
       },
-      () => tasks.each_index(min(@jobs, @files.size), _ => @check_chapters()),
+      () => @run_checkers(),
     )
     Outcome { schedule: Progress.snapshot(), earlier_count }
   }
@@ -92,6 +102,10 @@ spec fn Pipeline.has_file(self, index: Int, file: Path) -> Bool {
 // Claims can't ask about std's calls on tasks, so they ask about these.
 fn may_go_on() -> Bool { tasks.may_wait() }
 fn is_interrupted() -> Bool { tasks.is_canceled() }
+
+fn Pipeline.run_checkers(self) {
+  tasks.each_index(min(@jobs, @files.size), _ => @check_chapters())
+}
 
 fn Pipeline.check_chapters(self) {
   // It checks each chapter that it takes, once, before it takes another.
