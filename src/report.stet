@@ -6,28 +6,94 @@ import ./schedule { Schedule, Stage }
 
 // `names` has the name of each of the schedule's chapters.
 pub fn text(names: [Text], outcome: Outcome, was_interrupted: Bool = false) -> Text {
-  var lines = List<Text>()
-  for index, stage in outcome.schedule.stages {
-    var entry = "{index + 1}. {names[index]}: {describe(stage)}"
-    if stage is not :published(_) and outcome.was_published_earlier(index) {
-      entry.add(" (an earlier run published this number)")
-    }
+  require names.size == outcome.schedule.stages.size
 
-    lines.push(entry)
-    if stage is :failed(failure) {
-      for line in failure.details.trim_end().lines() { lines.push("    {line.replace("\t", " ")}") }
-    }
+  // File names, checkers and the service can't add a line or control the terminal.
+  claim result.bytes == lines(names, outcome, was_interrupted)
+    .flat_map(line => printf.replace_control_chars(line).bytes + ['\n'])
+  claim result.bytes.count(byte => byte == '\n') == lines(names, outcome, was_interrupted).size
+
+  var printed = ""
+  for line in lines(names, outcome, was_interrupted) {
+    printed.add("{printf.replace_control_chars(line)}\n")
   }
 
-  lines.push("")
-  if was_interrupted { lines.push("The run was interrupted.") }
-  lines.append(summary(names, outcome))
+  printed
+}
 
-  // File names, checkers and the service mustn't be able to control the terminal.
-  lines.map(line => "{printf.replace_control_chars(line)}\n").join("")
+fn lines(names: [Text], outcome: Outcome, was_interrupted: Bool) -> List<Text> {
+  require names.size == outcome.schedule.stages.size
+  claim result
+    == chapter_lines(names, outcome)
+      + [""]
+      + (if was_interrupted { ["The run was interrupted."] } else { [] })
+      + count_lines(outcome)
+      + cutoff_lines(names, outcome.schedule)
+
+  var all = chapter_lines(names, outcome)
+  all.push("")
+  if was_interrupted { all.push("The run was interrupted.") }
+  all + count_lines(outcome) + cutoff_lines(names, outcome.schedule)
+}
+
+fn chapter_lines(names: [Text], outcome: Outcome) -> List<Text> {
+  require names.size == outcome.schedule.stages.size
+
+  // Apart from what's indented, each chapter has one line, in reading order.
+  claim headings(result).size == names.size
+  claim every i, name in names { headings(result)[i] == heading(name, i, outcome) }
+
+  var all = List<Text>()
+  for index, stage in outcome.schedule.stages {
+    all.push(heading(names[index], index, outcome))
+    if stage is :failed(failure) { all.append(indented(failure.details)) }
+  }
+
+  all
+}
+
+spec fn headings(all: [Text]) -> [Text] { all.filter(line => not is_indented(line)) }
+spec fn is_indented(line: Text) -> Bool { line.bytes.first() == ' ' }
+
+fn indented(details: Str) -> List<Text> {
+  claim headings(result).is_empty()
+
+  details.trim_end().lines().map(line => "    {line.replace("\t", " ")}")
+}
+
+fn heading(name: Str, index: Size, outcome: Outcome) -> Text {
+  require index < outcome.schedule.stages.size
+  claim not is_indented(result)
+
+  // A chapter with no receipt can't pass for unpublished if the service said that it has its
+  // number.
+  spec own = outcome.schedule.stages[index]
+  spec is_marked = own is not :published(_) and index + 1 <= (outcome.earlier_count else 0)
+  claim result
+    == "{index + 1}. {name}: {describe(own)}"
+      + if is_marked { " (an earlier run published this number)" } else { "" }
+
+  stage = outcome.schedule.stages[index]
+  var line = "{index + 1}. {name}: {describe(stage)}"
+  if stage is not :published(_) and outcome.was_published_earlier(index) {
+    line.add(" (an earlier run published this number)")
+  }
+
+  line
 }
 
 fn describe(stage: Stage) -> Text {
+  // Whatever a failure's reason says, the first word tells the truth.
+  claim (result == "published") == (stage is :published(true))
+  claim (result == "already published") == (stage is :published(false))
+  claim (result == "canceled") == (stage is :canceled)
+  claim result.starts_with("FAILED: ")
+    == (stage is :failed(failure) and not failure.may_be_published)
+  claim result.starts_with("UNCONFIRMED: ")
+    == (stage is :failed(failure) and failure.may_be_published)
+  claim if stage is :failed(failure) { result.ends_with(failure.reason) }
+  claim (result == "unfinished") == (stage is :pending | :checking | :waiting(_) | :uploading)
+
   match stage {
     :published(true) => "published"
     :published(false) => "already published"
@@ -38,29 +104,62 @@ fn describe(stage: Stage) -> Text {
   }
 }
 
-fn summary(names: [Text], outcome: Outcome) -> List<Text> {
-  listed = names.size.with_noun("chapter", "chapters")
-  var lines: List<Text> = match outcome.tally() {
+fn count_lines(outcome: Outcome) -> List<Text> {
+  // The number is the tally's, and the words "at least" are there just if it's a lower bound.
+  spec total = outcome.schedule.stages.size.with_noun("chapter", "chapters")
+  claim result.first() == match outcome.tally() {
+    :exactly(count) => "Published {count} of {total}."
+    :at_least(count) => "Published at least {count} of {total}."
+  }
+
+  claim result.size == if outcome.tally() is :at_least(_) { 2 } else { 1 }
+
+  listed = outcome.schedule.stages.size.with_noun("chapter", "chapters")
+  match outcome.tally() {
     :exactly(count) => ["Published {count} of {listed}."]
     :at_least(count) => [
       "Published at least {count} of {listed}.",
       "The service didn't say what it already has.",
     ]
   }
+}
 
-  schedule = outcome.schedule
-  failure = schedule.cutoff_failure() else return lines
+fn cutoff_lines(names: [Text], schedule: Schedule) -> List<Text> {
+  require names.size == schedule.stages.size
+
+  // A cutoff is named just if a chapter failed, and it's the earliest one that did. It's said to
+  // have moved just if another failed too, and the editor is warned just if the service may have
+  // it.
+  claim match schedule.stages.find_where(stage => stage is :failed(_)) {
+    none => result.is_empty()
+    some(first) => {
+      has_moved = any i, stage in schedule.stages { stage is :failed(_) and i != first }
+      is_in_doubt = schedule.stages[first] is :failed(why) and why.may_be_published
+      result.size == 1 + Int(has_moved) + Int(is_in_doubt)
+        and result[0] == "The cutoff is chapter {first + 1} ({names[first]})."
+        and (not has_moved or result[1].starts_with("The cutoff moved back: "))
+        and (not is_in_doubt
+          or result[result.size - 1].starts_with(
+            "The service may have published chapter {first + 1}."
+          ))
+    }
+  }
+
+  failure = schedule.cutoff_failure() else return []
 
   number = schedule.cutoff + 1
-  lines.push("The cutoff is chapter {number} ({names[schedule.cutoff]}).")
+  var all: List<Text> = ["The cutoff is chapter {number} ({names[schedule.cutoff]})."]
+  prove schedule.stages.find_where(stage => stage is :failed(_)) == schedule.cutoff
   if not schedule.former_cutoffs.is_empty() {
+    prove schedule.former_cutoffs.has(schedule.former_cutoffs[0])
+    prove schedule.stages[schedule.former_cutoffs[0]] is :failed(_)
     former = schedule.former_cutoffs.map(index => "chapter {index + 1}").join(", then ")
-    lines.push("The cutoff moved back: it was {former}, until chapter {number} failed too.")
+    all.push("The cutoff moved back: it was {former}, until chapter {number} failed too.")
   }
 
   if failure.may_be_published {
-    lines.push("The service may have published chapter {number}. It's safe to run this again.")
+    all.push("The service may have published chapter {number}. It's safe to run this again.")
   }
 
-  lines
+  all
 }
