@@ -125,6 +125,7 @@ test "a mistake in the command line stops it before anything is checked" {
         "--book tale 1.md",
         "--book .. --check spell 1.md",
         "{command} ./2.md",
+        "{command} missing.md ./2.md",
         "{command} --check \"spell 'en\"",
         "{command} --jobs 0",
         "{command} --buffer=-1",
@@ -203,6 +204,38 @@ test "no more chapters are checked at once than --jobs allows" {
   })
 }
 
+test "by default 4 chapters are checked at once, for up to a minute, and 8 may get ahead" {
+  with_book(() => {
+    names = List.filled_by(12, index => "{index + 1}.md")
+    for name in names { write_file(name, name) }
+    script_checks([(1000, 0)] + List.filled(11, (10, 0)))
+    process = start_command("--book tale --check spell {names.join(" ")}")
+    wait(5s)
+    expect Exec.calls.size == 4
+    wait(50s)
+    expect Exec.calls.size == 9
+    expect process.wait_for_exit(6s) == 1 and process.stdout().contains("timed out after 60s")
+  })
+}
+
+test "by default an upload is tried 5 times, for 30 s each" {
+  with_book(() => {
+    Exec.register("spell", Script {})
+    set_uploads(:stall)
+    began = Clock.monotonic()
+    expect run_command(command).stdout.contains("the upload failed after 5 attempts: ")
+    expect 150s <= Clock.monotonic() - began < 158s
+  })
+}
+
+test "a check may take as long as its time limit allows" {
+  with_book(() => {
+    script_checks(List.filled(5, (86_000, 0)))
+    process = start_command("{command} --jobs 5 --check-timeout 24h")
+    expect process.wait_for_exit(24h) == 0 and Peers.chapters == texts
+  })
+}
+
 test "a second run carries on from a chapter that was missing" {
   with_book(() => {
     Exec.register("spell", Script {})
@@ -245,7 +278,8 @@ test "an interrupt stops the checkers, and lets the upload that's under way fini
     set_uploads(:slow(20s))
     process = start_command(command)
     wait(10s)
-    (signal, code) = each((unix.SignalKind.int, 130), (unix.SignalKind.term, 143))
+    (signal, code) =
+      each((unix.SignalKind.int, 130), (unix.SignalKind.term, 143), (unix.SignalKind.hup, 129))
     process.signal(signal)
 
     expect process.wait_for_exit(15s) == code and Peers.chapters == ["one"]
@@ -262,6 +296,33 @@ test "an interrupt stops the checkers, and lets the upload that's under way fini
       The cutoff is chapter 4 (4.md).
 
       """
+  })
+}
+
+test "an interrupt waits for a reply for as long as --upload-timeout allows" {
+  with_book(() => {
+    Exec.register("spell", Script {})
+    set_uploads(:slow(9m))
+    process = start_command("{command} --upload-timeout 10m")
+    wait(1s)
+    process.signal(:int)
+
+    expect process.wait_for_exit(10m) == 130 and Peers.chapters == ["one"]
+    expect process.stdout().starts_with("1. 1.md: published\n2. 2.md: unfinished\n")
+  })
+}
+
+test "a second Ctrl-C ends it at once" {
+  with_book(() => {
+    Exec.register("spell", Script {})
+    set_uploads(:stall)
+    process = start_command(command)
+    for _ in 0..2 {
+      wait(1s)
+      process.signal(:int)
+    }
+
+    expect process.wait_for_exit(100ms) == 130 and process.stdout() == ""
   })
 }
 

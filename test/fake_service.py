@@ -2,6 +2,7 @@
 
 Usage: python3 fake_service.py PORT
 """
+import contextlib
 import hashlib
 import http.server
 import json
@@ -12,6 +13,15 @@ TOKEN = "placeholder"
 
 
 class Handler(http.server.BaseHTTPRequestHandler):
+    # Connections are kept, as a real service's are, so a reply can be lost on one that's reused.
+    protocol_version = "HTTP/1.1"
+    disable_nagle_algorithm = True
+
+    def handle(self):
+        self.server.connections += 1
+        with contextlib.suppress(ConnectionError):  # The command may hang up at any time.
+            super().handle()
+
     def do_GET(self):
         route = re.fullmatch(r"/books/([^/]+)", self.path)
         if not self.server.tells:
@@ -33,6 +43,9 @@ class Handler(http.server.BaseHTTPRequestHandler):
 
         chapters, number = self.server.books.setdefault(route[1], []), int(route[2])
         self.server.uploads.append(number)
+        if self.server.refusal is not None and len(chapters) >= self.server.room:
+            return self.reply(403, self.server.refusal)
+
         is_new = number == len(chapters) + 1
         if is_new:
             chapters.append(text)
@@ -40,7 +53,8 @@ class Handler(http.server.BaseHTTPRequestHandler):
             return self.reply(409, "an earlier chapter is missing")
         if chapters[number - 1] != text:
             return self.reply(409, "a different text is published under this number")
-        if is_new and self.server.drops_first_replies:
+        if is_new and number in self.server.loses_replies_to:
+            self.close_connection = True
             return
 
         self.reply(201 if is_new else 200, json.dumps({"sha256": hashlib.sha256(text).hexdigest()}))
@@ -55,12 +69,15 @@ class Handler(http.server.BaseHTTPRequestHandler):
         pass
 
 
-class Service(http.server.HTTPServer):
+class Service(http.server.ThreadingHTTPServer):
     def __init__(self, port):
         super().__init__(("127.0.0.1", port), Handler)
         self.books = {}
         self.uploads = []
-        self.drops_first_replies = False
+        self.connections = 0
+        self.loses_replies_to = []
+        # If there's a refusal, it's the answer to every upload once a book has `room` chapters.
+        self.refusal, self.room = None, 0
         self.tells = True
 
 

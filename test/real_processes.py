@@ -91,10 +91,32 @@ class Delivery(unittest.TestCase):
         self.assertLess(len(report), 20_000)
 
     def test_a_lost_reply_publishes_nothing_twice(self):
-        self.service.drops_first_replies = True
+        self.service.loses_replies_to = [1, 2]
         report = self.finish(self.start(["# one", "# two"]), code=0, published=2)
         self.assertIn("1. 1.md: published\n2. 2.md: published\n", report)
         self.assertEqual(self.service.uploads, [1, 1, 2, 2])
+
+    def test_a_refusal_after_a_lost_reply_on_a_kept_connection_leaves_doubt(self):
+        self.service.loses_replies_to = [2]
+        self.service.refusal, self.service.room = "the book is closed", 2
+        report = self.finish(self.start(["# one", "# two"]), code=3, published=2)
+        self.assertIn("1. 1.md: published\n2. 2.md: UNCONFIRMED: ", report)
+
+    def test_one_attempt_sends_one_request_even_on_a_kept_connection(self):
+        self.service.loses_replies_to = [2]
+        self.finish(self.start(["# one", "# two"], "--attempts", "1"), code=3, published=2)
+        self.assertEqual(self.service.uploads, [1, 2])
+        self.assertEqual(self.service.connections, 2)  # One is for asking what it has.
+
+    def test_a_huge_refusal_is_cut_and_not_retried(self):
+        self.service.refusal = "x" * (17 << 20)
+        report = self.finish(self.start(["# one"]), code=1, published=0)
+        self.assertIn(f"1 attempt: the service answered 403\n    {'x' * 1024}\n", report)
+
+    def test_a_named_pipe_fails_in_its_turn(self):
+        os.mkfifo(self.folder / "pipe.md")
+        report = self.finish(self.start(["true"], "pipe.md"), code=1, published=0)
+        self.assertIn("1. pipe.md: FAILED: it can't be read: it's a pipe, a socket or a device", report)
 
     def test_a_second_run_counts_what_the_first_published(self):
         self.finish(self.start(["# One", "# Two"]), code=0, published=2)
