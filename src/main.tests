@@ -574,6 +574,59 @@ test "just the chapters before the first bad one are published" (
   })
 }
 
+// A plain model of how long the chapters up to the cutoff take, which later ones mustn't add to.
+// Each check starts as soon as a job and a place in the buffer are free, and each upload as soon as
+// its chapter has passed and the one before is published.
+fn seconds_to_end(check_times: [Int], upload_times: [Int], jobs: Int, buffer: Int) -> Int {
+  var job_free_at = List.filled(jobs, 0), done_at = List<Int>()
+  for index, check_time in check_times {
+    job_free_at.sort()
+    has_room_at = if index > buffer { done_at[index - buffer - 1] } else { 0 }
+    checked_at = max(job_free_at[0], has_room_at) + check_time
+    job_free_at[0] = checked_at
+    done_at.push(max(checked_at, done_at.last() else 0) + upload_times[index])
+  }
+
+  done_at.last() else 0
+}
+
+type Stop = bad_check | refused_upload
+
+test "nothing waits that could go ahead, and no later checker outlasts a failure" (
+  durations: [Seconds; 5],
+  upload_duration: Small,
+  stop: (Position, Stop)?,
+  more_jobs: Small,
+  buffer: Small,
+) {
+  with_book(() => {
+    // The times are in steps of 5 s, so that the program's own time can't hide one.
+    check_times = durations.map(steps => 5 * steps)
+    var plans = check_times.map(seconds => (seconds, 0))
+    var upload_times = List.filled(5, 5 * upload_duration), needed = 5
+    if stop is some((bad, kind)) {
+      needed = bad + 1
+
+      // A later chapter either ends at once, well or badly, or has to be stopped.
+      for later in needed..5 { plans[later] = (1000 * check_times[later], later % 2) }
+      match kind {
+        :bad_check => (plans[bad], upload_times[bad]) = ((check_times[bad], 1), 0)
+        :refused_upload => Peers.chapters = texts[..bad] + ["another text"]
+      }
+    }
+
+    script_checks(plans)
+    set_uploads(:slow(5s * upload_duration), optional: true)
+    began = Clock.monotonic()
+    run = run_command("{command} --jobs {1 + more_jobs} --buffer {buffer} --check-timeout 24h")
+
+    expected = 1s * seconds_to_end(check_times[..needed], upload_times, 1 + more_jobs, buffer)
+    expect expected <= Clock.monotonic() - began < expected + 1s
+    expect run.exit_code == if stop is none { 0 } else { 1 }
+    expect stop is none or run.stdout.contains("The cutoff is chapter {needed} ")
+  })
+}
+
 // Holds a report against the service, which had `had` chapters when the run began.
 fn expect_true_report(report: Str, had: Int = 0) {
   lines = report.lines().filter(line => line.contains(".md: "))
