@@ -60,6 +60,7 @@ pub fn Checks.run(self, file: Path) -> List<u8> {
 
   // A chapter fails just if a checker does, or if its file can't be read or is seen to change.
   claim fails == (Checker.run failed _ or Snapshot.of failed _ or is_seen_to_change())
+  claim if fails Failure(failure) { not failure.may_be_published }
 
   // Checkers get the file itself, since they may look for settings and pictures beside it. So an
   // edit while they run would let unchecked text through, if it weren't noticed.
@@ -85,6 +86,9 @@ fn Snapshot.of(file: Path) -> Snapshot {
   claim if succeeds {
     io.stat(file) returned some(result.stat) and io.read(file) returned result.text
   }
+
+  claim fails
+    == (io.read failed _ or not (last io.stat returned some(found) and found.kind is :file))
 
   {
     stat = io.stat(file) else fail io.error(file, :missing)

@@ -32,7 +32,7 @@ const progressed = tasks.Notify.new()
 // Returns once every checker has exited. Canceling the task stops the checkers and starts nothing
 // more, but waits for the reply to an upload that's been sent.
 pub fn Pipeline.run(self) -> Outcome {
-  claim Schedule.new(@files.size, @buffer_size) called
+  claim before Schedule.new(count, buffer) { count == @files.size and buffer == @buffer_size }
 
   // The outcome has what the service said before any upload.
   claim Service.count_chapters.calls.size == 1
@@ -116,6 +116,7 @@ fn Pipeline.check_chapters(self) {
 
   claim before Progress.start_check() { Pipeline.check.calls.size == checks_taken() }
   claim if succeeds { Pipeline.check.calls.size == checks_taken() }
+  claim never uses Checks.run except [Pipeline.check]
 
   // Only an interrupt makes it leave a chapter unchecked, and it takes none after that.
   claim may_go_on returned false or Progress.has_checks_to_start returned false
