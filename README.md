@@ -96,30 +96,75 @@ The other call asks what the service has, before the first upload. It has the sa
 
 ## What's proved, and what's tested
 
+Each part below is proved by itself, and claims on the calls between the parts join them up. No
+single claim spans a whole run, since a proof can't follow a value from one task to another. The
+proofs take Stet's libraries as given, and say what happens to a run that doesn't panic or hang.
+
+Proved of the command (src/main.stet):
+- It delivers at most once, with the chapters, checkers, book and limits from its options. It has no
+  other way to call the service or to run a program than those below.
+- What it writes to standard output after a delivery is the report of that delivery. The delivery
+  only gets the exit code for success if every chapter has a receipt.
+
+Proved of the checks (src/checks.stet):
+- A chapter only passes after each checker has been run once, in order, with the chapter's file as
+  its last argument, and has exited with 0. None runs after one has failed.
+- The text that passes is what the file held both before the first checker and after the last, with
+  the same size, modification time and identity. The checkers read the file for themselves, so an
+  edit that's undone meanwhile, along with its time, wouldn't be noticed.
+- A chapter's checks only fail if a checker does, or if the file can't be read or has changed.
+
 Proved of the schedule (src/schedule.stet), for any order of events:
 - It hands out only the next chapter for upload, with the text that was recorded as passing. The
   chapters that it has receipts for are the start of the book, with no gaps.
+- No chapter goes back a stage, so none is handed out twice, and no result is rewritten.
 - No chapter is in its checks or waiting further ahead than the buffer allows. Only a full buffer
   holds a chapter back, and never the one that's due.
 - The cutoff only moves back, to a chapter that failed, and each move is recorded. Every later
   chapter is given up, and no earlier one is.
 
-Proved of checks and uploads:
-- A chapter only passes after as many checker runs as there are checkers, each exiting with 0.
-- An upload only succeeds on a receipt. A failed one is only taken to have stored nothing if each
-  attempt was never sent, or got a 4xx.
+Proved of the tasks (src/pipeline.stet):
+- They check and upload just the chapters that the schedule hands out, each once. At most `--jobs`
+  tasks check, and one uploads. Each takes one chapter at a time.
+- The text that's recorded as passing is the one that passed the checks on that chapter's file. The
+  text that's uploaded is the one that the schedule handed out, under that chapter's number.
+- Every result is recorded, against its own chapter, except for checks that fail after an interrupt.
+  A chapter is only recorded as published if its upload succeeded.
+- The uploads only stop short of the cutoff at an interrupt.
+- The report gets the schedule as the tasks left it, and the service's answer from before the first
+  upload.
 
-Proved of the count (src/outcome.stet), if the service's answer and receipts are true:
-- It leaves out no listed chapter that the service had when the run began, unless it's "at least".
-- It includes no chapter that the service doesn't have.
-- It's "at least" just when the service didn't say, and some chapter has no receipt.
+Proved of the calls to the service (src/service.stet):
+- Each attempt at an upload is a PUT of the chapter's text, to its number in the book. If that
+  address is invalid, nothing is sent.
+- An upload succeeds just on a 200 or 201 whose JSON has that text's SHA-256. A failed one is taken
+  to have stored nothing just if each attempt was never sent, or got a 4xx other than 408 or 499.
+- An upload isn't tried again after a receipt or a refusal. After a temporary failure it is, until
+  the backoff gives up. Neither an upload nor the asking makes more attempts than `--attempts`.
+- The service's count is taken just from a 200 whose JSON has one, in answer to a GET of the book.
 
-Proved of asking the service: it's over before any upload starts, it makes no more calls than
-`--attempts`, and it only takes a count from a 200.
+Proved of the report (src/report.stet, src/outcome.stet):
+- Each chapter has one line, in order, and no name or output can add another that isn't indented. It
+  says "published" just on a receipt, and UNCONFIRMED just if the failed upload may have been
+  stored. Without a receipt, it's marked just if the service said that it had that number.
+- It names a cutoff just if a chapter failed, and that's the earliest one that did. It says that the
+  cutoff moved just if another failed too.
+- If the service's answer and receipts are true, the count includes no chapter that the service
+  doesn't have. It leaves out no listed chapter that the service had when the run began, unless it's
+  "at least". It's "at least" just when the service didn't say, and some chapter has no receipt.
 
-Only tested: that the tasks follow the schedule and never get stuck, `--jobs`, stopping checkers,
-timeouts, noticing an edit during a check, matching a receipt to its text, retries, interrupts,
-reading the service's count and passing it to the report, how long asking takes, and the report's
-text. The tests run the whole command against a fake service with injected faults, and the built
-program with real processes, on up to 2,000 chapters and one of 50 MB. That a retry or a second run
+Checked on every call, by a panic: that a result is only recorded for a chapter that's under way or
+canceled, and that the report has a name for each chapter.
+
+Only tested:
+- That no task gets stuck or waits needlessly, and that a canceled chapter's checker is stopped.
+  Whole runs are timed against a plain model.
+- That the time limits are kept, the waits between attempts, and when the asking is retried.
+- Noticing an interrupt and winding down, reading the command line, and refusing a file that's
+  listed twice.
+- The reasons and output that the report gives for a failure, its list of former cutoffs, and the
+  numbers of the exit codes.
+
+The tests run the whole command against a fake service with injected faults, and the built program
+with real processes, on up to 2,000 chapters and one of 50 MB. That a retry or a second run
 publishes nothing twice also depends on the service keeping to the API above.
