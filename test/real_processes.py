@@ -31,9 +31,16 @@ class Delivery(unittest.TestCase):
         for name, text in zip(names, chapters):
             (self.folder / name).write_bytes(text if isinstance(text, bytes) else text.encode())
 
+        return self.spawn([os.environ["PROGRAM"], "--book", "tale", "--check", check, *options, *names])
+
+    def start_in_shell(self, script):
+        """Runs a shell script, in which `deliver` is the command with its --book."""
+        return self.spawn(["sh", "-c", f'deliver() {{ "$PROGRAM" --book tale "$@"; }}; {script}'])
+
+    def spawn(self, words):
         url = f"http://127.0.0.1:{self.service.server_port}"
         process = subprocess.Popen(
-            [os.environ["PROGRAM"], "--book", "tale", "--check", check, *options, *names],
+            words,
             cwd=self.folder,
             env={**os.environ, "PUBLISH_URL": url, "PUBLISH_TOKEN": fake_service.TOKEN},
             stdout=subprocess.PIPE,
@@ -117,6 +124,12 @@ class Delivery(unittest.TestCase):
         os.mkfifo(self.folder / "pipe.md")
         report = self.finish(self.start(["true"], "pipe.md"), code=1, published=0)
         self.assertIn("1. pipe.md: FAILED: it can't be read: it's a pipe, a socket or a device", report)
+
+    def test_standard_input_is_not_published_unchecked(self):
+        (self.folder / "spell").write_text('! grep teh "$1"')
+        process = self.start_in_shell("echo teh > 1.md; deliver --check 'sh spell' /dev/stdin < 1.md")
+        report = self.finish(process, code=1, published=0)
+        self.assertIn("1. /dev/stdin: FAILED: it's this command's own input or output\n", report)
 
     def test_a_second_run_counts_what_the_first_published(self):
         self.finish(self.start(["# One", "# Two"]), code=0, published=2)
