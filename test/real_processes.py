@@ -1,5 +1,6 @@
 #!/usr/bin/env python3
 """Runs the built program with real checkers, signals and sockets."""
+import itertools
 import os
 import signal
 import subprocess
@@ -130,6 +131,26 @@ class Delivery(unittest.TestCase):
         process = self.start_in_shell("echo teh > 1.md; deliver --check 'sh spell' /dev/stdin < 1.md")
         report = self.finish(process, code=1, published=0)
         self.assertIn("1. /dev/stdin: FAILED: it's this command's own input or output\n", report)
+
+    def test_by_any_name_a_published_text_is_the_one_that_its_checkers_read(self):
+        # This checker passes whatever it finds, even nothing, as `! grep` does.
+        (self.folder / "look").write_text('test -f "$1" && cat "$1" >> seen; true')
+        names = [("1.md", ""), ("$PWD/1.md", ""), ("/dev/stdin", "< 1.md"), ("/dev/stdout", ">> 1.md")]
+        for folder, number in itertools.product(["/dev/fd", "/proc/self/fd"], [0, 1, 2, 3, 9]):
+            names.append((f"{folder}/{number}", f"{number}<> 1.md"))
+
+        for (name, redirection), links in itertools.product(names, range(3)):
+            with self.subTest(name=name, links=links):
+                self.service.books.clear()
+                process = self.start_in_shell(
+                    f"echo text > 1.md; : > seen; ln -sf {name} link; ln -sf link far; "
+                    f"deliver --check 'sh look' --check 'sh look' {[name, 'link', 'far'][links]} {redirection}"
+                )
+                process.communicate(timeout=50)
+                published = self.service.books.get("tale", [])
+                if published or not redirection:
+                    self.assertEqual(published, [b"text\n"])
+                    self.assertEqual((self.folder / "seen").read_text(), "text\n" * 2)
 
     def test_a_second_run_counts_what_the_first_published(self):
         self.finish(self.start(["# One", "# Two"]), code=0, published=2)
