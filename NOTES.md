@@ -24,7 +24,8 @@
 - A chapter takes its place in the buffer when its checks start. So at most `--buffer` + 1 chapters
   are checked at once, whatever `--jobs` says.
 - A chapter fails in its turn if it's missing, unreadable or not a regular file, or if a checker
-  can't be started. An empty chapter is left to the checkers.
+  can't be started. So does one that's the command's own input or output, by any name. An empty
+  chapter is left to the checkers.
 - A file that's listed twice, even by another name, is a mistake in the command line.
 - A chapter that changes during its checks fails, so a checker mustn't rewrite it. One that's edited
   after it passed is published as it was checked.
@@ -32,7 +33,8 @@
   chapter, including those that are already published.
 - A checker is stopped with SIGTERM, and SIGKILL 2 s later, along with all that it started. One that
   leaves a process running for over 2 s after it exits fails the chapter.
-- A checker gets no input and no terminal, and PUBLISH_TOKEN is empty for it.
+- A checker gets no input, and fails if it reads the terminal. PUBLISH_TOKEN is empty for it. It
+  inherits the command's other descriptors, as it would from a shell.
 - The report shows the first 8 KiB of a failed checker's output, and the first 1 KiB of the
   service's error, with control characters replaced. A passing checker's output is dropped.
 - A failed upload is a failed chapter, so it can move the cutoff. So can an upload whose retries an

@@ -112,7 +112,8 @@ Proved of the checks (src/checks.stet):
 - The text that passes is what the file held both before the first checker and after the last, with
   the same size, modification time and identity. The checkers read the file for themselves, so an
   edit that's undone meanwhile, along with its time, wouldn't be noticed.
-- A chapter's checks only fail if a checker does, or if the file can't be read or has changed.
+- A chapter's checks only fail if a checker does, or if the file can't be read, has changed, or is
+  found to be the command's own input or output.
 
 Proved of the schedule (src/schedule.stet), for any order of events:
 - It hands out only the next chapter for upload, with the text that was recorded as passing. The
@@ -159,6 +160,7 @@ canceled, and that the report has a name for each chapter.
 Only tested:
 - That no task gets stuck or waits needlessly, and that a canceled chapter's checker is stopped.
   Whole runs are timed against a plain model.
+- That a chapter's name leads its checkers to the same file, even if it's a name like /dev/fd/3.
 - That the time limits are kept, the waits between attempts, and when the asking is retried.
 - Noticing an interrupt and winding down, reading the command line, and refusing a file that's
   listed twice.

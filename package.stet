@@ -4,6 +4,8 @@ stet 55 sha384:26ddffcae810c9e652173bd82c143449b901fbec22662ef3d37be99e9c436ea6b
 limits src/main.stet
   may connect to $PUBLISH_URL with PUBLISH_TOKEN
   may read args
+  // These are only compared with the chapters.
+  may read /dev/stdin, /dev/stdout, /dev/stderr
   // The editor names the checkers and their arguments, with --check.
   may run anything
   only src/checks may use programs, exec.any_program

@@ -58,19 +58,37 @@ pub fn Checks.run(self, file: Path) -> List<u8> {
 
   claim if succeeds { last Snapshot.of returned seen and seen.text == result }
 
-  // A chapter fails just if a checker does, or if its file can't be read or is seen to change.
-  claim fails == (Checker.run failed _ or Snapshot.of failed _ or is_seen_to_change())
+  // A chapter fails just if a checker does, or if its file can't be read, is one of our own streams
+  // or is seen to change.
+  claim fails
+    == (Checker.run failed _
+      or Snapshot.of failed _
+      or is_own_stream(file) returned true
+      or is_seen_to_change())
+  claim if succeeds { is_own_stream(file) returned false }
   claim if fails Failure(failure) { not failure.may_be_published }
 
   // Checkers get the file itself, since they may look for settings and pictures beside it. So an
   // edit while they run would let unchecked text through, if it weren't noticed.
   before = Snapshot.of(file)
+  if is_own_stream(file) {
+    fail Failure { reason: "it's this command's own input or output" }
+  }
+
   for checker in @checkers { checker.run(file, @timeout) }
   if Snapshot.of(file) != before {
     fail Failure { reason: "it changed while it was being checked" }
   }
 
   before.text
+}
+
+// A checker has streams of its own, so to it a name such as /dev/stdin would be another file.
+fn is_own_stream(file: Path) -> Bool {
+  streams: [Path] = ["/dev/stdin", "/dev/stdout", "/dev/stderr"]
+
+  // A chapter can't have been read through a stream that can't be looked up.
+  streams.any(stream => io.is_same_file(file, stream) catch _ { false })
 }
 
 // The stat shows an edit that was undone, and the text shows one that kept the size and the time.
@@ -116,8 +134,14 @@ fn Checker.run(self, file: Path, timeout: Duration) {
 
   command = @command(exec.path_argument(file))
 
-  // A checker may be a script, so whatever it starts is stopped along with it.
-  options = exec.Start { error: :same_as_output, group: :tree(grace) }
+  options = exec.Start {
+    error: :same_as_output,
+    // A checker may be a script, so whatever it starts is stopped along with it.
+    group: :tree(grace),
+    // A name such as /dev/fd/3 has to be the same file to it as to us.
+    passes_inherited_fds: true,
+  }
+
   var output = Output {}
   status = {
     result = exec.run_streaming(
