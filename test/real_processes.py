@@ -152,6 +152,14 @@ class Delivery(unittest.TestCase):
                     self.assertEqual(published, [b"text\n"])
                     self.assertEqual((self.folder / "seen").read_text(), "text\n" * 2)
 
+    def test_a_draft_that_is_put_back_with_its_time_is_not_published_unchecked(self):
+        # The editor tries a correction while the checker runs, and then goes back to the draft.
+        (self.folder / "spell").write_text(
+            'cp -p "$1" kept; echo the > "$1"; sleep 0.1; ! grep teh "$1"; code=$?; cp -p kept "$1"; exit $code'
+        )
+        report = self.finish(self.start(["teh"], check="sh spell"), code=1, published=0)
+        self.assertIn("1. 1.md: FAILED: it changed while it was being checked\n", report)
+
     def test_a_second_run_counts_what_the_first_published(self):
         self.finish(self.start(["# One", "# Two"]), code=0, published=2)
         report = self.finish(self.start(["# One!", "# Two", "# Three"]), code=1, published=2)
