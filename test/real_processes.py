@@ -160,6 +160,33 @@ class Delivery(unittest.TestCase):
         report = self.finish(self.start(["teh"], check="sh spell"), code=1, published=0)
         self.assertIn("1. 1.md: FAILED: it changed while it was being checked\n", report)
 
+    def test_a_chapter_fails_just_if_another_text_stood_in_for_it(self):
+        # The chapter's name is `book/link` or `book/text`, and `book/twin` is a hard link to the text.
+        swaps = [
+            ("echo the > {0}", "echo teh > {0}; touch -r kept {0}"),
+            ("cp -p other {0}", "cp -p kept {0}"),
+            ("mv {0} away; cp -p other {0}", "mv away {0}"),
+            ("mv {0} away; ln -s ../other {0}", "mv away {0}"),
+        ]
+        routes = [("text", "text"), ("link", "text"), ("link", "link")]
+        cases = [(name, target, swap, False) for name, target in routes for swap in swaps]
+        cases += [(name, "twin", swap, False) for name in ["text", "link"] for swap in swaps[:2]]
+        # Reading it, or working beside it, is no change.
+        cases += [(name, name, ("cat {0} > book/notes", "rm book/notes"), True) for name in ["text", "link"]]
+
+        for name, target, (change, undo), passes in cases:
+            with self.subTest(name=name, target=target, change=change):
+                self.service.books.clear()
+                # The sleep outlasts a tick of the disk's clock.
+                (self.folder / "meddle").write_text(f"{change}; sleep 0.1; {undo}".format(f"book/{target}"))
+                process = self.start_in_shell(
+                    "rm -rf book; mkdir book; echo teh > kept; echo the > other; touch -r kept other; "
+                    "cp -p kept book/text; ln book/text book/twin; ln -s text book/link; "
+                    f"deliver --check 'sh -e meddle' book/{name}"
+                )
+                report = self.finish(process, code=0 if passes else 1, published=int(passes))
+                self.assertEqual("it changed while it was being checked" in report, not passes)
+
     def test_a_second_run_counts_what_the_first_published(self):
         self.finish(self.start(["# One", "# Two"]), code=0, published=2)
         report = self.finish(self.start(["# One!", "# Two", "# Three"]), code=1, published=2)
