@@ -27,8 +27,9 @@
   can't be started. So does one that's the command's own input or output, by any name. An empty
   chapter is left to the checkers.
 - A file that's listed twice, even by another name, is a mistake in the command line.
-- A chapter that changes during its checks fails, so a checker mustn't rewrite it. One that's edited
-  after it passed is published as it was checked.
+- A chapter that changes during its checks fails, even if the change is undone, or is only to its
+  permissions, attributes or hard links. So a checker mustn't change it. One that's edited after it
+  passed is published as it was checked.
 - A chapter's checks end at the first one that fails, and are never retried. Each run checks every
   chapter, including those that are already published.
 - A checker is stopped with SIGTERM, and SIGKILL 2 s later, along with all that it started. One that

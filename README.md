@@ -110,8 +110,9 @@ Proved of the checks (src/checks.stet):
 - A chapter only passes after each checker has been run once, in order, with the chapter's file as
   its last argument, and has exited with 0. None runs after one has failed.
 - The text that passes is what the file held both before the first checker and after the last, with
-  the same size, modification time and identity. The checkers read the file for themselves, so an
-  edit that's undone meanwhile, along with its time, wouldn't be noticed.
+  the same size, identity, modification time and change time (ctime). The checkers open the file for
+  themselves, so they can still read another text if a folder or a link on the way to it is swapped
+  and then swapped back.
 - A chapter's checks only fail if a checker does, or if the file can't be read, has changed, or is
   found to be the command's own input or output.
 
@@ -160,7 +161,8 @@ canceled, and that the report has a name for each chapter.
 Only tested:
 - That no task gets stuck or waits needlessly, and that a canceled chapter's checker is stopped.
   Whole runs are timed against a plain model.
-- That a chapter's name leads its checkers to the same file, even if it's a name like /dev/fd/3.
+- That a chapter's name leads its checkers to the same file, even if it's a name like /dev/fd/3, and
+  that an undone edit to the file or to its own link shows in those times.
 - That the time limits are kept, the waits between attempts, and when the asking is retried.
 - Noticing an interrupt and winding down, reading the command line, and refusing a file that's
   listed twice.

@@ -1,5 +1,6 @@
 // Runs the editor's checking programs on a chapter.
 import exec
+import file_details
 import io
 import shlex
 import system
@@ -91,8 +92,15 @@ fn is_own_stream(file: Path) -> Bool {
   streams.any(stream => io.is_same_file(file, stream) catch _ { false })
 }
 
-// The stat shows an edit that was undone, and the text shows one that kept the size and the time.
-type Snapshot { stat: io.Stat, text: List<u8> }
+// The times show an edit that was undone, and the text shows one that moved none of them.
+type Snapshot {
+  stat: io.Stat,
+  // When the file last changed in any way, and when its name did, if that's a link. Unlike the
+  // modification time, these can't be put back.
+  file_changed: system.FileTime,
+  link_changed: system.FileTime,
+  text: List<u8>,
+}
 
 spec fn is_seen_to_change() -> Bool {
   any Snapshot.of(_) returned one {
@@ -105,8 +113,15 @@ fn Snapshot.of(file: Path) -> Snapshot {
     io.stat(file) returned some(result.stat) and io.read(file) returned result.text
   }
 
+  claim if succeeds {
+    change_time(file, true) returned result.file_changed
+      and change_time(file, false) returned result.link_changed
+  }
+
   claim fails
-    == (io.read failed _ or not (last io.stat returned some(found) and found.kind is :file))
+    == (io.read failed _
+      or change_time failed _
+      or not (last io.stat returned some(found) and found.kind is :file))
 
   {
     stat = io.stat(file) else fail io.error(file, :missing)
@@ -114,10 +129,26 @@ fn Snapshot.of(file: Path) -> Snapshot {
       fail io.error(file, if stat.kind is :folder { :is_folder } else { :not_file })
     }
 
-    Snapshot { stat, text: io.read(file) }
+    Snapshot {
+      stat,
+      file_changed: change_time(file, follow_link: true),
+      link_changed: change_time(file, follow_link: false),
+      text: io.read(file),
+    }
   } catch e {
     fail Failure { reason: "it can't be read: {e.reason}" }
   }
+}
+
+fn change_time(file: Path, follow_link: Bool) -> system.FileTime {
+  claim if succeeds {
+    last file_details.metadata(file, follow_link) returned some(found) and found.changed == result
+  }
+
+  claim succeeds == file_details.metadata returned some(_)
+
+  metadata = file_details.metadata(file, follow_link) else fail io.error(file, :missing)
+  metadata.changed
 }
 
 fn Checker.run(self, file: Path, timeout: Duration) {
