@@ -2,10 +2,12 @@
 """Runs the built program with real checkers, signals and sockets."""
 import itertools
 import os
+import select
 import signal
 import subprocess
 import sys
 import tempfile
+import termios
 import threading
 import time
 import unittest
@@ -27,25 +29,26 @@ class Delivery(unittest.TestCase):
         threading.Thread(target=self.service.serve_forever, daemon=True).start()
         self.addCleanup(self.service.shutdown)
 
-    def start(self, chapters, *options, check="sh"):
+    def start(self, chapters, *options, check="sh", stderr=subprocess.PIPE):
         names = [f"{index + 1}.md" for index in range(len(chapters))]
         for name, text in zip(names, chapters):
             (self.folder / name).write_bytes(text if isinstance(text, bytes) else text.encode())
 
-        return self.spawn([os.environ["PROGRAM"], "--book", "tale", "--check", check, *options, *names])
+        words = [os.environ["PROGRAM"], "--book", "tale", "--check", check, *options, *names]
+        return self.spawn(words, stderr)
 
     def start_in_shell(self, script):
         """Runs a shell script, in which `deliver` is the command with its --book."""
         return self.spawn(["sh", "-c", f'deliver() {{ "$PROGRAM" --book tale "$@"; }}; {script}'])
 
-    def spawn(self, words):
+    def spawn(self, words, stderr=subprocess.PIPE):
         url = f"http://127.0.0.1:{self.service.server_port}"
         process = subprocess.Popen(
             words,
             cwd=self.folder,
             env={**os.environ, "PUBLISH_URL": url, "PUBLISH_TOKEN": fake_service.TOKEN},
             stdout=subprocess.PIPE,
-            stderr=subprocess.PIPE,
+            stderr=stderr,
             text=True,
         )
         self.addCleanup(process.kill)
@@ -53,9 +56,17 @@ class Delivery(unittest.TestCase):
 
     def finish(self, process, code, published):
         report, log = process.communicate(timeout=50)
-        self.assertEqual(process.returncode, code, report[-2000:] + log[-2000:])
+        self.assertEqual(process.returncode, code, report[-2000:] + (log or "")[-2000:])
         self.assertEqual(len(self.service.books.get("tale", [])), published)
         return report
+
+    def paused_terminal(self):
+        """Returns the two ends of a terminal whose user has pressed Ctrl-S."""
+        screen, terminal = os.openpty()
+        self.addCleanup(os.close, screen)
+        self.addCleanup(os.close, terminal)
+        termios.tcflow(terminal, termios.TCOOFF)
+        return screen, terminal
 
     def assert_checker_is_gone(self):
         with self.assertRaises(ProcessLookupError):
@@ -186,6 +197,19 @@ class Delivery(unittest.TestCase):
                 )
                 report = self.finish(process, code=0 if passes else 1, published=int(passes))
                 self.assertEqual("it changed while it was being checked" in report, not passes)
+
+    def test_a_paused_terminal_fails_no_chapter(self):
+        screen, terminal = self.paused_terminal()
+        process = self.start(["true", "sleep 0.5; echo fine"], "--check-timeout", "3s", stderr=terminal)
+        time.sleep(4)
+        termios.tcflow(terminal, termios.TCOON)
+        self.finish(process, code=0, published=2)
+
+        progress = b""
+        while progress.count(b"\n") < 2 and select.select([screen], [], [], 10)[0]:
+            progress += os.read(screen, 1000)
+
+        self.assertEqual(progress, b"chapter 1 of 2 is published\r\nchapter 2 of 2 is published\r\n")
 
     def test_a_second_run_counts_what_the_first_published(self):
         self.finish(self.start(["# One", "# Two"]), code=0, published=2)
