@@ -130,6 +130,10 @@ fn deliver(pipeline: Pipeline) -> u8 {
   claim print_report returned result
   claim never uses Stdout except [print_report]
 
+  // Nothing is logged straight to standard error until the report. That would stop every task for
+  // as long as nobody reads it, while their time limits ran out.
+  claim never uses Log except [print_report]
+
   // After a signal there's time for the upload that's under way, and for the checkers to exit.
   grace = pipeline.service.timeout + checks.grace + 15s
   (code, received) = sockets.until_signal([:int, :term, :hup], grace, () => {

@@ -211,6 +211,19 @@ class Delivery(unittest.TestCase):
 
         self.assertEqual(progress, b"chapter 1 of 2 is published\r\nchapter 2 of 2 is published\r\n")
 
+    def test_a_paused_terminal_holds_up_no_upload_and_no_interrupt(self):
+        self.service.loses_replies_to = [1]
+        process = self.start(["true", "true", HANGS], stderr=self.paused_terminal()[1])
+        deadline = time.monotonic() + 20
+        while not (self.service.uploads == [1, 1, 2] and (self.folder / "pid").exists()):
+            self.assertLess(time.monotonic(), deadline)
+            time.sleep(0.05)
+
+        process.send_signal(signal.SIGINT)
+        report = self.finish(process, code=-signal.SIGINT, published=2)
+        self.assertIn("2. 2.md: published\n3. 3.md: unfinished\n", report)
+        self.assert_checker_is_gone()
+
     def test_a_second_run_counts_what_the_first_published(self):
         self.finish(self.start(["# One", "# Two"]), code=0, published=2)
         report = self.finish(self.start(["# One!", "# Two", "# Three"]), code=1, published=2)
