@@ -49,4 +49,6 @@
   attempt in this run may have stored it.
 - The service is asked what it has while the first checks run. No upload starts, and no report is
   printed, until it has answered or the asking has ended. An interrupt ends the asking at once.
+- Progress that nobody is reading holds up nothing but the report, which comes after it. After an
+  interrupt, what isn't read within 1 s is dropped.
 - What another run publishes after that answer is only counted if this run gets a receipt for it.

@@ -163,7 +163,8 @@ Only tested:
   Whole runs are timed against a plain model.
 - That a chapter's name leads its checkers to the same file, even if it's a name like /dev/fd/3, and
   that an undone edit to the file or to its own link shows in those times.
-- That the time limits are kept, the waits between attempts, and when the asking is retried.
+- That the time limits are kept, even while nobody reads the progress, the waits between attempts,
+  and when the asking is retried.
 - Noticing an interrupt and winding down, reading the command line, and refusing a file that's
   listed twice.
 - The reasons and output that the report gives for a failure, its list of former cutoffs, and the

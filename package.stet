@@ -8,4 +8,6 @@ limits src/main.stet
   may read /dev/stdin, /dev/stdout, /dev/stderr
   // The editor names the checkers and their arguments, with --check.
   may run anything
-  only src/checks may use programs, exec.any_program
+  only src/checks may use exec.any_program
+  // The backlog starts no program, but it takes one of their operations to open standard error.
+  only src/checks, src/backlog may use programs

@@ -5,6 +5,7 @@ import io
 import sockets
 import tasks
 import web
+import ./backlog { Backlog }
 import ./checks { Checker, Checks }
 import ./outcome { Outcome }
 import ./pipeline { Pipeline }
@@ -131,14 +132,16 @@ fn deliver(pipeline: Pipeline) -> u8 {
   claim never uses Stdout except [print_report]
 
   // Nothing is logged straight to standard error until the report. That would stop every task for
-  // as long as nobody reads it, while their time limits ran out.
-  claim never uses Log except [print_report]
+  // as long as nobody reads it, while their time limits ran out. The pool is kept quiet below.
+  claim never uses Log except [print_report, Http]
 
   // After a signal there's time for the upload that's under way, and for the checkers to exit.
   grace = pipeline.service.timeout + checks.grace + 15s
   (code, received) = sockets.until_signal([:int, :term, :hup], grace, () => {
     // The service's client logs each failed attempt, so the pool needn't.
-    outcome = with Http = client.new_pool(quiet: true) { pipeline.run() }
+    outcome = with Http = client.new_pool(quiet: true), Backlog = backlog.new() {
+      backlog.write_during(() => pipeline.run())
+    }
 
     // Signals are still caught here, so one that comes just as the delivery ends loses no report.
     print_report(pipeline.files, outcome, was_interrupted: tasks.is_canceled())
@@ -169,12 +172,12 @@ fn print_report(files: [cli.File], outcome: Outcome, was_interrupted: Bool) -> u
 }
 
 // The functions whose claims describe them are the only ways to reach the service or a checker.
-claim never uses network except [web.Client.send, exec.run_streaming]
+claim never uses network except [web.Client.send, exec.run_streaming, backlog.write_during]
 claim never uses web.Client.send except [Service.count_chapters, Service.attempt]
 claim never uses Service.attempt except [Service.publish]
 claim never uses Service.publish except [Pipeline.run]
 claim never uses Pipeline.run except [deliver]
-claim never uses programs except [exec.run_streaming]
+claim never uses programs except [exec.run_streaming, Exec.standard_stream]
 claim never uses exec.run_streaming except [Checker.run]
 claim never uses Checker.run except [Checks.run]
 

@@ -1,6 +1,7 @@
 // Runs the delivery. Several tasks check chapters and one uploads them, as the schedule allows.
 import cli
 import tasks
+import ./backlog
 import ./checks { Checks }
 import ./outcome { Outcome }
 import ./schedule { Schedule, Upload }
@@ -204,7 +205,7 @@ fn Pipeline.upload(self, upload: Upload) {
   number = upload.index + 1
   {
     Progress.confirm_upload(@service.publish(number, upload.text))
-    Log.line("chapter {number} of {@files.size} is published")
+    backlog.add("chapter {number} of {@files.size} is published")
   } catch failure {
     Progress.cut_off(upload.index, failure)
   }

@@ -6,6 +6,7 @@ import sha256
 import system
 import tasks
 import web
+import ./backlog
 import ./failure { Failure }
 
 const first_retry_delay = 500ms
@@ -57,7 +58,7 @@ pub fn Service.count_chapters(self) -> Size? {
     sent = @api.send("/books/{@book}", request)
     if chapter_count(sent) is some(count) { return count }
 
-    Log.line("asking what the service has failed: {system.unquoted_line(sent.describe())}")
+    backlog.add("asking what the service has failed: {system.unquoted_line(sent.describe())}")
 
     // A service that only takes uploads may answer 501, and the uploads are waiting.
     if sent.status() == 501 { return none }
@@ -128,7 +129,9 @@ pub fn Service.publish(self, number: Int, text: [u8]) -> Bool {
 
     // A refusal doesn't undo an earlier attempt that got through.
     may_be_published = may_be_published or failure.may_be_published
-    Log.line("chapter {number}: attempt {attempts} failed: {system.unquoted_line(failure.reason)}")
+    backlog.add(
+      "chapter {number}: attempt {attempts} failed: {system.unquoted_line(failure.reason)}"
+    )
     if retry_after is some(after) and delays.wait(after) { continue }
 
     fail Failure {

@@ -3,7 +3,7 @@ import web { FakeHttp, reply }
 // This is the SHA-256 of "abc", from FIPS 180.
 const receipt = `{"sha256":"ba7816bf8f01cfea414140de5dae2223b00361a396177a9cb410ff61f20015ad"}`
 
-with Http = FakeHttp {}, Log = system.FakeLog.new()
+with Http = FakeHttp {}, backlog.Backlog = backlog.new()
 
 fn press() -> Service {
   api = web.Client { site: web.site("https://press.example") catch _ { panic("it's valid") } }

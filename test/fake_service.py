@@ -8,6 +8,7 @@ import http.server
 import json
 import re
 import sys
+import time
 
 TOKEN = "placeholder"
 
@@ -43,6 +44,7 @@ class Handler(http.server.BaseHTTPRequestHandler):
 
         chapters, number = self.server.books.setdefault(route[1], []), int(route[2])
         self.server.uploads.append(number)
+        time.sleep(self.server.upload_seconds)
         if self.server.refusal is not None and len(chapters) >= self.server.room:
             return self.reply(403, self.server.refusal)
 
@@ -74,6 +76,7 @@ class Service(http.server.ThreadingHTTPServer):
         super().__init__(("127.0.0.1", port), Handler)
         self.books = {}
         self.uploads = []
+        self.upload_seconds = 0
         self.connections = 0
         self.loses_replies_to = []
         # If there's a refusal, it's the answer to every upload once a book has `room` chapters.

@@ -224,6 +224,15 @@ class Delivery(unittest.TestCase):
         self.assertIn("2. 2.md: published\n3. 3.md: unfinished\n", report)
         self.assert_checker_is_gone()
 
+    def test_progress_after_an_interrupt_is_still_written(self):
+        self.service.upload_seconds = 2
+        process = self.start(["true", "true"])
+        while process.poll() is None and not self.service.uploads:
+            time.sleep(0.05)
+
+        process.send_signal(signal.SIGINT)
+        self.assertEqual(process.communicate(timeout=50)[1], "chapter 1 of 2 is published\n")
+
     def test_a_second_run_counts_what_the_first_published(self):
         self.finish(self.start(["# One", "# Two"]), code=0, published=2)
         report = self.finish(self.start(["# One!", "# Two", "# Three"]), code=1, published=2)
