@@ -458,6 +458,22 @@ test "the count says \"at least\" when the service is down" {
   })
 }
 
+test "a chapter that was already live doesn't read as new after a retry" {
+  with_serial(["# One", "# Two", "# Three"], () => {
+    set_uploads(:stall)
+    process = start_command(serial_command)
+    wait(10s)
+    set_uploads(:ok)
+
+    expect process.wait_for_exit(1m) == 0
+    expect process.stdout().starts_with("""
+      1. 1.md: already published
+      2. 2.md: already published
+      3. 3.md: published
+      """)
+  })
+}
+
 test "a service that won't say what it has still gets the book" {
   with_serial(["# One", "# Two", "# Three"], () => {
     Peers.tells = false
