@@ -65,6 +65,11 @@ fn heading(name: Str, index: Size, outcome: Outcome) -> Text {
   require index < outcome.schedule.stages.size
   claim not is_indented(result)
 
+  // A chapter that the service said it had never reads as new.
+  claim if index + 1 <= (outcome.earlier_count else 0) {
+    result != "{index + 1}. {name}: published"
+  }
+
   // A chapter with no receipt can't pass for unpublished if the service said that it has its
   // number.
   spec own = outcome.schedule.stages[index]
