@@ -45,8 +45,8 @@
   pass by itself isn't retried.
 - A failed upload is UNCONFIRMED if any attempt was sent and got no refusal, which is a 4xx other
   than 408 or 499.
-- A chapter that was already live reads `published`, and not `already published`, if an earlier
-  attempt in this run may have stored it.
+- If the service didn't say what it has, a chapter that was already live reads `published`, and not
+  `already published`, when an earlier attempt in this run may have stored it.
 - The service is asked what it has while the first checks run. No upload starts, and no report is
   printed, until it has answered or the asking has ended. An interrupt ends the asking at once.
 - Progress that nobody is reading holds up nothing but the report, which comes after it. After an

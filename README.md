@@ -148,7 +148,8 @@ Proved of the calls to the service (src/service.stet):
 Proved of the report (src/report.stet, src/outcome.stet):
 - Each chapter has one line, in order, and no name or output can add another that isn't indented. It
   says "published" just on a receipt, and UNCONFIRMED just if the failed upload may have been
-  stored. Without a receipt, it's marked just if the service said that it had that number.
+  stored. If the service said that it had that number, a receipt reads "already published", and
+  any other line is marked. No other line is.
 - It names a cutoff just if a chapter failed, and that's the earliest one that did. It says that the
   cutoff moved just if another failed too.
 - If the service's answer and receipts are true, the count includes no chapter that the service

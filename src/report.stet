@@ -66,31 +66,32 @@ fn heading(name: Str, index: Size, outcome: Outcome) -> Text {
   claim not is_indented(result)
 
   // A chapter that the service said it had never reads as new.
-  claim if index + 1 <= (outcome.earlier_count else 0) {
-    result != "{index + 1}. {name}: published"
-  }
+  spec was_live = index + 1 <= (outcome.earlier_count else 0)
+  claim if was_live { result != "{index + 1}. {name}: published" }
 
   // A chapter with no receipt can't pass for unpublished if the service said that it has its
   // number.
   spec own = outcome.schedule.stages[index]
-  spec is_marked = own is not :published(_) and index + 1 <= (outcome.earlier_count else 0)
+  spec is_marked = own is not :published(_) and was_live
   claim result
-    == "{index + 1}. {name}: {describe(own)}"
+    == "{index + 1}. {name}: {describe(own, was_live)}"
       + if is_marked { " (an earlier run published this number)" } else { "" }
 
   stage = outcome.schedule.stages[index]
-  var line = "{index + 1}. {name}: {describe(stage)}"
-  if stage is not :published(_) and outcome.was_published_earlier(index) {
+  was_published_earlier = outcome.was_published_earlier(index)
+  var line = "{index + 1}. {name}: {describe(stage, was_published_earlier)}"
+  if stage is not :published(_) and was_published_earlier {
     line.add(" (an earlier run published this number)")
   }
 
   line
 }
 
-fn describe(stage: Stage) -> Text {
+fn describe(stage: Stage, was_published_earlier: Bool) -> Text {
   // Whatever a failure's reason says, the first word tells the truth.
-  claim (result == "published") == (stage is :published(true))
-  claim (result == "already published") == (stage is :published(false))
+  claim (result == "published") == (stage is :published(true) and not was_published_earlier)
+  claim (result == "already published")
+    == (stage is :published(is_new) and (was_published_earlier or not is_new))
   claim (result == "canceled") == (stage is :canceled)
   claim result.starts_with("FAILED: ")
     == (stage is :failed(failure) and not failure.may_be_published)
@@ -100,8 +101,9 @@ fn describe(stage: Stage) -> Text {
   claim (result == "unfinished") == (stage is :pending | :checking | :waiting(_) | :uploading)
 
   match stage {
-    :published(true) => "published"
-    :published(false) => "already published"
+    // After a lost reply, an upload can't tell whether it stored the chapter or found it there.
+    :published(true) if not was_published_earlier => "published"
+    :published(_) => "already published"
     :failed(failure) if failure.may_be_published => "UNCONFIRMED: {failure.reason}"
     :failed(failure) => "FAILED: {failure.reason}"
     :canceled => "canceled"
