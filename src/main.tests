@@ -140,6 +140,18 @@ test "a mistake in the command line stops it before anything is checked" {
   })
 }
 
+test "a file that's listed twice isn't published twice if it arrives late" {
+  with_book(() => {
+    script_checks([(10, 0), (0, 0)])
+    remove_file("2.md")
+    process = start_command("--book tale --check spell --buffer 0 1.md 2.md 2.md")
+    wait(5s)
+    write_file("2.md", "two")
+
+    expect process.wait_for_exit(1m) == 2 and Peers.chapters == []
+  })
+}
+
 test "an earlier chapter that then times out becomes the cutoff" {
   with_book(() => {
     script_checks([(30, 0), (1000, 0), (1, 0), (5, 1), (1, 0)])
