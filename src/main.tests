@@ -140,6 +140,22 @@ test "a mistake in the command line stops it before anything is checked" {
   })
 }
 
+test "a list is refused just if it has a file twice, whether or not that's there yet" (
+  entries: [(Position, Bool); 4],
+  is_missing: [Bool; 5],
+) {
+  with_book(() => {
+    Exec.register("spell", Script {})
+    for index in 0..5 {
+      if is_missing[index] { remove_file("{index + 1}.md") }
+    }
+
+    names = entries.map(((index, has_dot)) => "{if has_dot { "./" } else { "" }}{index + 1}.md")
+    has_repeat = Set.of(entries.map(entry => entry.0)).size < entries.size
+    expect (run_command("--book tale --check spell {names.join(" ")}").exit_code == 2) == has_repeat
+  })
+}
+
 test "a file that's listed twice isn't published twice if it arrives late" {
   with_book(() => {
     script_checks([(10, 0), (0, 0)])
