@@ -26,7 +26,8 @@
 - A chapter fails in its turn if it's missing, unreadable or not a regular file, or if a checker
   can't be started. So does one that's the command's own input or output, by any name. An empty
   chapter is left to the checkers.
-- A file that's listed twice, even by another name, is a mistake in the command line.
+- A file that's listed twice, even by another name, is a mistake in the command line. One that's
+  missing when the run begins is only known by its name, apart from a leading `./`.
 - A chapter that changes during its checks fails, even if the change is undone, or is only to its
   permissions, attributes or hard links. So a checker mustn't change it. One that's edited after it
   passed is published as it was checked.

@@ -94,16 +94,25 @@ fn configure(options: Options) -> Pipeline {
 
 // A file that's listed twice, under any names, would be published twice.
 fn refuse_repeats(files: [cli.File]) {
-  var names = Map<(Int, Int), Text>()
+  var names = Map<Identity, Text>()
   for file in files {
-    // A chapter that can't be read fails in its turn, so that the earlier ones are still published.
-    stat = (io.stat(file.path()) catch _ { none }) else continue
-    identity = (stat.device, stat.inode)
+    identity = Identity.of(file)
     if names.get(identity) is some(earlier) {
       fail BadUsage { message: "{earlier} and {file.text()} are the same file" }
     }
 
     names[identity] = file.text()
+  }
+}
+
+// A chapter that can't be found isn't refused here, so that the earlier ones are still published.
+// It may be there by its turn, and until then its name is all that there is to go by.
+type Identity = found(device: Int, inode: Int) | not_found(name: Text)
+
+fn Identity.of(file: cli.File) -> Identity {
+  match io.stat(file.path()) catch _ { none } {
+    some(stat) => :found(stat.device, stat.inode)
+    none => :not_found(file.text().trim_prefix("./"))
   }
 }
 
