@@ -4,6 +4,22 @@
 - **Does an UNCONFIRMED upload count in `Published N of M`?** Only if an earlier run published its
   number. The service is asked once, before the uploads, so it may have one more than N. The report
   then says that it may have published that chapter.
+- **Should checkers get a private copy of the chapter?** They get the file, so that they can find
+  settings and pictures beside it. So if a folder or a link on the way to it is swapped and swapped
+  back during the checks, unchecked text is published, against rule 3. A copy would close that, and
+  a `chmod` during the checks would no longer have to fail the chapter.
+- **Should a chapter that's missing when the run begins always fail?** It's published if it's there
+  by its turn. So one that's listed as both `2.md` and `$PWD/2.md` is then published twice, against
+  rule 2. Two files with the same text are also taken to be two chapters.
+- **Should `--check` refuse a shell's operators?** `&&`, `|`, `;` and line breaks are passed on as
+  arguments or separate them. So `--check 'a && b'` never runs b, and passes if a doesn't object.
+  Refusing them would also refuse an unquoted pattern, as in `grep -E x|y`.
+- **Should time limits stop while the command is suspended?** They run on after Ctrl-Z, so a checker
+  that passed meanwhile can be reported as timed out. Another run mends that.
+- **Should a 409 settle the doubt that an earlier attempt left?** It shows that this text wasn't
+  stored, but the chapter still reads UNCONFIRMED, with exit code 3, until the next run.
+- **Should the service be asked again at the end?** If another run publishes chapters meanwhile, the
+  report can say `Published 0 of 2` of a book that's wholly live.
 
 ## Rules that must always hold
 1. Readers get the chapters in reading order, with no gaps.
@@ -50,6 +66,6 @@
   `already published`, when an earlier attempt in this run may have stored it.
 - The service is asked what it has while the first checks run. No upload starts, and no report is
   printed, until it has answered or the asking has ended. An interrupt ends the asking at once.
+- What another run publishes after that answer is only counted if this run gets a receipt for it.
 - Progress that nobody is reading holds up nothing but the report, which comes after it. After an
   interrupt, what isn't read within 1 s is dropped.
-- What another run publishes after that answer is only counted if this run gets a receipt for it.

@@ -51,7 +51,8 @@ The service didn't say what it already has.
 | `--attempts N` | How many times to try each upload | 5 |
 
 A checker's command is split into words as in a shell, but nothing is expanded. It gets the
-chapter's path as its last argument, and passes the chapter by exiting with 0.
+chapter's path as its last argument, and passes the chapter by exiting with 0. No shell runs it, so
+`&&`, `|` and `;` are ordinary characters: give each program a `--check` of its own.
 
 **Ctrl-C,** SIGTERM or SIGHUP stops the checkers, waits for the reply to an upload that's been sent,
 prints the report, and ends the program by that signal. A second Ctrl-C ends it at once.
@@ -141,15 +142,17 @@ Proved of the calls to the service (src/service.stet):
   address is invalid, nothing is sent.
 - An upload succeeds just on a 200 or 201 whose JSON has that text's SHA-256. A failed one is taken
   to have stored nothing just if each attempt was never sent, or got a 4xx other than 408 or 499.
-- An upload isn't tried again after a receipt or a refusal. After a temporary failure it is, until
-  the backoff gives up. Neither an upload nor the asking makes more attempts than `--attempts`.
+- An upload isn't tried again after a receipt or a refusal. Neither an upload nor the asking makes
+  more attempts than `--attempts`. That a temporary failure gets all of those attempts, and that
+  each is just one request, is only tested.
 - The service's count is taken just from a 200 whose JSON has one, in answer to a GET of the book.
 
 Proved of the report (src/report.stet, src/outcome.stet):
 - Each chapter has one line, in order, and no name or output can add another that isn't indented. It
-  says "published" just on a receipt, and UNCONFIRMED just if the failed upload may have been
-  stored. If the service said that it had that number, a receipt reads "already published", and
-  any other line is marked. No other line is.
+  says "published" or "already published" just on a receipt, and UNCONFIRMED just if the failed
+  upload may have been stored.
+- If the service said that it had a chapter's number, that line reads "already published", or else
+  is marked as an earlier run's. No other line is marked.
 - It names a cutoff just if a chapter failed, and that's the earliest one that did. It says that the
   cutoff moved just if another failed too.
 - If the service's answer and receipts are true, the count includes no chapter that the service
@@ -164,8 +167,8 @@ Only tested:
   Whole runs are timed against a plain model.
 - That a chapter's name leads its checkers to the same file, even if it's a name like /dev/fd/3, and
   that an undone edit to the file or to its own link shows in those times.
-- That the time limits are kept, even while nobody reads the progress, the waits between attempts,
-  and when the asking is retried.
+- That the time limits are kept, even while nobody reads the progress.
+- The waits between attempts, and when the asking is retried.
 - Noticing an interrupt and winding down, reading the command line, and refusing a file that's
   listed twice.
 - The reasons and output that the report gives for a failure, its list of former cutoffs, and the
