@@ -3,6 +3,7 @@ import codec
 import exec { Script }
 import json
 import sha256
+import shlex
 import tasks
 import unix
 import server/scenarios {
@@ -137,6 +138,40 @@ test "a mistake in the command line stops it before anything is checked" {
     )
     expect run.exit_code == 2 and run.stdout == "" and run.stderr != ""
     expect Exec.calls.is_empty() and Peers.uploads == 0
+  })
+}
+
+test "a check that's written as two commands is refused before anything is done" {
+  with_book(() => {
+    for program in ["spell", "grep", "true", "cat", "wc"] { Exec.register(program, Script {}) }
+    check = each(
+      "grep -q . && grep -q ^#",
+      "true; false",
+      "cat | wc",
+      "true &",
+      "wc -w >count",
+      "wc <",
+      "grep -qE One|Two",
+      "true\nfalse",
+      `grep -q "\." && grep -q '^#'`,
+    )
+    run = run_command(
+      "--book tale {each("", "--check spell")} --check {shlex.quote(check)} 1.md 2.md"
+    )
+    expect run.exit_code == 2 and run.stdout == ""
+    expect Exec.calls.is_empty() and Peers.questions == 0 and Peers.uploads == 0
+    expect run.stderr.contains(check.replace("\n", `\n`))
+    expect run.stderr.ends_with("Give each program its own --check, or quote the character.\n")
+  })
+}
+
+test "an operator that's quoted or escaped is passed to the checker" {
+  with_book(() => {
+    Exec.register("grep", Script {})
+    check = each(`grep -qE 'One|Two'`, `grep -qE "One|Two"`, `grep -qE One\|Two`)
+    run = run_command("--book tale --check {shlex.quote(check)} 1.md 2.md")
+    expect run.exit_code == 0 and Peers.chapters == ["one", "two"]
+    expect Exec.calls[0] == ["grep", "-qE", "One|Two", "1.md"]
   })
 }
 

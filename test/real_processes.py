@@ -105,6 +105,11 @@ class Delivery(unittest.TestCase):
     def test_a_checker_is_not_given_the_token(self):
         self.finish(self.start(['test -z "$PUBLISH_TOKEN"']), code=0, published=1)
 
+    def test_two_commands_can_be_given_to_a_shell_in_quotes(self):
+        check = """sh -c 'test -s "$1" && grep -q ^# "$1"' sh"""
+        report = self.finish(self.start(["# One", "Two"], check=check), code=1, published=1)
+        self.assertIn(f"1. 1.md: published\n2. 2.md: FAILED: the check `{check}` exited with code 1\n", report)
+
     def test_a_flood_of_output_is_cut(self):
         report = self.finish(self.start(["yes typo | head -c 200000000; exit 1"]), code=1, published=0)
         self.assertLess(len(report), 20_000)
