@@ -25,6 +25,48 @@ fn register(markup: Script) {
 
 expect ["", "  ", "''", "spell 'en"].all(line => Checker.parse(line) is none)
 
+// These are all the kinds of character that matter to the splitting.
+const alphabet: List<Text> = ["a", " ", "'", `"`, `\`, "$", ";", "\n", "\r"]
+
+fn for_each_line(start: Str, room: Int, visit: fn(Str)) {
+  visit(start)
+  if room == 0 { return }
+
+  for character in alphabet { for_each_line("{start}{character}", room - 1, visit) }
+}
+
+// A character is outside quotes, and not escaped, just if the text before it splits by itself.
+fn has_operator_by_shlex(line: Str) -> Bool {
+  text = line.replace("\r\n", "\n")  // That's one line break, which one backslash escapes.
+  for at, byte in text.bytes {
+    if "&|;<>\n\r".bytes.has(byte) and shlex.split(text[..at]) is not none { return true }
+  }
+
+  false
+}
+
+test "a check is refused just if it has a bare operator, an open quote or no program" {
+  for_each_line("p", 6, line => {
+    words = Checker.parse(line).map(checker => [checker.program] + checker.arguments)
+    expect (line, words)
+      == (line, if has_operator_by_shlex(line) { none } else { shlex.split(line) })
+  })
+}
+
+test "a command is accepted, but never with an operator and more after it" (
+  arguments: List<Text>,
+  rest: Text,
+) {
+  command = shlex.join(["spell"] + arguments)
+  expect Checker.parse(command)?.arguments == arguments
+
+  for operator in ["&&", "||", "&", "|", ";", "<", ">", "\n", "\r\n", "\r"] {
+    for gap in ["", " "] {
+      expect Checker.parse("{command}{gap}{operator}{gap}{rest}") is none
+    }
+  }
+}
+
 test "each checker is given the file, after its own arguments" {
   register(Script { steps: [:stderr("a warning")] })
   expect run_checks() == "Once upon a time".bytes
