@@ -11,9 +11,6 @@
 - **Should a chapter that's missing when the run begins always fail?** It's published if it's there
   by its turn. So one that's listed as both `2.md` and `$PWD/2.md` is then published twice, against
   rule 2. Two files with the same text are also taken to be two chapters.
-- **Should `--check` refuse a shell's operators?** `&&`, `|`, `;` and line breaks are passed on as
-  arguments or separate them. So `--check 'a && b'` never runs b, and passes if a doesn't object.
-  Refusing them would also refuse an unquoted pattern, as in `grep -E x|y`.
 - **Should time limits stop while the command is suspended?** They run on after Ctrl-Z, so a checker
   that passed meanwhile can be reported as timed out. Another run mends that.
 - **Should a 409 settle the doubt that an earlier attempt left?** It shows that this text wasn't
@@ -35,8 +32,12 @@
 7. The report never counts fewer chapters than the service had when the run began, among those
    listed, unless it says "at least".
 8. The report never counts a chapter that the service doesn't have.
+9. A check that I wrote as two commands never passes a chapter on the strength of one of them. It's
+   refused before anything is done.
 
 ## Other rules
+- In a check, `$'…'` counts as quotes. A line break is LF, CR or CR LF, and a bare one is refused
+  even at the end.
 - A chapter takes its place in the buffer when its checks start. So at most `--buffer` + 1 chapters
   are checked at once, whatever `--jobs` says.
 - A chapter fails in its turn if it's missing, unreadable or not a regular file, or if a checker

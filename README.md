@@ -52,7 +52,9 @@ The service didn't say what it already has.
 
 A checker's command is split into words as in a shell, but nothing is expanded. It gets the
 chapter's path as its last argument, and passes the chapter by exiting with 0. No shell runs it, so
-`&&`, `|` and `;` are ordinary characters: give each program a `--check` of its own.
+a check that has `&`, `|`, `;`, `<`, `>` or a line break outside quotes is a mistake in the command
+line, unless a backslash escapes that character. Give each program a `--check` of its own, and quote
+a pattern, as in `--check "grep -qE 'One|Two'"`.
 
 **Ctrl-C,** SIGTERM or SIGHUP stops the checkers, waits for the reply to an upload that's been sent,
 prints the report, and ends the program by that signal. A second Ctrl-C ends it at once.

@@ -19,14 +19,44 @@ pub fn Checker.parse(command_line: Str) -> Checker? {
   claim match result {
     some(checker) => checker.command_line == command_line
       and shlex.split(command_line) == [checker.program] + checker.arguments
-    none => not (shlex.split(command_line) is some([program, ..]) and program != "")
+      and not has_bare_operator(command_line)
+    none => has_bare_operator(command_line)
+      or not (shlex.split(command_line) is some([program, ..]) and program != "")
   }
+
+  // No shell runs it, so a second command would only be more arguments to the first.
+  if has_bare_operator(command_line) { return none }
 
   words = try shlex.split(command_line)
   program = try words.first()
   if program.is_empty() { return none }
 
   Checker { command_line, program, arguments: words[1..] }
+}
+
+// The kinds of quote that `shlex.split` knows. The last is $'…'.
+type Quoting = bare | single | double | dollar
+
+// Whether a shell's operator or a line break is neither in quotes nor escaped.
+pub fn has_bare_operator(command_line: Str) -> Bool {
+  var quoting = Quoting.bare, at = 0
+  while at < command_line.size {
+    (next, size) = match (quoting, command_line.bytes[at..]) {
+      (:bare, ['&' | '|' | ';' | '<' | '>' | '\n' | '\r', ..]) => return true
+      (:bare, ['\\', '\r', '\n', ..]) => (quoting, 3)
+      (:bare | :double | :dollar, ['\\', _, ..]) => (quoting, 2)
+      (:bare, ['\'', ..]) => (Quoting.single, 1)
+      (:bare, ['"', ..]) => (Quoting.double, 1)
+      (:bare, ['$', '\'', ..]) => (Quoting.dollar, 2)
+      (:single | :dollar, ['\'', ..]) | (:double, ['"', ..]) => (Quoting.bare, 1)
+      else => (quoting, 1)
+    }
+
+    quoting = next
+    at += size
+  }
+
+  false
 }
 
 pub data Checks { checkers: List<Checker>, timeout: Duration }

@@ -3,6 +3,7 @@ import client
 import exec
 import io
 import sockets
+import system
 import tasks
 import web
 import ./backlog { Backlog }
@@ -69,10 +70,7 @@ fn configure(options: Options) -> Pipeline {
   claim if succeeds { refuse_repeats(options.chapters) returned _ }
 
   refuse_repeats(options.chapters)
-  checkers = options.checks.map(line => {
-    Checker.parse(line)
-      else fail BadUsage { message: "--check {line} has no program, or an open quote" }
-  })
+  checkers = options.checks.map(line => Checker.parse(line) else fail bad_check(line))
 
   api = web.from_env(url: "PUBLISH_URL", bearer: "PUBLISH_TOKEN") catch e {
     fail BadUsage { message: "{e}" }
@@ -90,6 +88,16 @@ fn configure(options: Options) -> Pipeline {
     jobs: options.jobs,
     buffer_size: options.buffer,
   }
+}
+
+fn bad_check(line: Str) -> BadUsage {
+  if not checks.has_bare_operator(line) {
+    return BadUsage { message: "--check {line} has no program, or an open quote" }
+  }
+
+  problem = "the check `{line}` has one of & | ; < > or a line break outside quotes"
+  advice = "Give each program its own --check, or quote the character."
+  BadUsage { message: system.unquoted_line("{problem}, but no shell runs it. {advice}") }
 }
 
 // A file that's listed twice, under any names, would be published twice.

@@ -160,7 +160,7 @@ test "a check that's written as two commands is refused before anything is done"
     )
     expect run.exit_code == 2 and run.stdout == ""
     expect Exec.calls.is_empty() and Peers.questions == 0 and Peers.uploads == 0
-    expect run.stderr.contains(check.replace("\n", `\n`))
+    expect run.stderr.contains(check.replace("\n", `\x0a`))
     expect run.stderr.ends_with("Give each program its own --check, or quote the character.\n")
   })
 }
