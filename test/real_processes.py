@@ -142,6 +142,17 @@ class Delivery(unittest.TestCase):
         report = self.finish(self.start(["true"], "pipe.md"), code=1, published=0)
         self.assertIn("1. pipe.md: FAILED: it can't be read: it's a pipe, a socket or a device", report)
 
+    def test_a_file_that_arrives_late_is_not_published_under_two_names(self):
+        # Chapter 1's checker saves 2.md.
+        (self.folder / "1.md").write_text("echo true > 2.md")
+        command = "deliver --check sh -j 1 1.md 2.md $PWD/2.md"
+        report = self.finish(self.start_in_shell(command), code=1, published=1)
+        self.assertIn("2. 2.md: FAILED: it can't be read: no such file or folder\n", report)
+        self.assertIn("/2.md: canceled\n\nPublished 1 of 3 chapters.\n", report)
+
+        self.finish(self.start_in_shell(command), code=2, published=1)
+        self.assertEqual(self.service.uploads, [1])
+
     def test_standard_input_is_not_published_unchecked(self):
         (self.folder / "spell").write_text('! grep teh "$1"')
         process = self.start_in_shell("echo teh > 1.md; deliver --check 'sh spell' /dev/stdin < 1.md")
