@@ -1,6 +1,7 @@
 // These tests run the real main against a fake service and fake checkers, in simulated time.
 import codec
 import exec { Script }
+import file_details
 import json
 import sha256
 import shlex
@@ -200,6 +201,79 @@ test "a file that's listed twice isn't published twice if it arrives late" {
     write_file("2.md", "two")
 
     expect process.wait_for_exit(1m) == 2 and Peers.chapters == []
+  })
+}
+
+type Route = relative | absolute | through_link
+
+fn Route.name(self, index: Int) -> Text {
+  match self {
+    :relative => "{index + 1}.md"
+    :absolute => "/here/{index + 1}.md"
+    :through_link => "link-{index + 1}.md"
+  }
+}
+
+test "by any name, a file that appears after the run began fails in its turn" (
+  entries: [(Position, Route); 3],
+  is_late: [Bool; 5],
+) {
+  with_book(() => {
+    Exec.register("spell", Script { steps: [:sleep(10s)] })
+    for index in 0..5 {
+      file_details.make_symlink(system.any_path("{index + 1}.md"), at: "./link-{index + 1}.md")
+      if is_late[index] { remove_file("{index + 1}.md") }
+    }
+
+    write_file("preface.md", "preface")
+    names = entries.map(((index, route)) => route.name(index))
+    process = start_command("--book tale --check spell --jobs 1 preface.md {names.join(" ")}")
+    wait(5s)
+    for index, text in texts {
+      if is_late[index] { write_file("{index + 1}.md", text) }
+    }
+
+    code = process.wait_for_exit(1m)
+    expect Set.of(Peers.chapters).size == Peers.chapters.size
+
+    found = entries.map(entry => entry.0).filter(index => not is_late[index])
+    if Set.of(found).size < found.size or Set.of(names).size < names.size {
+      expect code == 2 and Peers.chapters == []
+    } else if entries.find_where(entry => is_late[entry.0]) is some(late) {
+      expect code == 1 and Peers.chapters == ["preface"] + found[..late].map(index => texts[index])
+      expect process.stdout()
+        .contains("{late + 2}. {names[late]}: FAILED: it can't be read: no such file or folder\n")
+    } else {
+      expect code == 0 and Peers.chapters == ["preface"] + found.map(index => texts[index])
+    }
+  })
+}
+
+type Arrival = moved | hard_linked | linked | copied
+
+test "a file that comes to have a later chapter's name too isn't published again, but a copy is" {
+  with_book(() => {
+    // Chapter 1 has been checked by the time of the change, and may be published or still waiting.
+    script_checks([(1, 0), (10, 0), (1, 0), (1, 0), (1, 0)])
+    Peers.telling_time = each(0s, 20s)
+    process = start_command("{command} --jobs 1")
+    wait(5s)
+    remove_file("3.md")
+    arrival = each(Arrival.all)
+    match arrival {
+      :moved => io.rename("1.md", "3.md")
+      :hard_linked => file_details.make_hard_link("1.md", at: "3.md")
+      :linked => file_details.make_symlink("1.md", at: "3.md")
+      :copied => write_file("3.md", "one")
+    }
+
+    code = process.wait_for_exit(1m)
+    if arrival is :copied {
+      expect code == 0 and Peers.chapters == ["one", "two", "one", "four", "five"]
+    } else {
+      expect code == 1 and Peers.chapters == ["one", "two"]
+      expect process.stdout().contains("3. 3.md: FAILED: it's the same file as chapter 1\n")
+    }
   })
 }
 
