@@ -8,9 +8,6 @@
   settings and pictures beside it. So if a folder or a link on the way to it is swapped and swapped
   back during the checks, unchecked text is published, against rule 3. A copy would close that, and
   a `chmod` during the checks would no longer have to fail the chapter.
-- **Should a chapter that's missing when the run begins always fail?** It's published if it's there
-  by its turn. So one that's listed as both `2.md` and `$PWD/2.md` is then published twice, against
-  rule 2. Two files with the same text are also taken to be two chapters.
 - **Should time limits stop while the command is suspended?** They run on after Ctrl-Z, so a checker
   that passed meanwhile can be reported as timed out. Another run mends that.
 - **Should a 409 settle the doubt that an earlier attempt left?** It shows that this text wasn't
@@ -44,7 +41,8 @@
   can't be started. So does one that's the command's own input or output, by any name. An empty
   chapter is left to the checkers.
 - A file that's listed twice, even by another name, is a mistake in the command line. One that's
-  missing when the run begins is only known by its name, apart from a leading `./`.
+  missing when the run begins is only known by its name, apart from a leading `./`. Two files with
+  the same text are two chapters.
 - A chapter that changes during its checks fails, even if the change is undone, or is only to its
   permissions, attributes or hard links. So a checker mustn't change it. One that's edited after it
   passed is published as it was checked.

@@ -30,6 +30,9 @@ Mend the chapter and run the same command again. Always list the book from its f
 a chapter's number is its place in the list. The report goes to standard output, and progress to
 standard error.
 
+Save every chapter before you start. One whose file can't be found when the run begins fails in its
+turn, even if it's there by then.
+
 The count covers the listed chapters whose number the service has, from this run or an earlier one.
 If the service already had a chapter's number, and this run got no receipt for it, its line ends
 with `(an earlier run published this number)`. If the service doesn't say what it has, the delivery

@@ -59,11 +59,21 @@ pub fn has_bare_operator(command_line: Str) -> Bool {
   false
 }
 
+// What a chapter's name led to when the run began.
+pub type Lookup = found(io.Stat) | not_found(system.FsError)
+
+pub fn Lookup.of(file: Path) -> Lookup {
+  claim (result is :found(_)) == io.stat(file) returned some(_)
+
+  stat = io.stat(file) catch e { return :not_found(e.reason) }
+  if stat is some(found) { :found(found) } else { :not_found(:missing) }
+}
+
 pub data Checks { checkers: List<Checker>, timeout: Duration }
 
 // Runs each checker in turn, and returns the text that passed them all. Canceling the task stops
 // the checker that's running, and fails the call.
-pub fn Checks.run(self, file: Path) -> List<u8> {
+pub fn Checks.run(self, file: Path, at_start: Lookup) -> List<u8> {
   // No check is skipped, and no failure is overlooked.
   claim if succeeds {
     Checker.run.calls.size == @checkers.size and Checker.run never failed
@@ -89,15 +99,19 @@ pub fn Checks.run(self, file: Path) -> List<u8> {
 
   claim if succeeds { last Snapshot.of returned seen and seen.text == result }
 
-  // A chapter fails just if a checker does, or if its file can't be read, is one of our own streams
-  // or is seen to change.
+  // A chapter fails just if a checker does, or if its file wasn't found at the start, can't be
+  // read, is one of our own streams or is seen to change.
   claim fails
     == (Checker.run failed _
+      or at_start is :not_found(_)
       or Snapshot.of failed _
       or is_own_stream(file) returned true
       or is_seen_to_change())
   claim if succeeds { is_own_stream(file) returned false }
   claim if fails Failure(failure) { not failure.may_be_published }
+
+  // It may be there by now, but it was never compared with the other chapters' files.
+  if at_start is :not_found(reason) { fail unreadable(reason) }
 
   // Checkers get the file itself, since they may look for settings and pictures beside it. So an
   // edit while they run would let unchecked text through, if it weren't noticed.
@@ -166,8 +180,12 @@ fn Snapshot.of(file: Path) -> Snapshot {
       text: io.read(file),
     }
   } catch e {
-    fail Failure { reason: "it can't be read: {e.reason}" }
+    fail unreadable(e.reason)
   }
+}
+
+fn unreadable(reason: system.FsError) -> Failure {
+  Failure { reason: "it can't be read: {reason}" }
 }
 
 fn change_time(file: Path, follow_link: Bool) -> system.FileTime {

@@ -15,7 +15,7 @@ with Fs, Disk, FileInfo, FileControl = disk_with_chapter()
 fn run_checks(file: Path = "book/one.md") -> List<u8> {
   checkers =
     ["spell --lang 'en GB'", "markup"].map(line => Checker.parse(line) else panic("invalid"))
-  Checks { checkers, timeout: 10s }.run(file)
+  Checks { checkers, timeout: 10s }.run(file, Lookup.of(file))
 }
 
 fn register(markup: Script) {
@@ -135,6 +135,16 @@ test "a chapter fails even if the edit was undone, since a checker may have read
       io.open_to_write("book/one.md").write_at(0, text) catch _ { panic("the fake disk has room") }
     },
   ) fails Failure { reason: "it changed while it was being checked", .. }
+}
+
+test "a chapter that couldn't be looked up at the start fails for that reason" {
+  Fs.denied = ["book/one.md"]
+  at_start = Lookup.of("book/one.md")
+  Fs.denied = []
+  expect Checks { checkers: [], timeout: 10s }.run("book/one.md", at_start) fails Failure {
+    reason: "it can't be read: access is denied",
+    ..,
+  }
 }
 
 test "a chapter has to be a file" {

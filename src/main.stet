@@ -7,7 +7,7 @@ import system
 import tasks
 import web
 import ./backlog { Backlog }
-import ./checks { Checker, Checks }
+import ./checks { Checker, Checks, Lookup }
 import ./outcome { Outcome }
 import ./pipeline { Pipeline }
 import ./report
@@ -67,9 +67,11 @@ fn configure(options: Options) -> Pipeline {
       and result.service.max_attempts == options.attempts
   }
 
-  claim if succeeds { refuse_repeats(options.chapters) returned _ }
+  // The chapters that count as found are the ones whose files were compared.
+  claim if succeeds { refuse_repeats(options.chapters, result.lookups) returned _ }
 
-  refuse_repeats(options.chapters)
+  lookups = options.chapters.map(file => Lookup.of(file.path()))
+  refuse_repeats(options.chapters, lookups)
   checkers = options.checks.map(line => Checker.parse(line) else fail bad_check(line))
 
   api = web.from_env(url: "PUBLISH_URL", bearer: "PUBLISH_TOKEN") catch e {
@@ -78,6 +80,7 @@ fn configure(options: Options) -> Pipeline {
 
   Pipeline {
     files: options.chapters,
+    lookups,
     checks: Checks { checkers, timeout: options.check_timeout },
     service: Service {
       api,
@@ -101,10 +104,10 @@ fn bad_check(line: Str) -> BadUsage {
 }
 
 // A file that's listed twice, under any names, would be published twice.
-fn refuse_repeats(files: [cli.File]) {
+fn refuse_repeats(files: [cli.File], lookups: [Lookup]) {
   var names = Map<Identity, Text>()
-  for file in files {
-    identity = Identity.of(file)
+  for index, file in files {
+    identity = Identity.of(file, lookups[index])
     if names.get(identity) is some(earlier) {
       fail BadUsage { message: "{earlier} and {file.text()} are the same file" }
     }
@@ -114,13 +117,13 @@ fn refuse_repeats(files: [cli.File]) {
 }
 
 // A chapter that can't be found isn't refused here, so that the earlier ones are still published.
-// It may be there by its turn, and until then its name is all that there is to go by.
+// It fails in its turn, and its name is all that there is to go by.
 type Identity = found(device: Int, inode: Int) | not_found(name: Text)
 
-fn Identity.of(file: cli.File) -> Identity {
-  match io.stat(file.path()) catch _ { none } {
-    some(stat) => :found(stat.device, stat.inode)
-    none => :not_found(file.text().trim_prefix("./"))
+fn Identity.of(file: cli.File, lookup: Lookup) -> Identity {
+  match lookup {
+    :found(stat) => :found(stat.device, stat.inode)
+    :not_found(_) => :not_found(file.text().trim_prefix("./"))
   }
 }
 

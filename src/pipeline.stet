@@ -2,13 +2,14 @@
 import cli
 import tasks
 import ./backlog
-import ./checks { Checks }
+import ./checks { Checks, Lookup }
 import ./outcome { Outcome }
 import ./schedule { Schedule, Upload }
 import ./service { Service }
 
 pub data Pipeline {
   files: List<cli.File>,
+  lookups: List<Lookup>,  // There's one for each file.
   checks: Checks,
   service: Service,
   jobs: Int,
@@ -48,13 +49,15 @@ pub fn Pipeline.run(self) -> Outcome {
 
   // These three rules follow a text from its file to the service. The schedule's claims cover the
   // part in between, where it waits under its chapter's index.
-  claim before Checks.run(checks, file) {
+  claim before Checks.run(checks, file, at_start) {
     checks == @checks
-      and any Schedule.start_check(_) returned some(index) { @has_file(index, file) }
+      and any Schedule.start_check(_) returned some(index) {
+        @has_file(index, file) and at_start == @lookups.get(index)
+      }
   }
 
   claim before Schedule.pass(_, index, text) {
-    any Checks.run(_, file) returned checked { @has_file(index, file) and checked == text }
+    any Checks.run(_, file, _) returned checked { @has_file(index, file) and checked == text }
   }
 
   claim before Service.publish(service, number, text) {
@@ -66,7 +69,7 @@ pub fn Pipeline.run(self) -> Outcome {
 
   // A chapter is only blamed for a failure of its own checks or upload.
   claim before Schedule.cut_off(_, index, failure) {
-    (any Checks.run(_, file) failed why { @has_file(index, file) and why == failure })
+    (any Checks.run(_, file, _) failed why { @has_file(index, file) and why == failure })
       or (any Service.publish(_, number, _) failed why { number == index + 1 and why == failure })
   }
 
@@ -135,7 +138,10 @@ spec fn checks_taken() -> Int {
 fn Pipeline.check(self, index: Size) {
   // The result of this chapter's checks is recorded once, unless an interrupt may have caused it.
   claim Checks.run.calls.size == 1
-  claim before Checks.run(_, file) { @has_file(index, file) }
+  claim before Checks.run(_, file, at_start) {
+    @has_file(index, file) and at_start == @lookups.get(index)
+  }
+
   claim before Progress.pass(passed, _) { passed == index }
   claim before Progress.cut_off(failed, _) { failed == index }
   claim Progress.pass.calls.size == if Checks.run returned _ { 1 } else { 0 }
@@ -146,8 +152,10 @@ fn Pipeline.check(self, index: Size) {
   claim before wait_until_canceled(watched) { watched == index }
 
   {
-    text =
-      tasks.cancel_when(() => @checks.run(@files[index].path()), () => wait_until_canceled(index))
+    text = tasks.cancel_when(
+      () => @checks.run(@files[index].path(), @lookups[index]),
+      () => wait_until_canceled(index),
+    )
     Progress.pass(index, text)
   } catch failure {
     // An interrupt also fails the checks, but that's no fault of the chapter's.
