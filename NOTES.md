@@ -1,6 +1,11 @@
 # Notes
 
 ## Open questions about the spec
+- **Is a file still the same one if it's both renamed and edited during a run?** It's known by its
+  inode, size and modification time. So if it's checked as one chapter, edited, and moved or linked
+  to a later one's name, both texts are published, though rule 10 may mean otherwise. Going by the
+  inode alone would close that, but would fail good chapters: when a text editor saves two of them,
+  the disk often gives the second the first one's old inode.
 - **Does an UNCONFIRMED upload count in `Published N of M`?** Only if an earlier run published its
   number. The service is asked once, before the uploads, so it may have one more than N. The report
   then says that it may have published that chapter.
@@ -31,6 +36,8 @@
 8. The report never counts a chapter that the service doesn't have.
 9. A check that I wrote as two commands never passes a chapter on the strength of one of them. It's
    refused before anything is done.
+10. However I name a file, and whenever it first appears, one run never publishes it as two
+    chapters.
 
 ## Other rules
 - In a check, `$'…'` counts as quotes. A line break is LF, CR or CR LF, and a bare one is refused
@@ -43,6 +50,8 @@
 - A file that's listed twice, even by another name, is a mistake in the command line. One that's
   missing when the run begins is only known by its name, apart from a leading `./`. Two files with
   the same text are two chapters.
+- A file that's moved or linked to a later chapter's name during the run isn't published again. That
+  chapter fails when it's due, with `it's the same file as chapter N`.
 - A chapter that changes during its checks fails, even if the change is undone, or is only to its
   permissions, attributes or hard links. So a checker mustn't change it. One that's edited after it
   passed is published as it was checked.

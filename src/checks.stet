@@ -4,6 +4,7 @@ import file_details
 import io
 import shlex
 import system
+import ./draft { Draft }
 import ./failure { Failure }
 
 // How long a checker has to clean up, between SIGTERM and SIGKILL.
@@ -73,7 +74,7 @@ pub data Checks { checkers: List<Checker>, timeout: Duration }
 
 // Runs each checker in turn, and returns the text that passed them all. Canceling the task stops
 // the checker that's running, and fails the call.
-pub fn Checks.run(self, file: Path, at_start: Lookup) -> List<u8> {
+pub fn Checks.run(self, file: Path, at_start: Lookup) -> Draft {
   // No check is skipped, and no failure is overlooked.
   claim if succeeds {
     Checker.run.calls.size == @checkers.size and Checker.run never failed
@@ -97,7 +98,9 @@ pub fn Checks.run(self, file: Path, at_start: Lookup) -> List<u8> {
     after Checker.run(_, _, _) returned _ { Snapshot.of returned _ }
   }
 
-  claim if succeeds { last Snapshot.of returned seen and seen.text == result }
+  claim if succeeds {
+    last Snapshot.of returned seen and seen.text == result.text and seen.stat == result.source
+  }
 
   // A chapter fails just if a checker does, or if its file wasn't found at the start, can't be
   // read, is one of our own streams or is seen to change.
@@ -125,7 +128,7 @@ pub fn Checks.run(self, file: Path, at_start: Lookup) -> List<u8> {
     fail Failure { reason: "it changed while it was being checked" }
   }
 
-  before.text
+  Draft { text: before.text, source: before.stat }
 }
 
 // A checker has streams of its own, so to it a name such as /dev/stdin would be another file.

@@ -15,7 +15,7 @@ with Fs, Disk, FileInfo, FileControl = disk_with_chapter()
 fn run_checks(file: Path = "book/one.md") -> List<u8> {
   checkers =
     ["spell --lang 'en GB'", "markup"].map(line => Checker.parse(line) else panic("invalid"))
-  Checks { checkers, timeout: 10s }.run(file, Lookup.of(file))
+  Checks { checkers, timeout: 10s }.run(file, Lookup.of(file)).text
 }
 
 fn register(markup: Script) {

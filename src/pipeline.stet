@@ -1,8 +1,10 @@
 // Runs the delivery. Several tasks check chapters and one uploads them, as the schedule allows.
 import cli
+import io
 import tasks
 import ./backlog
 import ./checks { Checks, Lookup }
+import ./failure { Failure }
 import ./outcome { Outcome }
 import ./schedule { Schedule, Upload }
 import ./service { Service }
@@ -56,21 +58,23 @@ pub fn Pipeline.run(self) -> Outcome {
       }
   }
 
-  claim before Schedule.pass(_, index, text) {
-    any Checks.run(_, file, _) returned checked { @has_file(index, file) and checked == text }
+  claim before Schedule.pass(_, index, draft) {
+    any Checks.run(_, file, _) returned checked { @has_file(index, file) and checked == draft }
   }
 
   claim before Service.publish(service, number, text) {
     identical(service, @service)
       and any Schedule.start_upload(_) returned some(upload) {
-        number == upload.index + 1 and text == upload.text
+        number == upload.index + 1 and text == upload.draft.text
       }
   }
 
-  // A chapter is only blamed for a failure of its own checks or upload.
+  // A chapter is only blamed for a failure of its own checks or upload, or for repeating a file.
   claim before Schedule.cut_off(_, index, failure) {
     (any Checks.run(_, file, _) failed why { @has_file(index, file) and why == failure })
       or (any Service.publish(_, number, _) failed why { number == index + 1 and why == failure })
+      or (repeat_failure returned failure
+        and any Schedule.start_upload(_) returned some(upload) { upload.index == index })
   }
 
   // As many tasks check chapters as `jobs` allows, and just one uploads them.
@@ -152,11 +156,11 @@ fn Pipeline.check(self, index: Size) {
   claim before wait_until_canceled(watched) { watched == index }
 
   {
-    text = tasks.cancel_when(
+    draft = tasks.cancel_when(
       () => @checks.run(@files[index].path(), @lookups[index]),
       () => wait_until_canceled(index),
     )
-    Progress.pass(index, text)
+    Progress.pass(index, draft)
   } catch failure {
     // An interrupt also fails the checks, but that's no fault of the chapter's.
     if not is_interrupted() { Progress.cut_off(index, failure) }
@@ -172,14 +176,27 @@ fn wait_until_canceled(index: Size) {
 }
 
 fn Pipeline.upload_chapters(self) {
-  // It uploads each chapter that it takes, once, before it takes another.
+  // It uploads or refuses each chapter that it takes, once, before it takes another.
   claim before Pipeline.upload(_, upload) {
-    last Progress.start_upload returned some(upload)
-      and Pipeline.upload.calls.size + 1 == uploads_taken()
+    last Progress.start_upload returned some(upload) and uploads_settled() + 1 == uploads_taken()
   }
 
-  claim before Progress.start_upload() { Pipeline.upload.calls.size == uploads_taken() }
-  claim if succeeds { Pipeline.upload.calls.size == uploads_taken() }
+  claim before Progress.start_upload() { uploads_settled() == uploads_taken() }
+  claim if succeeds { uploads_settled() == uploads_taken() }
+
+  // No file is uploaded as two chapters, and a chapter is only refused if its file was uploaded.
+  claim before Pipeline.upload(_, upload) {
+    every Pipeline.upload(_, earlier) returned _ { earlier.draft.source != upload.draft.source }
+  }
+
+  claim before refuse_repeat(index, original) {
+    last Progress.start_upload returned some(upload)
+      and upload.index == index
+      and any Pipeline.upload(_, earlier) returned _ {
+        earlier.index == original and earlier.draft.source == upload.draft.source
+      }
+  }
+
   claim never uses Service.publish except [Pipeline.upload]
   claim never uses Progress.confirm_upload except [Pipeline.upload]
 
@@ -187,20 +204,51 @@ fn Pipeline.upload_chapters(self) {
   claim may_go_on returned false or Progress.is_finished returned true
   claim before Progress.start_upload() { last may_go_on returned true }
 
+  // The names led to different files when the run began, but one may have been moved or linked
+  // since.
+  var uploaded = Map<io.Stat, Size>()
   while may_go_on() and not Progress.is_finished() {
-    if Progress.start_upload() is some(upload) { @upload(upload) } else { _ = progressed.wait() }
+    invariant every Pipeline.upload(_, earlier) returned _ { uploaded.has(earlier.draft.source) }
+
+    upload = Progress.start_upload() else {
+      _ = progressed.wait()
+      continue
+    }
+
+    if uploaded.get(upload.draft.source) is some(original) {
+      refuse_repeat(upload.index, original)
+    } else {
+      @upload(upload)
+      uploaded[upload.draft.source] = upload.index
+    }
   }
 }
 
+spec fn uploads_settled() -> Int { Pipeline.upload.calls.size + refuse_repeat.calls.size }
+
 spec fn uploads_taken() -> Int {
   Progress.start_upload.calls.count(call => call.result is some(some(_)))
+}
+
+fn refuse_repeat(index: Size, original: Size) {
+  claim Progress.cut_off.calls.size == 1
+  claim before Progress.cut_off(refused, failure) {
+    refused == index and not failure.may_be_published
+  }
+
+  Progress.cut_off(index, repeat_failure(original))
+  progressed.wake_all()
+}
+
+fn repeat_failure(original: Size) -> Failure {
+  Failure { reason: "it's the same file as chapter {original + 1}" }
 }
 
 fn Pipeline.upload(self, upload: Upload) {
   // The chapter is sent under its own number, and then it's either confirmed or the cutoff.
   claim Service.publish.calls.size == 1
   claim before Service.publish(_, number, text) {
-    number == upload.index + 1 and text == upload.text
+    number == upload.index + 1 and text == upload.draft.text
   }
 
   claim before Progress.confirm_upload(is_new) { Service.publish returned is_new }
@@ -212,7 +260,7 @@ fn Pipeline.upload(self, upload: Upload) {
 
   number = upload.index + 1
   {
-    Progress.confirm_upload(@service.publish(number, upload.text))
+    Progress.confirm_upload(@service.publish(number, upload.draft.text))
     backlog.add("chapter {number} of {@files.size} is published")
   } catch failure {
     Progress.cut_off(upload.index, failure)

@@ -1,3 +1,5 @@
+import ./helpers { blank_draft }
+
 const names: List<Text> = ["a.md", "b.md", "c.md", "d.md", "e.md"]
 
 fn all_started() -> Schedule {
@@ -9,7 +11,7 @@ fn all_started() -> Schedule {
 fn first_run(chapters: Schedule) -> Outcome { Outcome { schedule: chapters, earlier_count: 0 } }
 
 fn begin_upload(edit chapters: Schedule) {
-  chapters.pass(chapters.due, [])
+  chapters.pass(chapters.due, blank_draft())
   _ = chapters.start_upload()
 }
 

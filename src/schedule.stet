@@ -1,18 +1,19 @@
 // Decides which chapter may be checked or uploaded next, and where the book is cut off. A chapter
 // is named by its index in reading order. Here it's only "published" once this run has its receipt,
 // so ask an Outcome what the service has.
+import ./draft { Draft }
 import ./failure { Failure }
 
 pub type Stage =
   | pending
   | checking
-  | waiting(text: List<u8>)  // It passed with this text, and is waiting for its turn.
+  | waiting(Draft)  // It passed with this draft, and is waiting for its turn.
   | uploading
   | published(is_new: Bool)
   | failed(Failure)
   | canceled
 
-pub data Upload { index: Size, text: List<u8> }
+pub data Upload { index: Size, draft: Draft }
 
 pub type Schedule {
   pub readonly stages: List<Stage>,
@@ -140,15 +141,15 @@ pub fn Schedule.start_check(edit self) -> Size? {
 }
 
 // Records that a chapter passed its checks. That counts for nothing if it was canceled meanwhile.
-pub fn Schedule.pass(edit self, index: Size, take text: List<u8>) {
+pub fn Schedule.pass(edit self, index: Size, take draft: Draft) {
   require index < @stages.size and @stages[index] is :checking | :canceled
   claim if (old @stages)[index] is :checking {
-    has_one_change(old @stages, @stages, index, :waiting(old text))
+    has_one_change(old @stages, @stages, index, :waiting(old draft))
   } else {
     identical(self, old self)
   }
 
-  if not @is_canceled(index) { @stages[index] = :waiting(text) }
+  if not @is_canceled(index) { @stages[index] = :waiting(draft) }
 }
 
 // Hands over the chapter that's due, if it has passed.
@@ -156,7 +157,7 @@ pub fn Schedule.start_upload(edit self) -> Upload? {
   claim (result is not none) == (@due < @stages.size and (old @stages)[@due] is :waiting(_))
   claim if result is some(upload) {
     upload.index == @due
-      and (old @stages)[@due] == :waiting(upload.text)
+      and (old @stages)[@due] == :waiting(upload.draft)
       and has_one_change(old @stages, @stages, @due, :uploading)
   } else {
     identical(self, old self)
@@ -164,8 +165,8 @@ pub fn Schedule.start_upload(edit self) -> Upload? {
 
   if @is_finished() { return none }
 
-  :waiting(text) = @stages[@due] else return none
-  upload = Upload { index: @due, text }
+  :waiting(draft) = @stages[@due] else return none
+  upload = Upload { index: @due, draft }
   @stages[@due] = :uploading
   upload
 }

@@ -1,4 +1,5 @@
 import sim
+import ./helpers { blank_draft }
 
 const typo = Failure { reason: "a typo" }
 
@@ -22,11 +23,11 @@ test "chapters that finish early wait for the one that's due" {
   var schedule = Schedule.new(5, 2)
   expect schedule.start_all() == [0, 1, 2]
 
-  schedule.pass(2, [])
-  schedule.pass(1, [])
+  schedule.pass(2, blank_draft())
+  schedule.pass(1, blank_draft())
   expect schedule.upload_all() == [] and schedule.start_all() == []
 
-  schedule.pass(0, [])
+  schedule.pass(0, blank_draft())
   expect schedule.upload_all() == [0, 1, 2] and schedule.start_all() == [3, 4]
 }
 
@@ -34,7 +35,7 @@ test "with no buffer, chapters go one at a time" {
   var schedule = Schedule.new(2, 0)
   for index in 0..2 {
     expect schedule.start_all() == [index]
-    schedule.pass(index, [])
+    schedule.pass(index, blank_draft())
     expect schedule.upload_all() == [index]
   }
 
@@ -47,8 +48,8 @@ test "an earlier failure moves the cutoff, and a later one doesn't" {
   schedule.cut_off(3, typo)
   schedule.cut_off(1, typo)
   schedule.cut_off(2, typo)
-  schedule.pass(4, [])
-  schedule.pass(0, [])
+  schedule.pass(4, blank_draft())
+  schedule.pass(0, blank_draft())
 
   expect schedule.upload_all() == [0] and schedule.is_finished()
   expect schedule.cutoff == 1 and schedule.former_cutoffs == [3]
@@ -76,7 +77,7 @@ test "in any order of events, just the chapters before the first bad one are pub
       if fates[index] is :fails_check {
         schedule.cut_off(index, typo)
       } else {
-        schedule.pass(index, [])
+        schedule.pass(index, blank_draft())
       }
     } else if fates[uploading[0]] is :fails_upload {
       schedule.cut_off(uploading.remove(0), typo)

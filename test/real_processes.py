@@ -153,6 +153,15 @@ class Delivery(unittest.TestCase):
         self.finish(self.start_in_shell(command), code=2, published=1)
         self.assertEqual(self.service.uploads, [1])
 
+    def test_a_chapter_that_is_saved_again_before_its_turn_is_published(self):
+        # Chapter 2's checker saves 1.md and then 3.md by a rename, so 3.md can get 1.md's old inode.
+        saves = "for name in 1.md 3.md; do echo true > new; mv new $name; done"
+        self.finish(self.start(["true\n", f"sleep 0.1; {saves}", "false"], "-j", "1"), code=0, published=3)
+
+    def test_a_file_that_is_moved_to_a_later_name_is_not_published_again(self):
+        report = self.finish(self.start(["true", "mv 1.md 3.md", "true"], "-j", "1"), code=1, published=2)
+        self.assertIn("3. 3.md: FAILED: it's the same file as chapter 1\n", report)
+
     def test_standard_input_is_not_published_unchecked(self):
         (self.folder / "spell").write_text('! grep teh "$1"')
         process = self.start_in_shell("echo teh > 1.md; deliver --check 'sh spell' /dev/stdin < 1.md")
