@@ -25,6 +25,8 @@ shared type Press {
   tells: Bool = true,
   // How long it takes to say what it has.
   telling_time: Duration = 0s,
+  // The next uploads are carried out, but get these statuses. A 0 loses the reply.
+  next_statuses: List<Int> = [],
 }
 
 Press is Peers {
@@ -47,6 +49,7 @@ Press is Peers {
     @uploads += 1
     is_new = number > @chapters.size
     if is_new { @chapters.push(request.body) }
+    if not @next_statuses.is_empty() { return FakeResponse { status: @next_statuses.remove(0) } }
     if @chapters[number - 1] != request.body {
       return FakeResponse { status: 409, body: "a different text is published under this number" }
     }
@@ -404,6 +407,37 @@ test "a chapter whose replies are all too late is reported as unconfirmed" {
     expect run.exit_code == 3 and run.stdout.starts_with("1. 1.md: UNCONFIRMED: ")
     wait(5s)
     expect Peers.chapters == ["one"] and Peers.uploads == 2
+  })
+}
+
+test "an upload that ends in a 409 has failed, whatever came before" {
+  with_book(() => {
+    Exec.register("spell", Script {})
+    Peers.chapters = ["another one"]
+    Peers.next_statuses = [503]
+    run = run_command("--book tale --check spell 1.md 2.md")
+    expect run.exit_code == 1
+    expect run.stdout == """
+      1. 1.md: FAILED: the upload failed after 2 attempts: the service answered 409 (an earlier run published this number)
+          a different text is published under this number
+      2. 2.md: canceled
+
+      Published 1 of 2 chapters.
+      The cutoff is chapter 1 (1.md).
+
+      """
+  })
+}
+
+test "any other refusal after a lost reply is reported as unconfirmed" {
+  with_book(() => {
+    Exec.register("spell", Script {})
+    Peers.next_statuses = [0, 401]
+    run = run_command("--book tale --check spell 1.md 2.md")
+    expect run.exit_code == 3 and Peers.chapters == ["one"]
+    expect run.stdout.starts_with(
+      "1. 1.md: UNCONFIRMED: the upload failed after 2 attempts: the service answered 401\n"
+    )
   })
 }
 
