@@ -62,6 +62,44 @@ test "a refusal after a lost reply leaves the chapter in doubt" {
   expect publish() fails Failure { may_be_published: true, .. }
 }
 
+// What an attempt gets, and whether the service may have stored the text by it.
+table Setback      | may_store: Bool | is_retried: Bool {
+  unsent           | false           | true
+  throttled        | false           | true
+  no_reply         | true            | true
+  unavailable      | true            | true
+  no_receipt       | true            | true
+  redirected       | true            | false
+  unauthorized     | false           | false
+  conflict         | false           | false
+  garbled_conflict | false           | true
+}
+
+fn Setback.reply(self) -> web.SendResult {
+  match self {
+    :unsent => :not_sent(:timed_out)
+    :throttled => reply(429)
+    :no_reply => :timed_out
+    :unavailable => reply(503)
+    :no_receipt => reply(200)
+    :redirected => reply(307)
+    :unauthorized => reply(401)
+    :conflict => reply(409)
+    :garbled_conflict => :truncated(409, :bad_headers)
+  }
+}
+
+test "a failed upload is in doubt just if an attempt may have stored it, with no 409 since" {
+  setbacks = [each(Setback.all), each(Setback.all), each(Setback.all)]
+  Http.replies = setbacks.map(setback => setback.reply())
+
+  made = setbacks[..(setbacks.find_where(setback => not setback.is_retried) else 2) + 1]
+  last_409 = made.find_last_where(setback => setback is :conflict | :garbled_conflict)
+  is_in_doubt = made[(last_409 else 0)..].any(setback => setback.may_store)
+  expect publish() fails failure and failure.may_be_published == is_in_doubt
+  expect Http.sent.size == made.size
+}
+
 test "only a receipt for the same text confirms an upload" {
   answer =
     each(reply(200, "<html>"), reply(201, receipt.replace("ba78", "0000")), reply(202, receipt))
