@@ -15,8 +15,6 @@
   a `chmod` during the checks would no longer have to fail the chapter.
 - **Should time limits stop while the command is suspended?** They run on after Ctrl-Z, so a checker
   that passed meanwhile can be reported as timed out. Another run mends that.
-- **Should a 409 settle the doubt that an earlier attempt left?** It shows that this text wasn't
-  stored, but the chapter still reads UNCONFIRMED, with exit code 3, until the next run.
 - **Should the service be asked again at the end?** If another run publishes chapters meanwhile, the
   report can say `Published 0 of 2` of a book that's wholly live.
 
@@ -38,6 +36,8 @@
    refused before anything is done.
 10. However I name a file, and whenever it first appears, one run never publishes it as two
     chapters.
+11. A failed upload reads UNCONFIRMED just if an attempt may have stored it and no 409 has ruled that
+    out.
 
 ## Other rules
 - In a check, `$'…'` counts as quotes. A line break is LF, CR or CR LF, and a bare one is refused
@@ -68,8 +68,8 @@
 - Retries wait up to 0.5 s at first, which doubles up to 30 s. A longer Retry-After is obeyed, but
   one of over 5 minutes fails the chapter. Redirects aren't followed, and a TLS failure that won't
   pass by itself isn't retried.
-- A failed upload is UNCONFIRMED if any attempt was sent and got no refusal, which is a 4xx other
-  than 408 or 499.
+- An attempt may have stored a chapter if it was sent and got no refusal, which is a 4xx other than
+  408 or 499. A 409 rules that out for the attempts before it.
 - If the service didn't say what it has, a chapter that was already live reads `published`, and not
   `already published`, when an earlier attempt in this run may have stored it.
 - The service is asked what it has while the first checks run. No upload starts, and no report is

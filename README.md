@@ -84,7 +84,7 @@ Numbers start at 1. The service stores each number once, which is what makes a r
 |-|-|-|
 | 201 with `{"sha256": "…"}`, the text's hash in lower-case hex | It's now published | Goes on |
 | 200 with the same receipt | That text was already published there | Goes on |
-| 409 | Another text has that number, or an earlier chapter is missing | Stops |
+| 409 | Another text has that number, or an earlier chapter is missing | Stops, and reports FAILED whatever earlier attempts got |
 | 408, 429, 5xx, no answer, or a 2xx without the right receipt | A temporary failure | Retries |
 | Anything else | A refusal | Stops |
 
@@ -146,7 +146,8 @@ Proved of the calls to the service (src/service.stet):
 - Each attempt at an upload is a PUT of the chapter's text, to its number in the book. If that
   address is invalid, nothing is sent.
 - An upload succeeds just on a 200 or 201 whose JSON has that text's SHA-256. A failed one is taken
-  to have stored nothing just if each attempt was never sent, or got a 4xx other than 408 or 499.
+  to have stored nothing just if each attempt was never sent, got a 4xx other than 408 or 499, or was
+  followed by a 409.
 - An upload isn't tried again after a receipt or a refusal. Neither an upload nor the asking makes
   more attempts than `--attempts`. That a temporary failure gets all of those attempts, and that
   each is just one request, is only tested.

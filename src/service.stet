@@ -24,7 +24,8 @@ data Receipt is Json { sha256: Text }
 data Book is Json { chapters: Size }
 
 // What came of one attempt at an upload. `retry_after` is none if another attempt wouldn't help.
-type Attempt = stored(is_new: Bool) | failed(Failure, retry_after: Duration?)
+// A conflict is a 409, which shows that the service doesn't have this text under this number.
+type Attempt = stored(is_new: Bool) | failed(Failure, retry_after: Duration?, is_conflict: Bool)
 
 // Asks how many chapters of the book the service has, within the limits of one upload. Returns none
 // if the service can't or won't tell, and at once if the task is canceled.
@@ -98,37 +99,45 @@ pub fn Service.publish(self, number: Int, text: [u8]) -> Bool {
   claim before Service.attempt(_, _, _) { Service.attempt never returned :stored(_) }
 
   // It only tries again if that may help, and no more often than it's allowed to.
-  claim before Service.attempt(_, _, _) { Service.attempt never returned :failed(_, none) }
+  claim before Service.attempt(_, _, _) { Service.attempt never returned :failed(_, none, _) }
   claim Service.attempt.calls.size <= max(@max_attempts, 1)
 
   // After a temporary failure, it only gives up if the backoff says to.
   claim if fails {
-    last Service.attempt returned :failed(_, none) or last backoff.Backoff.wait returned false
+    last Service.attempt returned :failed(_, none, _) or last backoff.Backoff.wait returned false
   }
 
   // It only says that the service had the chapter already if the service said so.
   claim if succeeds and not result { last Service.attempt returned :stored(false) }
 
-  // A chapter is called unpublished just if no attempt at all may have stored it.
+  // A chapter is called unpublished just if each attempt that may have stored it was followed by a
+  // conflict.
   claim if fails Failure(failure) {
     (not failure.may_be_published)
-      == every Service.attempt(_, _, _) returned attempt {
-        attempt is :failed(why, _) and not why.may_be_published
-      }
+      == after Service.attempt(_, _, _) returned :failed(
+        Failure { may_be_published: true, .. },
+        _,
+        _,
+      ) { Service.attempt returned :failed(_, _, true) }
+  }
+
+  // The editor is never warned about a text that the service ended by refusing with a 409.
+  claim if fails Failure(failure) {
+    if last Service.attempt returned :failed(_, _, true) { not failure.may_be_published }
   }
 
   var delays = backoff.Backoff.new(@max_attempts, first_retry_delay, max_retry_delay)
   var attempts = 0, may_be_published = false
   loop {
     attempts += 1
-    (failure, retry_after) = match @attempt(number, text) {
+    (failure, retry_after, is_conflict) = match @attempt(number, text) {
       // If an earlier attempt's reply was lost, that attempt is probably why the service has it.
       :stored(is_new) => return is_new or may_be_published
-      :failed(failure, retry_after) => (failure, retry_after)
+      :failed(failure, retry_after, is_conflict) => (failure, retry_after, is_conflict)
     }
 
-    // A refusal doesn't undo an earlier attempt that got through.
-    may_be_published = may_be_published or failure.may_be_published
+    // Any other refusal says nothing of whether an earlier attempt got through.
+    may_be_published = (may_be_published and not is_conflict) or failure.may_be_published
     backlog.add(
       "chapter {number}: attempt {attempts} failed: {system.unquoted_line(failure.reason)}"
     )
@@ -163,6 +172,7 @@ fn Service.attempt(self, number: Int, text: [u8]) -> Attempt {
   }
 
   claim last judge returned judgment and judgment == result
+  claim if result is :failed(failure, _, true) { not failure.may_be_published }
 
   request = web.Request {
     method: "PUT",
@@ -187,19 +197,21 @@ fn judge(sent: web.SendResult, digest: Str, now: Moment) -> Attempt {
   claim if result is :stored(is_new) { is_new == (sent.status() == 201) }
 
   // It counts as unpublished just if the request never left, or the service turned it down.
-  claim if result is :failed(failure, _) {
+  claim if result is :failed(failure, _, _) {
     (not failure.may_be_published)
       == (sent is :not_sent(_) | :invalid(_) or sent.status() is some(400..=407 | 409..=498))
   }
 
-  claim if result is :failed(_, retry_after) {
+  claim (result is :failed(_, _, true)) == (sent.status() == 409)
+  claim if result is :failed(_, retry_after, _) {
     (retry_after is not none) == is_worth_retrying(sent, now)
   }
 
   may_be_published = not rules_out_storing(sent)
+  is_conflict = sent.status() == 409
   wait = least_wait(sent, now)
-  :response(response) =
-    sent else return :failed(Failure { reason: sent.describe(), may_be_published }, wait)
+  :response(response) = sent
+    else return :failed(Failure { reason: sent.describe(), may_be_published }, wait, is_conflict)
 
   if is_receipt(response, digest) { return :stored(response.status == 201) }
 
@@ -207,15 +219,15 @@ fn judge(sent: web.SendResult, digest: Str, now: Moment) -> Attempt {
   answer = "the service answered {response.status}"
   if response.ok() {
     reason = "{answer} without a receipt for this text"
-    return :failed(Failure { reason, details, may_be_published }, wait)
+    return :failed(Failure { reason, details, may_be_published }, wait, is_conflict)
   }
 
   if wait is some(after) and after > max_retry_after {
     reason = "{answer} and asked for a wait of over {max_retry_after}"
-    return :failed(Failure { reason, details, may_be_published }, none)
+    return :failed(Failure { reason, details, may_be_published }, none, is_conflict)
   }
 
-  :failed(Failure { reason: answer, details, may_be_published }, wait)
+  :failed(Failure { reason: answer, details, may_be_published }, wait, is_conflict)
 }
 
 // The temporary failures in README.md, unless the service asks for a wait of over five minutes.
