@@ -269,6 +269,15 @@ class Delivery(unittest.TestCase):
         report = self.finish(self.start(["true", "false"]), code=1, published=1)
         self.assertIn("Published at least 1 of 2 chapters.\n", report)
 
+    def test_the_count_has_no_separators(self):
+        chapters = ["false" if number == 1100 else "true" for number in range(1, 1201)]
+        report = self.finish(self.start(chapters), code=1, published=1099)
+        self.assertIn("\nPublished 1099 of 1200 chapters.\n", report)
+
+        self.service.tells = False
+        report = self.finish(self.start(chapters), code=1, published=1099)
+        self.assertIn("\nPublished at least 1099 of 1200 chapters.\n", report)
+
     def test_a_long_book_arrives_intact(self):
         chapters = [b"", os.urandom(50 << 20)] + [f"chapter {n}".encode() for n in range(1998)]
         process = self.start(chapters, "--jobs", "16", "--buffer", "32", check="true")
@@ -278,7 +287,7 @@ class Delivery(unittest.TestCase):
 
         report = self.finish(self.start(chapters, check="false"), code=1, published=2000)
         self.assertEqual(report.count(" (an earlier run published this number)\n"), 2000)
-        self.assertIn("Published 2000 of 2,000 chapters.\n", report)
+        self.assertIn("Published 2000 of 2000 chapters.\n", report)
 
 
 unittest.main()
