@@ -113,7 +113,9 @@ fn describe(stage: Stage, was_published_earlier: Bool) -> Text {
 
 fn count_lines(outcome: Outcome) -> List<Text> {
   // The number is the tally's, and the words "at least" are there just if it's a lower bound.
-  spec total = outcome.schedule.stages.size.with_noun("chapter", "chapters")
+  // Both numbers are plain digits, like the chapters' own.
+  spec size = outcome.schedule.stages.size
+  spec total = if size == 1 { "1 chapter" } else { "{size} chapters" }
   claim result.first() == match outcome.tally() {
     :exactly(count) => "Published {count} of {total}."
     :at_least(count) => "Published at least {count} of {total}."
