@@ -123,7 +123,8 @@ fn count_lines(outcome: Outcome) -> List<Text> {
 
   claim result.size == if outcome.tally() is :at_least(_) { 2 } else { 1 }
 
-  listed = outcome.schedule.stages.size.with_noun("chapter", "chapters")
+  chapters = outcome.schedule.stages.size
+  listed = "{chapters} {if chapters == 1 { "chapter" } else { "chapters" }}"
   match outcome.tally() {
     :exactly(count) => ["Published {count} of {listed}."]
     :at_least(count) => [
