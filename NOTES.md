@@ -6,17 +6,6 @@
   to a later one's name, both texts are published, though rule 10 may mean otherwise. Going by the
   inode alone would close that, but would fail good chapters: when a text editor saves two of them,
   the disk often gives the second the first one's old inode.
-- **Does an UNCONFIRMED upload count in `Published N of M`?** Only if an earlier run published its
-  number. The service is asked once, before the uploads, so it may have one more than N. The report
-  then says that it may have published that chapter.
-- **Should checkers get a private copy of the chapter?** They get the file, so that they can find
-  settings and pictures beside it. So if a folder or a link on the way to it is swapped and swapped
-  back during the checks, unchecked text is published, against rule 3. A copy would close that, and
-  a `chmod` during the checks would no longer have to fail the chapter.
-- **Should time limits stop while the command is suspended?** They run on after Ctrl-Z, so a checker
-  that passed meanwhile can be reported as timed out. Another run mends that.
-- **Should the service be asked again at the end?** If another run publishes chapters meanwhile, the
-  report can say `Published 0 of 2` of a book that's wholly live.
 
 ## Rules that must always hold
 1. Readers get the chapters in reading order, with no gaps.

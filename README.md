@@ -70,6 +70,18 @@ prints the report, and ends the program by that signal. A second Ctrl-C ends it 
 | 3 | As for 1, but the service may have the chapter that failed. It's safe to run again |
 | 4 | The report couldn't be written |
 
+## Limits
+
+- An UNCONFIRMED upload of a new number isn't counted, so the service may have one more chapter than
+  the count says.
+- Checkers get the file itself, so a folder or a link on the way to it mustn't be swapped during a
+  run, or unchecked text may be published.
+- Time limits run on while the command is suspended, so after Ctrl-Z a checker that passed can be
+  reported as timed out.
+- The service is asked what it has once, before the uploads, so the report may miss what another run
+  publishes meanwhile.
+- A very high `--jobs` under a low limit on open files can fail a chapter, with the reason given.
+
 ## The publishing service
 
 PUBLISH_URL has to be https, or on this machine. One call uploads a chapter, and its body is the
