@@ -25,8 +25,8 @@
    refused before anything is done.
 10. However I name a file, and whenever it first appears, one run never publishes it as two
     chapters.
-11. A failed upload reads UNCONFIRMED just if an attempt may have stored it and no 409 has ruled that
-    out.
+11. A failed upload reads UNCONFIRMED just if an attempt may have stored it and no 409 has ruled
+    that out.
 
 ## Other rules
 - In a check, `$'…'` counts as quotes. A line break is LF, CR or CR LF, and a bare one is refused

@@ -131,8 +131,10 @@ Proved of the checks (src/checks.stet):
   the same size, identity, modification time and change time (ctime). The checkers open the file for
   themselves, so they can still read another text if a folder or a link on the way to it is swapped
   and then swapped back.
-- A chapter's checks only fail if a checker does, or if the file can't be read, has changed, or is
-  found to be the command's own input or output.
+- A chapter's checks fail just if a checker does, or if the file wasn't found when the run began,
+  can't be read, has changed, or is found to be the command's own input or output.
+- A check in which a bare operator is found is refused, and any other is split by Stet's shlex.
+  Finding those operators is only tested, against shlex on every kind of short line.
 
 Proved of the schedule (src/schedule.stet), for any order of events:
 - It hands out only the next chapter for upload, with the text that was recorded as passing. The
@@ -144,8 +146,10 @@ Proved of the schedule (src/schedule.stet), for any order of events:
   chapter is given up, and no earlier one is.
 
 Proved of the tasks (src/pipeline.stet):
-- They check and upload just the chapters that the schedule hands out, each once. At most `--jobs`
+- They check and upload only the chapters that the schedule hands out, each once. At most `--jobs`
   tasks check, and one uploads. Each takes one chapter at a time.
+- No two chapters are uploaded from a file with the same identity, size and modification time. The
+  later one fails instead, and that's the only reason not to upload a chapter that's handed out.
 - The text that's recorded as passing is the one that passed the checks on that chapter's file. The
   text that's uploaded is the one that the schedule handed out, under that chapter's number.
 - Every result is recorded, against its own chapter, except for checks that fail after an interrupt.
@@ -171,6 +175,7 @@ Proved of the report (src/report.stet, src/outcome.stet):
   upload may have been stored.
 - If the service said that it had a chapter's number, that line reads "already published", or else
   is marked as an earlier run's. No other line is marked.
+- The count's two numbers are written in plain digits.
 - It names a cutoff just if a chapter failed, and that's the earliest one that did. It says that the
   cutoff moved just if another failed too.
 - If the service's answer and receipts are true, the count includes no chapter that the service
@@ -187,8 +192,8 @@ Only tested:
   that an undone edit to the file or to its own link shows in those times.
 - That the time limits are kept, even while nobody reads the progress.
 - The waits between attempts, and when the asking is retried.
-- Noticing an interrupt and winding down, reading the command line, and refusing a file that's
-  listed twice.
+- Noticing an interrupt and winding down, reading the command line, looking up each file when the
+  run begins, and refusing one that's listed twice.
 - The reasons and output that the report gives for a failure, its list of former cutoffs, and the
   numbers of the exit codes.
 
