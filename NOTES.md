@@ -1,16 +1,16 @@
 # Notes
 
 ## Open questions about the spec
-- **Is a file still the same one if it's both renamed and edited during a run?** It's known by its
-  inode, size and modification time. So if it's checked as one chapter, edited, and moved or linked
-  to a later one's name, both texts are published, though rule 10 may mean otherwise. Going by the
-  inode alone would close that, but would fail good chapters: when a text editor saves two of them,
-  the disk often gives the second the first one's old inode.
+- **Does an unchanged chapter come due after an interrupt?** No chapter gets its turn after one, as
+  before. So if Ctrl-C comes while chapter 2 is being revised, an unchanged chapter 3 reads
+  `unfinished (an earlier run published this number)`, even if chapter 2 then gets its receipt. The
+  count is the same either way.
 
 ## Rules that must always hold
 1. Readers get the chapters in reading order, with no gaps.
 2. No chapter is published twice, even if a reply is lost or I run the command again. A published
-   chapter is never replaced.
+   chapter is only replaced if I named its number, by text that passed every check, and while the
+   service still has the text that it listed.
 3. Only text that passed every check is published.
 4. No more chapters wait than the buffer holds, and a full buffer never holds up the chapter that's
    due next.
@@ -25,10 +25,22 @@
    refused before anything is done.
 10. However I name a file, and whenever it first appears, one run never publishes it as two
     chapters.
-11. A failed upload reads UNCONFIRMED just if an attempt may have stored it and no 409 has ruled
-    that out.
+11. A failed upload reads UNCONFIRMED just if an attempt may have stored it and no 409, or 412 to a
+    correction, has ruled that out.
+12. A chapter is only skipped as unchanged if the service listed exactly its text under its number.
+13. A line reads `revised` just if this run got a receipt for that correction.
 
 ## Other rules
+- With hashes, a readable chapter whose number is live is the first of these that fits: unchanged,
+  misplaced, a correction, or changed. The text that's compared is the one that's then checked.
+- Once it's due, an unchanged chapter counts as uploaded with a receipt, also for rule 10 and in the
+  progress. Until then it has a place in the buffer, and can be canceled.
+- A misplaced or changed chapter fails as soon as it's read, as if a check had, so it can move the
+  cutoff.
+- Unless the service lists one hash of 64 lower-case hex digits for each chapter, its count stands,
+  every chapter is checked and uploaded, and nothing is replaced. A count of 0 needs no `sha256`.
+  Standard error says that `--revise` can't be used whenever the asking ends without hashes.
+- The numbers in `--revise` are plain digits, with no sign or space. Leading zeros are allowed.
 - In a check, `$'…'` counts as quotes. A line break is LF, CR or CR LF, and a bare one is refused
   even at the end.
 - A chapter takes its place in the buffer when its checks start. So at most `--buffer` + 1 chapters
@@ -44,8 +56,7 @@
 - A chapter that changes during its checks fails, even if the change is undone, or is only to its
   permissions, attributes or hard links. So a checker mustn't change it. One that's edited after it
   passed is published as it was checked.
-- A chapter's checks end at the first one that fails, and are never retried. Each run checks every
-  chapter, including those that are already published.
+- A chapter's checks end at the first one that fails, and are never retried.
 - A checker is stopped with SIGTERM, and SIGKILL 2 s later, along with all that it started. One that
   leaves a process running for over 2 s after it exits fails the chapter.
 - A checker gets no input, and fails if it reads the terminal. PUBLISH_TOKEN is empty for it. It
@@ -58,11 +69,12 @@
   one of over 5 minutes fails the chapter. Redirects aren't followed, and a TLS failure that won't
   pass by itself isn't retried.
 - An attempt may have stored a chapter if it was sent and got no refusal, which is a 4xx other than
-  408 or 499. A 409 rules that out for the attempts before it.
+  408 or 499. A 409 rules that out for the attempts before it, and so does a 412, but only to a
+  correction.
 - If the service didn't say what it has, a chapter that was already live reads `published`, and not
   `already published`, when an earlier attempt in this run may have stored it.
-- The service is asked what it has while the first checks run. No upload starts, and no report is
-  printed, until it has answered or the asking has ended. An interrupt ends the asking at once.
+- The service is asked what it has first. No check or upload starts, and no report is printed, until
+  it has answered or the asking has ended. An interrupt ends the asking at once.
 - What another run publishes after that answer is only counted if this run gets a receipt for it.
 - Progress that nobody is reading holds up nothing but the report, which comes after it. After an
   interrupt, what isn't read within 1 s is dropped.
