@@ -256,9 +256,9 @@ type Arrival = moved | hard_linked | linked | copied
 
 test "a file that comes to have a later chapter's name too isn't published again, but a copy is" {
   with_book(() => {
-    // Chapter 1 has been checked by the time of the change, and may be published or still waiting.
+    // Chapter 1 has been checked by the time of the change, and may be published or on its way.
     script_checks([(1, 0), (10, 0), (1, 0), (1, 0), (1, 0)])
-    Peers.telling_time = each(0s, 20s)
+    set_uploads(:slow(each(0s, 20s)))
     process = start_command("{command} --jobs 1")
     wait(5s)
     remove_file("3.md")
@@ -270,7 +270,7 @@ test "a file that comes to have a later chapter's name too isn't published again
       :copied => write_file("3.md", "one")
     }
 
-    code = process.wait_for_exit(1m)
+    code = process.wait_for_exit(2m)
     if arrival is :copied {
       expect code == 0 and Peers.chapters == ["one", "two", "one", "four", "five"]
     } else {
@@ -690,11 +690,11 @@ test "a question that's never answered takes no more than an upload may" {
   with_serial(["# One", "# Two", "Three"], () => {
     Peers.telling_time = 10m
     process = start_command("{serial_command} --attempts 3 --upload-timeout 10s")
-    wait(5s)
-    expect Exec.calls.size == 3  // The checks don't wait for it.
+    wait(29s)
+    expect Exec.calls.is_empty()  // The checks wait for it.
 
     // That's 30 s for the attempts, and up to 1.5 s between them.
-    expect process.wait_for_exit(27s) == 1 and Peers.questions == 3
+    expect process.wait_for_exit(3s) == 1 and Peers.questions == 3
     expect process.stdout() == """
       1. 1.md: already published
       2. 2.md: already published
@@ -717,7 +717,7 @@ test "an interrupt doesn't wait for the service to say what it has" {
     wait(10s)
     process.signal(:int)
 
-    expect process.wait_for_exit(100ms) == 130
+    expect process.wait_for_exit(100ms) == 130 and Exec.calls.is_empty()
     expect process.stdout().ends_with("""
       The run was interrupted.
       Published at least 0 of 3 chapters.

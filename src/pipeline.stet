@@ -38,10 +38,11 @@ const progressed = tasks.Notify.new()
 pub fn Pipeline.run(self) -> Outcome {
   claim before Schedule.new(count, buffer) { count == @files.size and buffer == @buffer_size }
 
-  // The outcome has what the service said before any upload.
+  // The outcome has what the service said before any check or upload.
   claim Service.count_chapters.calls.size == 1
   claim Service.count_chapters(@service) returned result.earlier_count
   claim before Service.publish(_, _, _) { Service.count_chapters returned _ }
+  claim before Schedule.start_check(_) { Service.count_chapters returned _ }
 
   // It has the schedule as the tasks left it, so no upload is still under way.
   claim Schedule.snapshot returned result.schedule
@@ -89,16 +90,11 @@ pub fn Pipeline.run(self) -> Outcome {
   claim never uses Progress.start_upload except [Pipeline.upload_chapters]
   claim never uses Progress.confirm_upload except [Pipeline.upload_chapters]
 
+  // This comes first, or an upload whose reply was lost could pass for an earlier run's.
+  earlier_count = @service.count_chapters()
+
   with Progress = Schedule.new(@files.size, @buffer_size) {
-    (earlier_count, _) = tasks.all(
-      () => {
-        // The uploads wait for this, or one whose reply was lost could pass for an earlier run's.
-        count = @service.count_chapters()
-        @upload_chapters()
-        count
-      },
-      () => @run_checkers(),
-    )
+    _ = tasks.all(() => @upload_chapters(), () => @run_checkers())
     Outcome { schedule: Progress.snapshot(), earlier_count }
   }
 }
