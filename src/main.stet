@@ -193,7 +193,7 @@ fn print_report(files: [cli.File], outcome: Outcome, was_interrupted: Bool) -> u
 
 // The functions whose claims describe them are the only ways to reach the service or a checker.
 claim never uses network except [web.Client.send, exec.run_streaming, backlog.write_during]
-claim never uses web.Client.send except [Service.count_chapters, Service.attempt]
+claim never uses web.Client.send except [Service.list_chapters, Service.attempt]
 claim never uses Service.attempt except [Service.publish]
 claim never uses Service.publish except [Pipeline.run]
 claim never uses Pipeline.run except [deliver]

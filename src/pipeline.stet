@@ -39,10 +39,13 @@ pub fn Pipeline.run(self) -> Outcome {
   claim before Schedule.new(count, buffer) { count == @files.size and buffer == @buffer_size }
 
   // The outcome has what the service said before any check or upload.
-  claim Service.count_chapters.calls.size == 1
-  claim Service.count_chapters(@service) returned result.earlier_count
-  claim before Service.publish(_, _, _) { Service.count_chapters returned _ }
-  claim before Schedule.start_check(_) { Service.count_chapters returned _ }
+  claim Service.list_chapters.calls.size == 1
+  claim any Service.list_chapters(service) returned listing {
+    identical(service, @service) and result.earlier_count == listing?.count
+  }
+
+  claim before Service.publish(_, _, _) { Service.list_chapters returned _ }
+  claim before Schedule.start_check(_) { Service.list_chapters returned _ }
 
   // It has the schedule as the tasks left it, so no upload is still under way.
   claim Schedule.snapshot returned result.schedule
@@ -91,11 +94,11 @@ pub fn Pipeline.run(self) -> Outcome {
   claim never uses Progress.confirm_upload except [Pipeline.upload_chapters]
 
   // This comes first, or an upload whose reply was lost could pass for an earlier run's.
-  earlier_count = @service.count_chapters()
+  listing = @service.list_chapters()
 
   with Progress = Schedule.new(@files.size, @buffer_size) {
     _ = tasks.all(() => @upload_chapters(), () => @run_checkers())
-    Outcome { schedule: Progress.snapshot(), earlier_count }
+    Outcome { schedule: Progress.snapshot(), earlier_count: listing?.count }
   }
 }
 

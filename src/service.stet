@@ -21,19 +21,25 @@ const max_shown_bytes = 1024
 pub data Service { api: web.Client, book: Text, max_attempts: Int, timeout: Duration }
 
 data Receipt is Json { sha256: Text }
+
+// These are read from the same answer, but separately, so that bad hashes don't spoil the count.
 data Book is Json { chapters: Size }
+data Hashes is Json { sha256: List<Text> = [] }
+
+// What the service has of the book: how many chapters, and the hash of each, if it gave those.
+pub data Listing { count: Size, hashes: List<Text>? }
 
 // What came of one attempt at an upload. `retry_after` is none if another attempt wouldn't help.
 // A conflict is a 409, which shows that the service doesn't have this text under this number.
 type Attempt = stored(is_new: Bool) | failed(Failure, retry_after: Duration?, is_conflict: Bool)
 
-// Asks how many chapters of the book the service has, within the limits of one upload. Returns none
-// if the service can't or won't tell, and at once if the task is canceled.
-pub fn Service.count_chapters(self) -> Size? {
+// Asks what the service has of the book, within the limits of one upload. Returns none if the
+// service can't or won't tell, and at once if the task is canceled.
+pub fn Service.list_chapters(self) -> Listing? {
   // It never guesses, and never ignores a count: the result is what the service's last answer said.
-  claim last web.Client.send returned got and chapter_count(got) == result
+  claim last web.Client.send returned got and listing_in(got) == result
   claim before web.Client.send(_, _, _) {
-    every web.Client.send(_, _, _) returned got { chapter_count(got) is none }
+    every web.Client.send(_, _, _) returned got { listing_in(got) is none }
   }
 
   // It only asks, and about this book.
@@ -57,7 +63,7 @@ pub fn Service.count_chapters(self) -> Size? {
   var delays = backoff.Backoff.new(@max_attempts, first_retry_delay, max_retry_delay)
   loop {
     sent = @api.send("/books/{@book}", request)
-    if chapter_count(sent) is some(count) { return count }
+    if listing_in(sent) is some(listing) { return listing }
 
     backlog.add("asking what the service has failed: {system.unquoted_line(sent.describe())}")
 
@@ -70,20 +76,40 @@ pub fn Service.count_chapters(self) -> Size? {
 }
 
 // A 404 isn't a count of 0, since it's also what a service that lacks this call would answer.
-fn chapter_count(sent: web.SendResult) -> Size? {
+fn listing_in(sent: web.SendResult) -> Listing? {
   claim every count: Size {
-    (result == count)
+    (result?.count == count)
       == (sent is :response(response)
         and response.status == 200
         and is_utf8(response.body)
         and json.means(response.body, Book { chapters: count }))
   }
 
+  // It has hashes just if the same answer has a well-formed one for each chapter.
+  claim if result is some(listing) and sent is :response(response) {
+    every hashes: List<Text> {
+      (listing.hashes == hashes)
+        == (json.means(response.body, Hashes { sha256: hashes })
+          and hashes.size == listing.count
+          and every hash in hashes { is_hash(hash) })
+    }
+  }
+
   :response(response) = sent else return none
   if response.status != 200 { return none }
 
-  book = try json.try_decode<Book>(try response.body.utf8())
-  book.chapters
+  body = try response.body.utf8()
+  book = try json.try_decode<Book>(body)
+  Listing { count: book.chapters, hashes: hashes_in(body, book.chapters) }
+}
+
+fn hashes_in(body: Str, count: Size) -> List<Text>? {
+  hashes = (try json.try_decode<Hashes>(body)).sha256
+  if hashes.size == count and hashes.all(hash => is_hash(hash)) { hashes } else { none }
+}
+
+fn is_hash(text: Str) -> Bool {
+  text.size == 64 and text.bytes.all(digit => digit is '0'..='9' | 'a'..='f')
 }
 
 // Publishes `text` as the chapter with this number, and returns false if the service had it

@@ -153,27 +153,71 @@ const two_chapters = `{"chapters":2}`
 
 test "the service is asked how many chapters the book has" {
   Http.replies = [reply(200, two_chapters), reply(200, `{"chapters":0,"title":"Moby Dick"}`)]
-  expect press().count_chapters() == 2 and press().count_chapters() == 0
+  expect press().list_chapters()?.count == 2 and press().list_chapters()?.count == 0
   expect Http.sent[0].method == "GET" and Http.sent[0].header("connection") == "close"
   expect Http.sent[0].url == "https://press.example/books/moby%20dick"
+}
+
+const hash_a = "0123456789abcdef".repeat(4)
+const hash_b = "f".repeat(64)
+
+fn listing_for(body: Str) -> Listing? {
+  Http.replies = [reply(200, body)]
+  press().list_chapters()
+}
+
+test "the count comes with a hash for each chapter, in order" {
+  hashes: List<Text> = each([], [hash_a], [hash_b, hash_a], [hash_a, hash_a])
+  body = json.object().put("sha256", hashes).put("chapters", hashes.size).finish()
+  expect listing_for(body) == Listing { count: hashes.size, hashes }
+}
+
+test "a book with no chapters needs no list of hashes" {
+  expect listing_for(`{"chapters":0}`) == Listing { count: 0, hashes: [] }
+}
+
+test "without just one well-formed hash for each chapter, the count still stands" {
+  good = json.quote(hash_a)
+  member = each(
+    "",
+    `,"sha256":7`,
+    `,"sha256":null`,
+    `,"sha256":{}`,
+    `,"sha256":[]`,
+    ",\"sha256\":{good}",
+    ",\"sha256\":[{good}]",
+    ",\"sha256\":[{good},{good},{good}]",
+    ",\"sha256\":[{good},null]",
+    ",\"sha256\":[{good},[{good}]]",
+    ",\"sha256\":[{good},{good}],\"sha256\":[{good},{good}]",
+  )
+  expect listing_for("\{\"chapters\":2{member}}") == Listing { count: 2, hashes: none }
+  expect Http.sent.size == 1
+}
+
+test "a hash is just 64 lower-case hex digits" {
+  ending = each("", "ff", "F", "g", "/", ":", "`", " ", "\"", "\n", "é")
+  hashes: List<Text> = [hash_a, hash_b[1..] + ending]
+  body = json.object().put("chapters", 2).put("sha256", hashes).finish()
+  expect listing_for(body) == Listing { count: 2, hashes: none }
 }
 
 test "the question is asked again after a temporary failure" {
   first = each(reply(408), reply(429), reply(503), :timed_out, :not_sent(:timed_out))
   Http.replies = [first, reply(200, two_chapters)]
-  expect press().count_chapters() == 2
+  expect press().list_chapters()?.count == 2
 }
 
 test "a refusal to tell isn't a count, and isn't retried" {
   status: u16 = each(301, 401, 403, 404, 405, 501)
   Http.replies = [reply(status, two_chapters)]
-  expect press().count_chapters() is none and Http.sent.size == 1
+  expect press().list_chapters() is none and Http.sent.size == 1
 }
 
 test "only a 200 with a whole number is a count" {
   body = each("", "<html>", "\{}", `{"chapters":2`, `{"chapters":-1}`, `{"chapters":1.5}`)
   Http.replies = [reply(200, body), reply(202, two_chapters), reply(500, two_chapters)]
-  expect press().count_chapters() is none and Http.sent.size == 3
+  expect press().list_chapters() is none and Http.sent.size == 3
 }
 
 test "the question obeys Retry-After, up to five minutes" {
@@ -182,6 +226,6 @@ test "the question obeys Retry-After, up to five minutes" {
     reply(503, "", [("retry-after", "300")]),
     reply(429, "", [("retry-after", "301")]),
   ]
-  expect press().count_chapters() is none and Http.sent.size == 2
+  expect press().list_chapters() is none and Http.sent.size == 2
   expect 300s <= Clock.monotonic() - began < 301s
 }
