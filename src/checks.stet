@@ -4,7 +4,6 @@ import file_details
 import io
 import shlex
 import system
-import ./draft { Draft }
 import ./failure { Failure }
 
 // How long a checker has to clean up, between SIGTERM and SIGKILL.
@@ -70,11 +69,35 @@ pub fn Lookup.of(file: Path) -> Lookup {
   if stat is some(found) { :found(found) } else { :not_found(:missing) }
 }
 
+// Reads a chapter, before any checker runs on it.
+pub fn read_chapter(file: Path, at_start: Lookup) -> Snapshot {
+  claim if succeeds {
+    Snapshot.of(file) returned result and is_own_stream(file) returned false
+  }
+
+  // It fails just if the file wasn't found at the start, can't be read or is one of our own
+  // streams.
+  claim fails
+    == (at_start is :not_found(_) or Snapshot.of failed _ or is_own_stream(file) returned true)
+  claim before Snapshot.of(source) { source == file }
+  claim if fails Failure(failure) { not failure.may_be_published }
+
+  // It may be there by now, but it was never compared with the other chapters' files.
+  if at_start is :not_found(reason) { fail unreadable(reason) }
+
+  snapshot = Snapshot.of(file)
+  if is_own_stream(file) {
+    fail Failure { reason: "it's this command's own input or output" }
+  }
+
+  snapshot
+}
+
 pub data Checks { checkers: List<Checker>, timeout: Duration }
 
-// Runs each checker in turn, and returns the text that passed them all. Canceling the task stops
-// the checker that's running, and fails the call.
-pub fn Checks.run(self, file: Path, at_start: Lookup) -> Draft {
+// Runs each checker in turn on a chapter that's just been read. Canceling the task stops the
+// checker that's running, and fails the call.
+pub fn Checks.run(self, file: Path, as_read: Snapshot) {
   // No check is skipped, and no failure is overlooked.
   claim if succeeds {
     Checker.run.calls.size == @checkers.size and Checker.run never failed
@@ -91,44 +114,27 @@ pub fn Checks.run(self, file: Path, at_start: Lookup) -> Draft {
 
   claim before Checker.run(_, _, _) { Checker.run never failed }
 
-  // The text is what this file held before the first checker, and still held after the last.
+  // After the last checker, this file is still as it was read.
   claim before Snapshot.of(source) { source == file }
-  claim before Checker.run(_, _, _) { Snapshot.of returned _ }
   claim if succeeds {
     after Checker.run(_, _, _) returned _ { Snapshot.of returned _ }
   }
 
-  claim if succeeds {
-    last Snapshot.of returned seen and seen.text == result.text and seen.stat == result.source
-  }
+  claim if succeeds { last Snapshot.of returned seen and seen == as_read }
 
-  // A chapter fails just if a checker does, or if its file wasn't found at the start, can't be
-  // read, is one of our own streams or is seen to change.
+  // A chapter fails just if a checker does, or if its file can't be read again or has changed.
   claim fails
     == (Checker.run failed _
-      or at_start is :not_found(_)
       or Snapshot.of failed _
-      or is_own_stream(file) returned true
-      or is_seen_to_change())
-  claim if succeeds { is_own_stream(file) returned false }
+      or any Snapshot.of(_) returned seen { seen != as_read })
   claim if fails Failure(failure) { not failure.may_be_published }
-
-  // It may be there by now, but it was never compared with the other chapters' files.
-  if at_start is :not_found(reason) { fail unreadable(reason) }
 
   // Checkers get the file itself, since they may look for settings and pictures beside it. So an
   // edit while they run would let unchecked text through, if it weren't noticed.
-  before = Snapshot.of(file)
-  if is_own_stream(file) {
-    fail Failure { reason: "it's this command's own input or output" }
-  }
-
   for checker in @checkers { checker.run(file, @timeout) }
-  if Snapshot.of(file) != before {
+  if Snapshot.of(file) != as_read {
     fail Failure { reason: "it changed while it was being checked" }
   }
-
-  Draft { text: before.text, source: before.stat }
 }
 
 // A checker has streams of its own, so to it a name such as /dev/stdin would be another file.
@@ -140,19 +146,13 @@ fn is_own_stream(file: Path) -> Bool {
 }
 
 // The times show an edit that was undone, and the text shows one that moved none of them.
-type Snapshot {
-  stat: io.Stat,
+pub type Snapshot {
+  pub readonly stat: io.Stat,
   // When the file last changed in any way, and when its name did, if that's a link. Unlike the
   // modification time, these can't be put back.
   file_changed: system.FileTime,
   link_changed: system.FileTime,
-  text: List<u8>,
-}
-
-spec fn is_seen_to_change() -> Bool {
-  any Snapshot.of(_) returned one {
-    any Snapshot.of(_) returned other { one != other }
-  }
+  pub readonly text: List<u8>,
 }
 
 fn Snapshot.of(file: Path) -> Snapshot {

@@ -15,7 +15,9 @@ with Fs, Disk, FileInfo, FileControl = disk_with_chapter()
 fn run_checks(file: Path = "book/one.md") -> List<u8> {
   checkers =
     ["spell --lang 'en GB'", "markup"].map(line => Checker.parse(line) else panic("invalid"))
-  Checks { checkers, timeout: 10s }.run(file, Lookup.of(file)).text
+  as_read = read_chapter(file, Lookup.of(file))
+  Checks { checkers, timeout: 10s }.run(file, as_read)
+  as_read.text
 }
 
 fn register(markup: Script) {
@@ -141,7 +143,7 @@ test "a chapter that couldn't be looked up at the start fails for that reason" {
   Fs.denied = ["book/one.md"]
   at_start = Lookup.of("book/one.md")
   Fs.denied = []
-  expect Checks { checkers: [], timeout: 10s }.run("book/one.md", at_start) fails Failure {
+  expect read_chapter("book/one.md", at_start) fails Failure {
     reason: "it can't be read: access is denied",
     ..,
   }

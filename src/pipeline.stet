@@ -4,6 +4,7 @@ import io
 import tasks
 import ./backlog
 import ./checks { Checks, Lookup }
+import ./draft { Draft }
 import ./failure { Failure }
 import ./outcome { Outcome }
 import ./schedule { Schedule, Upload }
@@ -55,16 +56,11 @@ pub fn Pipeline.run(self) -> Outcome {
 
   // These three rules follow a text from its file to the service. The schedule's claims cover the
   // part in between, where it waits under its chapter's index.
-  claim before Checks.run(checks, file, at_start) {
-    checks == @checks
-      and any Schedule.start_check(_) returned some(index) {
-        @has_file(index, file) and at_start == @lookups.get(index)
-      }
+  claim before Pipeline.prepare(pipeline, index) {
+    identical(pipeline, self) and Schedule.start_check(_) returned some(index)
   }
 
-  claim before Schedule.pass(_, index, draft) {
-    any Checks.run(_, file, _) returned checked { @has_file(index, file) and checked == draft }
-  }
+  claim before Schedule.pass(_, index, draft) { Pipeline.prepare(_, index) returned draft }
 
   claim before Service.publish(service, number, text) {
     identical(service, @service)
@@ -75,7 +71,7 @@ pub fn Pipeline.run(self) -> Outcome {
 
   // A chapter is only blamed for a failure of its own checks or upload, or for repeating a file.
   claim before Schedule.cut_off(_, index, failure) {
-    (any Checks.run(_, file, _) failed why { @has_file(index, file) and why == failure })
+    Pipeline.prepare(_, index) failed failure
       or (any Service.publish(_, number, _) failed why { number == index + 1 and why == failure })
       or (repeat_failure returned failure
         and any Schedule.start_upload(_) returned some(upload) { upload.index == index })
@@ -86,7 +82,8 @@ pub fn Pipeline.run(self) -> Outcome {
     Pipeline.check_chapters.calls.size == max(min(@jobs, @files.size), 0)
   }
 
-  claim never uses Checks.run except [Pipeline.check_chapters]
+  claim never uses Checks.run except [Pipeline.prepare]
+  claim never uses Pipeline.prepare except [Pipeline.check_chapters]
   claim never uses Progress.start_check except [Pipeline.check_chapters]
   claim Pipeline.upload_chapters.calls.size == 1
   claim never uses Service.publish except [Pipeline.upload_chapters]
@@ -123,7 +120,7 @@ fn Pipeline.check_chapters(self) {
 
   claim before Progress.start_check() { Pipeline.check.calls.size == checks_taken() }
   claim if succeeds { Pipeline.check.calls.size == checks_taken() }
-  claim never uses Checks.run except [Pipeline.check]
+  claim never uses Pipeline.prepare except [Pipeline.check]
 
   // Only an interrupt makes it leave a chapter unchecked, and it takes none after that.
   claim may_go_on returned false or Progress.has_checks_to_start returned false
@@ -140,25 +137,19 @@ spec fn checks_taken() -> Int {
 
 fn Pipeline.check(self, index: Size) {
   // The result of this chapter's checks is recorded once, unless an interrupt may have caused it.
-  claim Checks.run.calls.size == 1
-  claim before Checks.run(_, file, at_start) {
-    @has_file(index, file) and at_start == @lookups.get(index)
-  }
-
+  claim Pipeline.prepare.calls.size == 1
+  claim before Pipeline.prepare(_, prepared) { prepared == index }
   claim before Progress.pass(passed, _) { passed == index }
   claim before Progress.cut_off(failed, _) { failed == index }
-  claim Progress.pass.calls.size == if Checks.run returned _ { 1 } else { 0 }
+  claim Progress.pass.calls.size == if Pipeline.prepare returned _ { 1 } else { 0 }
   claim Progress.cut_off.calls.size
-    == if Checks.run failed _ and not is_interrupted returned true { 1 } else { 0 }
+    == if Pipeline.prepare failed _ and not is_interrupted returned true { 1 } else { 0 }
 
   // It's this chapter's cancellation that stops the checker.
   claim before wait_until_canceled(watched) { watched == index }
 
   {
-    draft = tasks.cancel_when(
-      () => @checks.run(@files[index].path(), @lookups[index]),
-      () => wait_until_canceled(index),
-    )
+    draft = tasks.cancel_when(() => @prepare(index), () => wait_until_canceled(index))
     Progress.pass(index, draft)
   } catch failure {
     // An interrupt also fails the checks, but that's no fault of the chapter's.
@@ -166,6 +157,35 @@ fn Pipeline.check(self, index: Size) {
   }
 
   progressed.wake_all()
+}
+
+// Reads a chapter and checks it.
+fn Pipeline.prepare(self, index: Size) -> Draft {
+  // This chapter's file is read once, and then it's checked once, against what was read.
+  claim checks.read_chapter.calls.size <= 1 and Checks.run.calls.size <= 1
+  claim before checks.read_chapter(file, at_start) {
+    @has_file(index, file) and at_start == @lookups.get(index)
+  }
+
+  claim before Checks.run(used, file, as_read) {
+    used == @checks and @has_file(index, file) and checks.read_chapter returned as_read
+  }
+
+  // The draft has that text, which passed.
+  claim if succeeds {
+    last checks.read_chapter returned as_read
+      and as_read.text == result.text
+      and as_read.stat == result.source
+      and Checks.run returned _
+  }
+
+  claim fails == (checks.read_chapter failed _ or Checks.run failed _)
+  claim if fails Failure(failure) { not failure.may_be_published }
+
+  file = @files[index].path()
+  as_read = checks.read_chapter(file, @lookups[index])
+  @checks.run(file, as_read)
+  Draft { text: as_read.text, source: as_read.stat }
 }
 
 fn wait_until_canceled(index: Size) {
