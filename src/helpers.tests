@@ -4,5 +4,6 @@ import ./draft { Draft }
 
 pub fn blank_draft() -> Draft {
   modified = system.FileTime.from_seconds(0)
-  Draft { text: [], source: io.Stat { kind: :file, size: 0, modified, device: 0, inode: 0 } }
+  source = io.Stat { kind: :file, size: 0, modified, device: 0, inode: 0 }
+  Draft { text: [], source, action: :add }
 }

@@ -20,6 +20,7 @@ data Options {
   chapters: Chapters,             // the whole book so far, in reading order
   book: BookName,                 // the book's name at the service
   checks: CommandLines,           // a checker, which is given a chapter's path as its last argument
+  recheck: Bool,                  // check the chapters that are published and unchanged, too
   jobs: Count = 4,                // how many chapters to check at once
   buffer: Size = 8,               // how many chapters may get ahead of the one that's due
   check_timeout: Timeout = 1m,    // the time limit for one checker on one chapter
@@ -60,6 +61,7 @@ fn configure(options: Options) -> Pipeline {
 
   claim if succeeds {
     result.service.book == options.book
+      and result.rechecks == options.recheck
       and result.jobs == options.jobs
       and result.buffer_size == options.buffer
       and result.checks.timeout == options.check_timeout
@@ -82,6 +84,7 @@ fn configure(options: Options) -> Pipeline {
     files: options.chapters,
     lookups,
     checks: Checks { checkers, timeout: options.check_timeout },
+    rechecks: options.recheck,
     service: Service {
       api,
       book: options.book,

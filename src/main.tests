@@ -23,6 +23,8 @@ shared type Press {
   questions: Int = 0,
   // If this is false, it takes uploads and refuses every other call.
   tells: Bool = true,
+  // If this is false, it gives its count without the chapters' hashes.
+  lists_hashes: Bool = true,
   // How long it takes to say what it has.
   telling_time: Duration = 0s,
   // The next uploads are carried out, but get these statuses. A 0 loses the reply.
@@ -37,8 +39,7 @@ Press is Peers {
 
     if @tells and request.route is ["GET", "books", "tale"] {
       @questions += 1
-      count = json.object().put("chapters", @chapters.size).finish()
-      return FakeResponse { body: count, delay_ms: @telling_time.ms() }
+      return FakeResponse { body: @listing(), delay_ms: @telling_time.ms() }
     }
 
     ["PUT", "books", "tale", "chapters", digits] = request.route
@@ -54,10 +55,19 @@ Press is Peers {
       return FakeResponse { status: 409, body: "a different text is published under this number" }
     }
 
-    body = json.object().put("sha256", codec.hex(sha256.sha256(request.body))).finish()
+    body = json.object().put("sha256", hash_of(request.body)).finish()
     FakeResponse { status: if is_new { 201 } else { 200 }, body }
   }
 }
+
+fn Press.listing(self) -> Text {
+  count = json.object().put("chapters", @chapters.size)
+  if not @lists_hashes { return count.finish() }
+
+  count.put("sha256", @chapters.map(text => hash_of(text))).finish()
+}
+
+fn hash_of(text: Str) -> Text { codec.hex(sha256.sha256(text)) }
 
 with Peers = Press {}
 
@@ -304,6 +314,7 @@ test "an earlier chapter that then times out becomes the cutoff" {
 test "a refused upload becomes the cutoff, and stops the later checkers" {
   with_book(() => {
     Peers.chapters = ["one", "another two"]
+    Peers.lists_hashes = false
     script_checks([(10, 0), (10, 0), (50, 0), (5, 1), (1, 0)])
     began = Clock.monotonic()
     run = run_command(command)
@@ -414,6 +425,7 @@ test "an upload that ends in a 409 has failed, whatever came before" {
   with_book(() => {
     Exec.register("spell", Script {})
     Peers.chapters = ["another one"]
+    Peers.lists_hashes = false
     Peers.next_statuses = [503]
     run = run_command("--book tale --check spell 1.md 2.md")
     expect run.exit_code == 1
@@ -537,7 +549,7 @@ test "an interrupt just as the delivery ends doesn't lose the report" {
   })
 }
 
-// ## A second run
+// ## A second run, with a service that lists no hashes
 
 const serial_command = "--book tale --check 'grep -q ^#' 1.md 2.md 3.md"
 
@@ -545,18 +557,19 @@ const serial_command = "--book tale --check 'grep -q ^#' 1.md 2.md 3.md"
 fn with_serial(drafts: [Str], check_time: Duration = 0s, scene: fn()) {
   with_book(() => {
     Peers.chapters = ["# One", "# Two"]
-    for index, draft in drafts {
-      write_file("{index + 1}.md", draft)
-      script = Script {
-        code: if draft.starts_with("#") { 0 } else { 1 },
-        steps: [:sleep(check_time)],
-      }
-
-      Exec.register("grep", script, ["-q", "^#", "{index + 1}.md"])
-    }
-
+    Peers.lists_hashes = false
+    write_drafts(drafts, check_time)
     scene()
   })
+}
+
+fn write_drafts(drafts: [Str], check_time: Duration = 0s) {
+  for index, draft in drafts {
+    write_file("{index + 1}.md", draft)
+    code = if draft.starts_with("#") { 0 } else { 1 }
+    script = Script { code, steps: [:sleep(check_time)] }
+    Exec.register("grep", script, ["-q", "^#", "{index + 1}.md"])
+  }
 }
 
 test "published chapters still count when one of them has been edited" {
@@ -739,6 +752,88 @@ test "an upload whose reply is lost isn't taken for an earlier run's" {
   })
 }
 
+// ## Keeping a live book up to date
+
+const live_command = "{serial_command} 4.md"
+const live_texts: List<Text> = ["# One", "# Two", "# Three"]
+const mark = "(an earlier run published this number)"
+
+// The service has three chapters, and the files hold those and a fourth, but with `second` in 2.md.
+fn with_live_book(second: Str, check_time: Duration = 0s, scene: fn()) {
+  with_book(() => {
+    Peers.chapters = live_texts
+    write_drafts(["# One", second, "# Three", "# Four"], check_time)
+    scene()
+  })
+}
+
+fn checked_files() -> List<Text> { Exec.calls.map(words => words[words.size - 1]).sorted() }
+
+test "unchanged chapters aren't uploaded, and are only checked with --recheck" {
+  with_live_book("# Two", () => {
+    rechecks = each(false, true)
+    run = run_command("{live_command} {if rechecks { "--recheck" } else { "" }}")
+    expect checked_files() == if rechecks { ["1.md", "2.md", "3.md", "4.md"] } else { ["4.md"] }
+    expect run.exit_code == 0 and Peers.uploads == 1 and Peers.chapters == live_texts + ["# Four"]
+    expect run.stdout == """
+      1. 1.md: already published
+      2. 2.md: already published
+      3. 3.md: already published
+      4. 4.md: published
+
+      Published 4 of 4 chapters.
+
+      """
+  })
+}
+
+test "an unchanged chapter can fail --recheck, which cancels the later ones" {
+  with_live_book("Two", () => {
+    Peers.chapters[1] = "Two"
+    run = run_command("{live_command} --recheck")
+    expect run.exit_code == 1 and Peers.uploads == 0
+    expect run.stdout == """
+      1. 1.md: already published
+      2. 2.md: FAILED: the check `grep -q ^#` exited with code 1 {mark}
+      3. 3.md: canceled {mark}
+      4. 4.md: canceled
+
+      Published 3 of 4 chapters.
+      The cutoff is chapter 2 (2.md).
+
+      """
+  })
+}
+
+test "a live chapter that can't be read isn't skipped" {
+  with_live_book("# Two", () => {
+    remove_file("2.md")
+    run = run_command(live_command)
+    expect run.exit_code == 1 and Peers.uploads == 0
+    expect run.stdout.contains("2.md: FAILED: it can't be read: no such file or folder {mark}\n")
+  })
+}
+
+test "the file of an unchanged chapter isn't published under a new number, but a copy is" {
+  with_live_book("# Two", () => {
+    write_file("5.md", "# Five")
+    Exec.register("grep", Script { steps: [:sleep(10s)] }, ["-q", "^#", "4.md"])
+    Exec.register("grep", Script {}, ["-q", "^#", "5.md"])
+    process = start_command("{live_command} 5.md --jobs 1")
+    wait(5s)
+    is_moved = each(false, true)
+    if is_moved { io.rename("1.md", "5.md") } else { write_file("5.md", "# One") }
+
+    code = process.wait_for_exit(1m)
+    if is_moved {
+      expect code == 1 and Peers.chapters == live_texts + ["# Four"]
+      expect process.stdout().contains("5. 5.md: FAILED: it's the same file as chapter 1\n")
+    } else {
+      expect code == 0 and Peers.chapters == live_texts + ["# Four", "# One"]
+    }
+  })
+}
+
 // ## Any timing, and any failure
 
 type Seconds = Int where 0 <= it <= 5
@@ -802,6 +897,7 @@ test "nothing waits that could go ahead, and no later checker outlasts a failure
       }
     }
 
+    Peers.lists_hashes = false
     script_checks(plans)
     set_uploads(:slow(5s * upload_duration), optional: true)
     began = Clock.monotonic()
@@ -856,12 +952,14 @@ test "whatever earlier runs published, and however this one ends, the report is 
   had: EarlierChapters,
   mishaps: [(Position, Mishap)?; 2],
   tells: Bool,
+  lists_hashes: Bool,
   trouble: Trouble?,
   interrupt_at: Seconds?,
 ) {
   with_book(() => {
     Peers.chapters = (texts + ["six"])[..had]
     Peers.tells = tells
+    Peers.lists_hashes = lists_hashes
     var plans = List.filled(5, (1, 0))
     for mishap in mishaps {
       (index, kind) = mishap else continue
@@ -902,6 +1000,7 @@ test "whatever fails, the report is true, and another run publishes the rest" {
   with_book(() => {
     had = each(0, 4)
     Peers.chapters = texts[..had]
+    Peers.lists_hashes = false
     script_checks([(2, 0), (1, 0), (0, 0), (0, 1), (0, 0)])
     run = simulate(() => run_command("{command} --buffer 2 --attempts 2"))
     wait(1m)  // The service may still act on a call that was given up on.

@@ -3,6 +3,7 @@ import cli
 import io
 import tasks
 import ./backlog
+import ./catalog { Catalog }
 import ./checks { Checks, Lookup }
 import ./draft { Draft }
 import ./failure { Failure }
@@ -14,6 +15,7 @@ pub data Pipeline {
   files: List<cli.File>,
   lookups: List<Lookup>,  // There's one for each file.
   checks: Checks,
+  rechecks: Bool,  // Whether unchanged chapters are checked too.
   service: Service,
   jobs: Int,
   buffer_size: Size,
@@ -56,11 +58,14 @@ pub fn Pipeline.run(self) -> Outcome {
 
   // These three rules follow a text from its file to the service. The schedule's claims cover the
   // part in between, where it waits under its chapter's index.
-  claim before Pipeline.prepare(pipeline, index) {
-    identical(pipeline, self) and Schedule.start_check(_) returned some(index)
+  claim before Pipeline.prepare(pipeline, index, catalog) {
+    identical(pipeline, self)
+      and Schedule.start_check(_) returned some(index)
+      and last Service.list_chapters returned listing
+      and catalog.hashes == (listing?.hashes else [])
   }
 
-  claim before Schedule.pass(_, index, draft) { Pipeline.prepare(_, index) returned draft }
+  claim before Schedule.pass(_, index, draft) { Pipeline.prepare(_, index, _) returned draft }
 
   claim before Service.publish(service, number, text) {
     identical(service, @service)
@@ -71,7 +76,7 @@ pub fn Pipeline.run(self) -> Outcome {
 
   // A chapter is only blamed for a failure of its own checks or upload, or for repeating a file.
   claim before Schedule.cut_off(_, index, failure) {
-    Pipeline.prepare(_, index) failed failure
+    Pipeline.prepare(_, index, _) failed failure
       or (any Service.publish(_, number, _) failed why { number == index + 1 and why == failure })
       or (repeat_failure returned failure
         and any Schedule.start_upload(_) returned some(upload) { upload.index == index })
@@ -92,9 +97,10 @@ pub fn Pipeline.run(self) -> Outcome {
 
   // This comes first, or an upload whose reply was lost could pass for an earlier run's.
   listing = @service.list_chapters()
+  catalog = Catalog.new(listing?.hashes else [])
 
   with Progress = Schedule.new(@files.size, @buffer_size) {
-    _ = tasks.all(() => @upload_chapters(), () => @run_checkers())
+    _ = tasks.all(() => @upload_chapters(), () => @run_checkers(catalog))
     Outcome { schedule: Progress.snapshot(), earlier_count: listing?.count }
   }
 }
@@ -107,13 +113,13 @@ spec fn Pipeline.has_file(self, index: Int, file: Path) -> Bool {
 fn may_go_on() -> Bool { tasks.may_wait() }
 fn is_interrupted() -> Bool { tasks.is_canceled() }
 
-fn Pipeline.run_checkers(self) {
-  tasks.each_index(min(@jobs, @files.size), _ => @check_chapters())
+fn Pipeline.run_checkers(self, catalog: Catalog) {
+  tasks.each_index(min(@jobs, @files.size), _ => @check_chapters(catalog))
 }
 
-fn Pipeline.check_chapters(self) {
+fn Pipeline.check_chapters(self, catalog: Catalog) {
   // It checks each chapter that it takes, once, before it takes another.
-  claim before Pipeline.check(_, index) {
+  claim before Pipeline.check(_, index, _) {
     last Progress.start_check returned some(index)
       and Pipeline.check.calls.size + 1 == checks_taken()
   }
@@ -127,7 +133,11 @@ fn Pipeline.check_chapters(self) {
   claim before Progress.start_check() { last may_go_on returned true }
 
   while may_go_on() and Progress.has_checks_to_start() {
-    if Progress.start_check() is some(index) { @check(index) } else { _ = progressed.wait() }
+    if Progress.start_check() is some(index) {
+      @check(index, catalog)
+    } else {
+      _ = progressed.wait()
+    }
   }
 }
 
@@ -135,10 +145,10 @@ spec fn checks_taken() -> Int {
   Progress.start_check.calls.count(call => call.result is some(some(_)))
 }
 
-fn Pipeline.check(self, index: Size) {
+fn Pipeline.check(self, index: Size, catalog: Catalog) {
   // The result of this chapter's checks is recorded once, unless an interrupt may have caused it.
   claim Pipeline.prepare.calls.size == 1
-  claim before Pipeline.prepare(_, prepared) { prepared == index }
+  claim before Pipeline.prepare(_, prepared, _) { prepared == index }
   claim before Progress.pass(passed, _) { passed == index }
   claim before Progress.cut_off(failed, _) { failed == index }
   claim Progress.pass.calls.size == if Pipeline.prepare returned _ { 1 } else { 0 }
@@ -149,7 +159,7 @@ fn Pipeline.check(self, index: Size) {
   claim before wait_until_canceled(watched) { watched == index }
 
   {
-    draft = tasks.cancel_when(() => @prepare(index), () => wait_until_canceled(index))
+    draft = tasks.cancel_when(() => @prepare(index, catalog), () => wait_until_canceled(index))
     Progress.pass(index, draft)
   } catch failure {
     // An interrupt also fails the checks, but that's no fault of the chapter's.
@@ -159,24 +169,36 @@ fn Pipeline.check(self, index: Size) {
   progressed.wake_all()
 }
 
-// Reads a chapter and checks it.
-fn Pipeline.prepare(self, index: Size) -> Draft {
-  // This chapter's file is read once, and then it's checked once, against what was read.
+// Reads a chapter, decides what it needs, and checks it if it needs that.
+fn Pipeline.prepare(self, index: Size, catalog: Catalog) -> Draft {
+  // This chapter's file is read once, and it's what was read that's compared and checked.
   claim checks.read_chapter.calls.size <= 1 and Checks.run.calls.size <= 1
   claim before checks.read_chapter(file, at_start) {
     @has_file(index, file) and at_start == @lookups.get(index)
+  }
+
+  claim before Catalog.action_for(used, compared, text) {
+    identical(used, catalog)
+      and compared == index
+      and last checks.read_chapter returned as_read
+      and as_read.text == text
   }
 
   claim before Checks.run(used, file, as_read) {
     used == @checks and @has_file(index, file) and checks.read_chapter returned as_read
   }
 
-  // The draft has that text, which passed.
+  // The draft has that text, and what the catalog said of it.
   claim if succeeds {
     last checks.read_chapter returned as_read
       and as_read.text == result.text
       and as_read.stat == result.source
-      and Checks.run returned _
+      and Catalog.action_for returned result.action
+  }
+
+  // It passed its checks, unless it's unchanged. Then they're run just if that was asked for.
+  claim if succeeds {
+    (Checks.run returned _) == (result.action is not :skip or @rechecks)
   }
 
   claim fails == (checks.read_chapter failed _ or Checks.run failed _)
@@ -184,8 +206,9 @@ fn Pipeline.prepare(self, index: Size) -> Draft {
 
   file = @files[index].path()
   as_read = checks.read_chapter(file, @lookups[index])
-  @checks.run(file, as_read)
-  Draft { text: as_read.text, source: as_read.stat }
+  action = catalog.action_for(index, as_read.text)
+  if action is not :skip or @rechecks { @checks.run(file, as_read) }
+  Draft { text: as_read.text, source: as_read.stat, action }
 }
 
 fn wait_until_canceled(index: Size) {
@@ -264,13 +287,17 @@ fn repeat_failure(original: Size) -> Failure {
 }
 
 fn Pipeline.upload(self, upload: Upload) {
-  // The chapter is sent under its own number, and then it's either confirmed or the cutoff.
-  claim Service.publish.calls.size == 1
+  // The chapter is sent under its own number, unless it's unchanged, and then it's either confirmed
+  // or the cutoff.
+  claim Service.publish.calls.size == if upload.draft.action is :skip { 0 } else { 1 }
   claim before Service.publish(_, number, text) {
     number == upload.index + 1 and text == upload.draft.text
   }
 
-  claim before Progress.confirm_upload(is_new) { Service.publish returned is_new }
+  claim before Progress.confirm_upload(is_new) {
+    if upload.draft.action is :skip { not is_new } else { Service.publish returned is_new }
+  }
+
   claim before Progress.cut_off(index, failure) {
     index == upload.index and Service.publish failed failure
   }
@@ -279,7 +306,12 @@ fn Pipeline.upload(self, upload: Upload) {
 
   number = upload.index + 1
   {
-    Progress.confirm_upload(@service.publish(number, upload.draft.text))
+    is_new = match upload.draft.action {
+      :add => @service.publish(number, upload.draft.text)
+      :skip => false
+    }
+
+    Progress.confirm_upload(is_new)
     backlog.add("chapter {number} of {@files.size} is published")
   } catch failure {
     Progress.cut_off(upload.index, failure)

@@ -1,6 +1,7 @@
 // Decides which chapter may be checked or uploaded next, and where the book is cut off. A chapter
 // is named by its index in reading order. Here it's only "published" once this run has its receipt,
-// so ask an Outcome what the service has.
+// so ask an Outcome what the service has. An unchanged chapter goes through the same stages, as if
+// it were checked and uploaded.
 import ./draft { Draft }
 import ./failure { Failure }
 

@@ -13,6 +13,10 @@ import time
 TOKEN = "placeholder"
 
 
+def hash_of(text):
+    return hashlib.sha256(text).hexdigest()
+
+
 class Handler(http.server.BaseHTTPRequestHandler):
     # Connections are kept, as a real service's are, so a reply can be lost on one that's reused.
     protocol_version = "HTTP/1.1"
@@ -32,7 +36,8 @@ class Handler(http.server.BaseHTTPRequestHandler):
         if not route:
             return self.reply(404, "no such route")
 
-        self.reply(200, json.dumps({"chapters": len(self.server.books.get(route[1], []))}))
+        chapters = self.server.books.get(route[1], [])
+        self.reply(200, json.dumps({"chapters": len(chapters), "sha256": list(map(hash_of, chapters))}))
 
     def do_PUT(self):
         text = self.rfile.read(int(self.headers["content-length"]))
@@ -59,7 +64,7 @@ class Handler(http.server.BaseHTTPRequestHandler):
             self.close_connection = True
             return
 
-        self.reply(201 if is_new else 200, json.dumps({"sha256": hashlib.sha256(text).hexdigest()}))
+        self.reply(201 if is_new else 200, json.dumps({"sha256": hash_of(text)}))
 
     def reply(self, status, body):
         self.send_response(status)

@@ -285,9 +285,18 @@ class Delivery(unittest.TestCase):
         self.assertTrue(self.service.books["tale"] == chapters)
         self.assertEqual(self.service.uploads, list(range(1, 2001)))
 
-        report = self.finish(self.start(chapters, check="false"), code=1, published=2000)
+        report = self.finish(self.start(chapters, "--recheck", check="false"), code=1, published=2000)
         self.assertEqual(report.count(" (an earlier run published this number)\n"), 2000)
         self.assertIn("Published 2000 of 2000 chapters.\n", report)
+
+    def test_only_the_new_chapter_of_a_long_live_book_is_checked_and_uploaded(self):
+        chapters = [f"echo {number} >> checked".encode() for number in range(1, 20_002)]
+        self.service.books["tale"] = chapters[:-1]
+        report = self.finish(self.start(chapters), code=0, published=20_001)
+        self.assertEqual((self.folder / "checked").read_text(), "20001\n")
+        self.assertEqual(self.service.uploads, [20_001])
+        self.assertEqual(report.count(": already published\n"), 20_000)
+        self.assertTrue(report.endswith("20001.md: published\n\nPublished 20001 of 20001 chapters.\n"))
 
 
 unittest.main()
