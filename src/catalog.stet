@@ -2,24 +2,56 @@
 import codec
 import sha256
 import ./draft { Action }
+import ./failure { Failure }
 
 pub type Catalog {
   // One for each live chapter, in reading order. There are none if the service didn't list them.
   pub readonly hashes: List<Text>,
+  // Where each of them first comes in that list.
+  first_indexes: Map<Text, Size>,
+}
+  claim every hash in @hashes { @first_indexes.has(hash) }
+  claim every hash, index in @first_indexes { is_first(@hashes, hash, index) }
+
+spec fn is_first(hashes: [Text], hash: [u8], index: Int) -> Bool {
+  0 <= index < hashes.size and hashes[index] == hash and every i in 0..index { hashes[i] != hash }
 }
 
-pub fn Catalog.new(take hashes: List<Text>) -> Catalog {
-  claim result.hashes == old hashes
+pub fn Catalog.new(hashes: [Text]) -> Catalog {
+  claim result.hashes == hashes
 
-  Catalog { hashes }
+  var first_indexes = Map<Text, Size>()
+  for index, hash in hashes {
+    if not first_indexes.has(hash) { first_indexes[hash] = index }
+  }
+
+  Catalog { hashes, first_indexes }
 }
 
+// Fails if the chapter's number is live, with another text.
 pub fn Catalog.action_for(self, index: Size, text: [u8]) -> Action {
-  // A chapter is skipped just if the service listed exactly its text under its number.
-  spec is_live = index < @hashes.size
   spec own = codec.hex_of(sha256.sha256_of(text))
-  claim (result is :skip) == (is_live and @hashes[index] == own)
+  spec is_live = index < @hashes.size
+  spec is_unchanged = is_live and @hashes[index] == own
+
+  // A chapter is skipped just if the service listed exactly its text under its number.
+  claim (succeeds and result is :skip) == is_unchanged
+  claim (succeeds and result is :add) == not is_live
+
+  // The reason gives the lowest number that has this text, if any does.
+  claim if fails Failure(failure) {
+    not failure.may_be_published and every i, _ in @hashes {
+      if is_first(@hashes, own, i) { failure.reason == "its text is published as chapter {i + 1}" }
+    }
+  }
 
   listed = @hashes.get(index) else return :add
-  if codec.hex(sha256.sha256(text)) == listed { :skip } else { :add }
+  hash = codec.hex(sha256.sha256(text))
+  if hash == listed { return :skip }
+
+  if @first_indexes.get(hash) is some(other) {
+    fail Failure { reason: "its text is published as chapter {other + 1}" }
+  }
+
+  fail Failure { reason: "it differs from the published text, and --revise doesn't name it" }
 }

@@ -805,6 +805,38 @@ test "an unchanged chapter can fail --recheck, which cancels the later ones" {
   })
 }
 
+test "a changed chapter is neither checked nor uploaded, and cuts the book off" {
+  with_live_book("# Two!", () => {
+    run = run_command("{live_command} {each("", "--recheck")}")
+    expect run.exit_code == 1 and Peers.uploads == 0 and not checked_files().has("2.md")
+    expect run.stdout == """
+      1. 1.md: already published
+      2. 2.md: FAILED: it differs from the published text, and --revise doesn't name it {mark}
+      3. 3.md: canceled {mark}
+      4. 4.md: canceled
+
+      Published 3 of 4 chapters.
+      The cutoff is chapter 2 (2.md).
+
+      """
+  })
+}
+
+test "a list that leaves a chapter out fails where the next is misplaced" {
+  with_live_book("# Two", () => {
+    run = run_command("--book tale --check 'grep -q ^#' 1.md 3.md")
+    expect run.exit_code == 1 and Peers.uploads == 0 and Exec.calls.is_empty()
+    expect run.stdout == """
+      1. 1.md: already published
+      2. 3.md: FAILED: its text is published as chapter 3 {mark}
+
+      Published 2 of 2 chapters.
+      The cutoff is chapter 2 (3.md).
+
+      """
+  })
+}
+
 test "a live chapter that can't be read isn't skipped" {
   with_live_book("# Two", () => {
     remove_file("2.md")

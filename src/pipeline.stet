@@ -201,7 +201,10 @@ fn Pipeline.prepare(self, index: Size, catalog: Catalog) -> Draft {
     (Checks.run returned _) == (result.action is not :skip or @rechecks)
   }
 
-  claim fails == (checks.read_chapter failed _ or Checks.run failed _)
+  // A chapter that the catalog refuses isn't checked.
+  claim before Checks.run(_, _, _) { Catalog.action_for returned _ }
+  claim fails
+    == (checks.read_chapter failed _ or Catalog.action_for failed _ or Checks.run failed _)
   claim if fails Failure(failure) { not failure.may_be_published }
 
   file = @files[index].path()

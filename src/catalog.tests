@@ -1,0 +1,25 @@
+fn catalog_of(texts: [Str]) -> Catalog {
+  Catalog.new(texts.map(text => codec.hex(sha256.sha256(text))))
+}
+
+test "a text that's live under several numbers is unchanged at each, and misplaced elsewhere" {
+  catalog = catalog_of(["one", "", "three", ""])
+  expect catalog.action_for(1, "") is :skip and catalog.action_for(3, "") is :skip
+  expect catalog.action_for(each(0, 2), "") fails Failure {
+    reason: "its text is published as chapter 2",
+    ..,
+  }
+}
+
+test "a new number is added, whatever its text" {
+  expect catalog_of(["one"]).action_for(1, each("one", "two")) is :add
+  expect catalog_of([]).action_for(0, "one") is :add
+}
+
+test "the number of a misplaced text has no separator" {
+  texts = List.filled_by(1200, index => "{index + 1}")
+  expect catalog_of(texts.map(text => text[..])).action_for(0, "1200") fails Failure {
+    reason: "its text is published as chapter 1200",
+    ..,
+  }
+}
