@@ -81,6 +81,7 @@ test "the first checker that objects fails the chapter, with all that it printed
     reason: "the check `spell --lang 'en GB'` exited with code 3",
     details: "teh\n1 typo\n",
     may_be_published: false,
+    is_correction: false,
   }
 
   expect Exec.calls.size == 1

@@ -5,4 +5,6 @@ pub data Failure {
   details: Text = "",
   // An upload may have been carried out, though the service never confirmed it.
   may_be_published: Bool = false,
+  // It's an upload that was to replace the published text.
+  is_correction: Bool = false,
 }

@@ -47,7 +47,7 @@ pub fn Pipeline.run(self) -> Outcome {
     identical(service, @service) and result.earlier_count == listing?.count
   }
 
-  claim before Service.publish(_, _, _) { Service.list_chapters returned _ }
+  claim before Service.publish(_, _, _, _) { Service.list_chapters returned _ }
   claim before Schedule.start_check(_) { Service.list_chapters returned _ }
 
   // It has the schedule as the tasks left it, so no upload is still under way.
@@ -67,7 +67,7 @@ pub fn Pipeline.run(self) -> Outcome {
 
   claim before Schedule.pass(_, index, draft) { Pipeline.prepare(_, index, _) returned draft }
 
-  claim before Service.publish(service, number, text) {
+  claim before Service.publish(service, number, text, _) {
     identical(service, @service)
       and any Schedule.start_upload(_) returned some(upload) {
         number == upload.index + 1 and text == upload.draft.text
@@ -77,7 +77,9 @@ pub fn Pipeline.run(self) -> Outcome {
   // A chapter is only blamed for a failure of its own checks or upload, or for repeating a file.
   claim before Schedule.cut_off(_, index, failure) {
     Pipeline.prepare(_, index, _) failed failure
-      or (any Service.publish(_, number, _) failed why { number == index + 1 and why == failure })
+      or (any Service.publish(_, number, _, _) failed why {
+        number == index + 1 and why == failure
+      })
       or (repeat_failure returned failure
         and any Schedule.start_upload(_) returned some(upload) { upload.index == index })
   }
@@ -293,7 +295,7 @@ fn Pipeline.upload(self, upload: Upload) {
   // The chapter is sent under its own number, unless it's unchanged, and then it's either confirmed
   // or the cutoff.
   claim Service.publish.calls.size == if upload.draft.action is :skip { 0 } else { 1 }
-  claim before Service.publish(_, number, text) {
+  claim before Service.publish(_, number, text, _) {
     number == upload.index + 1 and text == upload.draft.text
   }
 

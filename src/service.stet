@@ -30,7 +30,8 @@ data Hashes is Json { sha256: List<Text> = [] }
 pub data Listing { count: Size, hashes: List<Text>? }
 
 // What came of one attempt at an upload. `retry_after` is none if another attempt wouldn't help.
-// A conflict is a 409, which shows that the service doesn't have this text under this number.
+// A conflict is a 409, or a 412 to a correction, which shows that the service doesn't have this
+// text under this number.
 type Attempt = stored(is_new: Bool) | failed(Failure, retry_after: Duration?, is_conflict: Bool)
 
 // Asks what the service has of the book, within the limits of one upload. Returns none if the
@@ -113,19 +114,23 @@ fn is_hash(text: Str) -> Bool {
 }
 
 // Publishes `text` as the chapter with this number, and returns false if the service had it
-// already. Repeating an upload is harmless, since the service stores each number only once.
-pub fn Service.publish(self, number: Int, text: [u8]) -> Bool {
+// already. A correction gives the hash of the text that it replaces, and its result doesn't tell
+// which it was. Repeating an upload is harmless, since the service replaces no other text.
+pub fn Service.publish(self, number: Int, text: [u8], replaces: Str? = none) -> Bool {
   claim succeeds == (last Service.attempt returned :stored(_))
 
-  // Each attempt is for this number and this text, and none follows a receipt.
-  claim before Service.attempt(service, sent_number, sent_text) {
-    identical(service, self) and sent_number == number and sent_text == text
+  // Each attempt is for this number, this text and this hash, and none follows a receipt.
+  claim before Service.attempt(service, sent_number, sent_text, sent_hash) {
+    identical(service, self)
+      and sent_number == number
+      and sent_text == text
+      and sent_hash == replaces
   }
 
-  claim before Service.attempt(_, _, _) { Service.attempt never returned :stored(_) }
+  claim before Service.attempt(_, _, _, _) { Service.attempt never returned :stored(_) }
 
   // It only tries again if that may help, and no more often than it's allowed to.
-  claim before Service.attempt(_, _, _) { Service.attempt never returned :failed(_, none, _) }
+  claim before Service.attempt(_, _, _, _) { Service.attempt never returned :failed(_, none, _) }
   claim Service.attempt.calls.size <= max(@max_attempts, 1)
 
   // After a temporary failure, it only gives up if the backoff says to.
@@ -140,23 +145,25 @@ pub fn Service.publish(self, number: Int, text: [u8]) -> Bool {
   // conflict.
   claim if fails Failure(failure) {
     (not failure.may_be_published)
-      == after Service.attempt(_, _, _) returned :failed(
+      == after Service.attempt(_, _, _, _) returned :failed(
         Failure { may_be_published: true, .. },
         _,
         _,
       ) { Service.attempt returned :failed(_, _, true) }
   }
 
-  // The editor is never warned about a text that the service ended by refusing with a 409.
+  // The editor is never warned about a text that the service ended by refusing as a conflict.
   claim if fails Failure(failure) {
     if last Service.attempt returned :failed(_, _, true) { not failure.may_be_published }
   }
+
+  claim if fails Failure(failure) { failure.is_correction == (replaces is not none) }
 
   var delays = backoff.Backoff.new(@max_attempts, first_retry_delay, max_retry_delay)
   var attempts = 0, may_be_published = false
   loop {
     attempts += 1
-    (failure, retry_after, is_conflict) = match @attempt(number, text) {
+    (failure, retry_after, is_conflict) = match @attempt(number, text, replaces) {
       // If an earlier attempt's reply was lost, that attempt is probably why the service has it.
       :stored(is_new) => return is_new or may_be_published
       :failed(failure, retry_after, is_conflict) => (failure, retry_after, is_conflict)
@@ -173,11 +180,12 @@ pub fn Service.publish(self, number: Int, text: [u8]) -> Bool {
       reason: "the upload failed after {attempts.with_noun("attempt", "attempts")}: {failure.reason}",
       details: failure.details,
       may_be_published,
+      is_correction: replaces is not none,
     }
   }
 }
 
-fn Service.attempt(self, number: Int, text: [u8]) -> Attempt {
+fn Service.attempt(self, number: Int, text: [u8], replaces: Str?) -> Attempt {
   // The one request puts this text at this number of this book.
   claim web.Client.send.calls.size == 1
   claim before web.Client.send(api, path, call) {
@@ -190,18 +198,30 @@ fn Service.attempt(self, number: Int, text: [u8]) -> Attempt {
       and call.max_redirects == 0
   }
 
+  // Only a correction has a condition, which is the hash of the text that it replaces.
+  claim before web.Client.send(_, _, call) {
+    match replaces {
+      some(hash) => call.headers is [(name, value)] and name == "if-match" and value == "\"{hash}\""
+      none => call.headers.is_empty()
+    }
+  }
+
   // The result is the judgment of what that request got, against this text's hash.
-  claim before judge(answer, digest, _) {
+  claim before judge(answer, digest, is_correction, _) {
     last web.Client.send returned got
       and identical(got, answer)
       and digest == codec.hex_of(sha256.sha256_of(text))
+      and is_correction == (replaces is not none)
   }
 
   claim last judge returned judgment and judgment == result
   claim if result is :failed(failure, _, true) { not failure.may_be_published }
 
+  condition = replaces.map(hash => "\"{hash}\"")
+  headers: List<(Str, Str)> = if condition is some(tag) { [("if-match", tag)] } else { [] }
   request = web.Request {
     method: "PUT",
+    headers,
     body: :bytes("application/octet-stream", text),
     timeout: @timeout,
     truncate_body: true,
@@ -209,7 +229,7 @@ fn Service.attempt(self, number: Int, text: [u8]) -> Attempt {
 
   // Dropping a request at an interrupt would leave the chapter in doubt. It has its own time limit.
   sent = tasks.uncanceled(forever, () => @api.send("/books/{@book}/chapters/{number}", request))
-  judge(sent, codec.hex(sha256.sha256(text)), Clock.now())
+  judge(sent, codec.hex(sha256.sha256(text)), replaces is not none, Clock.now())
 }
 
 // A book's name that can't be part of a path makes an invalid address, to which nothing is sent.
@@ -217,7 +237,7 @@ spec fn is_address(path: Url, expected: [u8]) -> Bool {
   path.as_str() == expected or not path.is_valid()
 }
 
-fn judge(sent: web.SendResult, digest: Str, now: Moment) -> Attempt {
+fn judge(sent: web.SendResult, digest: Str, is_correction: Bool, now: Moment) -> Attempt {
   // A chapter counts as published just on a receipt for its exact text, and as new on a 201.
   claim (result is :stored(_)) == (sent is :response(response) and is_receipt(response, digest))
   claim if result is :stored(is_new) { is_new == (sent.status() == 201) }
@@ -228,13 +248,14 @@ fn judge(sent: web.SendResult, digest: Str, now: Moment) -> Attempt {
       == (sent is :not_sent(_) | :invalid(_) or sent.status() is some(400..=407 | 409..=498))
   }
 
-  claim (result is :failed(_, _, true)) == (sent.status() == 409)
+  claim (result is :failed(_, _, true))
+    == (sent.status() == 409 or (is_correction and sent.status() == 412))
   claim if result is :failed(_, retry_after, _) {
     (retry_after is not none) == is_worth_retrying(sent, now)
   }
 
   may_be_published = not rules_out_storing(sent)
-  is_conflict = sent.status() == 409
+  is_conflict = sent.status() == 409 or (is_correction and sent.status() == 412)
   wait = least_wait(sent, now)
   :response(response) = sent
     else return :failed(Failure { reason: sent.describe(), may_be_published }, wait, is_conflict)

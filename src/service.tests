@@ -3,6 +3,9 @@ import web { FakeHttp, reply }
 // This is the SHA-256 of "abc", from FIPS 180.
 const receipt = `{"sha256":"ba7816bf8f01cfea414140de5dae2223b00361a396177a9cb410ff61f20015ad"}`
 
+const hash_a = "0123456789abcdef".repeat(4)
+const hash_b = "f".repeat(64)
+
 with Http = FakeHttp {}, backlog.Backlog = backlog.new()
 
 fn press() -> Service {
@@ -19,6 +22,16 @@ test "a chapter is put at its number" {
   expect Http.sent[0].url == "https://press.example/books/moby%20dick/chapters/7"
 }
 
+test "every attempt at a correction has the hash that it replaces, and no other upload has one" {
+  replaces: Str? = each(none, some(hash_a[..]))
+  Http.replies = [:timed_out, reply(503), reply(200, receipt)]
+  _ = press().publish(7, "abc", replaces)
+  expect Http.sent.size == 3
+  for sent in Http.sent {
+    expect sent.header("if-match") == replaces.map(hash => "\"{hash}\"")
+  }
+}
+
 test "a temporary failure is retried" {
   first = each(reply(408), reply(429), reply(500), reply(503), :timed_out, :not_sent(:timed_out))
   Http.replies = [first, reply(201, receipt)]
@@ -31,12 +44,13 @@ test "a chapter whose reply was lost still counts as new" {
 }
 
 test "a refusal isn't retried" {
-  status: u16 = each(400, 401, 404, 409, 413)
+  status: u16 = each(400, 401, 404, 409, 412, 413)
   Http.replies = [reply(status, "no thanks")]
   expect publish() fails Failure {
     reason: "the upload failed after 1 attempt: the service answered {status}",
     details: "no thanks",
     may_be_published: false,
+    is_correction: false,
   }
 }
 
@@ -73,6 +87,8 @@ table Setback      | may_store: Bool | is_retried: Bool {
   unauthorized     | false           | false
   conflict         | false           | false
   garbled_conflict | false           | true
+  mismatch         | false           | false
+  garbled_mismatch | false           | true
 }
 
 fn Setback.reply(self) -> web.SendResult {
@@ -86,17 +102,25 @@ fn Setback.reply(self) -> web.SendResult {
     :unauthorized => reply(401)
     :conflict => reply(409)
     :garbled_conflict => :truncated(409, :bad_headers)
+    :mismatch => reply(412)
+    :garbled_mismatch => :truncated(412, :bad_headers)
   }
 }
 
-test "a failed upload is in doubt just if an attempt may have stored it, with no 409 since" {
+test "a failed upload is in doubt just if an attempt may have stored it, with no conflict since" {
+  is_correction = each(false, true)
   setbacks = [each(Setback.all), each(Setback.all), each(Setback.all)]
   Http.replies = setbacks.map(setback => setback.reply())
 
   made = setbacks[..(setbacks.find_where(setback => not setback.is_retried) else 2) + 1]
-  last_409 = made.find_last_where(setback => setback is :conflict | :garbled_conflict)
-  is_in_doubt = made[(last_409 else 0)..].any(setback => setback.may_store)
-  expect publish() fails failure and failure.may_be_published == is_in_doubt
+  last_conflict = made.find_last_where(
+    setback => setback is :conflict | :garbled_conflict
+      or (is_correction and setback is :mismatch | :garbled_mismatch)
+  )
+  is_in_doubt = made[(last_conflict else 0)..].any(setback => setback.may_store)
+  expect press().publish(7, "abc", if is_correction { hash_a } else { none }) fails failure
+    and failure.may_be_published == is_in_doubt
+    and failure.is_correction == is_correction
   expect Http.sent.size == made.size
 }
 
@@ -157,9 +181,6 @@ test "the service is asked how many chapters the book has" {
   expect Http.sent[0].method == "GET" and Http.sent[0].header("connection") == "close"
   expect Http.sent[0].url == "https://press.example/books/moby%20dick"
 }
-
-const hash_a = "0123456789abcdef".repeat(4)
-const hash_b = "f".repeat(64)
 
 fn listing_for(body: Str) -> Listing? {
   Http.replies = [reply(200, body)]
