@@ -8,7 +8,7 @@ import ./checks { Checks, Lookup }
 import ./draft { Draft }
 import ./failure { Failure }
 import ./outcome { Outcome }
-import ./schedule { Schedule, Upload }
+import ./schedule { Effect, Schedule, Upload }
 import ./service { Service }
 
 pub data Pipeline {
@@ -299,8 +299,13 @@ fn Pipeline.upload(self, upload: Upload) {
     number == upload.index + 1 and text == upload.draft.text
   }
 
-  claim before Progress.confirm_upload(is_new) {
-    if upload.draft.action is :skip { not is_new } else { Service.publish returned is_new }
+  claim before Progress.confirm_upload(effect) {
+    match upload.draft.action {
+      :add => effect is not :revised
+        and last Service.publish returned is_new
+        and is_new == (effect is :added)
+      :skip => effect is :already_there
+    }
   }
 
   claim before Progress.cut_off(index, failure) {
@@ -311,12 +316,12 @@ fn Pipeline.upload(self, upload: Upload) {
 
   number = upload.index + 1
   {
-    is_new = match upload.draft.action {
-      :add => @service.publish(number, upload.draft.text)
-      :skip => false
+    effect: Effect = match upload.draft.action {
+      :add => if @service.publish(number, upload.draft.text) { :added } else { :already_there }
+      :skip => :already_there
     }
 
-    Progress.confirm_upload(is_new)
+    Progress.confirm_upload(effect)
     backlog.add("chapter {number} of {@files.size} is published")
   } catch failure {
     Progress.cut_off(upload.index, failure)

@@ -28,12 +28,16 @@ fn lines(names: [Text], outcome: Outcome, was_interrupted: Bool) -> List<Text> {
       + [""]
       + (if was_interrupted { ["The run was interrupted."] } else { [] })
       + count_lines(outcome)
+      + revision_lines(outcome.schedule)
       + cutoff_lines(names, outcome.schedule)
 
   var all = chapter_lines(names, outcome)
   all.push("")
   if was_interrupted { all.push("The run was interrupted.") }
-  all + count_lines(outcome) + cutoff_lines(names, outcome.schedule)
+  all
+    + count_lines(outcome)
+    + revision_lines(outcome.schedule)
+    + cutoff_lines(names, outcome.schedule)
 }
 
 fn chapter_lines(names: [Text], outcome: Outcome) -> List<Text> {
@@ -89,9 +93,11 @@ fn heading(name: Str, index: Size, outcome: Outcome) -> Text {
 
 fn describe(stage: Stage, was_published_earlier: Bool) -> Text {
   // Whatever a failure's reason says, the first word tells the truth.
-  claim (result == "published") == (stage is :published(true) and not was_published_earlier)
+  claim (result == "published") == (stage is :published(:added) and not was_published_earlier)
   claim (result == "already published")
-    == (stage is :published(is_new) and (was_published_earlier or not is_new))
+    == (stage is :published(:already_there)
+      or (stage is :published(:added) and was_published_earlier))
+  claim (result == "revised") == (stage is :published(:revised))
   claim (result == "canceled") == (stage is :canceled)
   claim result.starts_with("FAILED: ")
     == (stage is :failed(failure) and not failure.may_be_published)
@@ -102,8 +108,9 @@ fn describe(stage: Stage, was_published_earlier: Bool) -> Text {
 
   match stage {
     // After a lost reply, an upload can't tell whether it stored the chapter or found it there.
-    :published(true) if not was_published_earlier => "published"
-    :published(_) => "already published"
+    :published(:added) if not was_published_earlier => "published"
+    :published(:added | :already_there) => "already published"
+    :published(:revised) => "revised"
     :failed(failure) if failure.may_be_published => "UNCONFIRMED: {failure.reason}"
     :failed(failure) => "FAILED: {failure.reason}"
     :canceled => "canceled"
@@ -123,8 +130,7 @@ fn count_lines(outcome: Outcome) -> List<Text> {
 
   claim result.size == if outcome.tally() is :at_least(_) { 2 } else { 1 }
 
-  chapters = outcome.schedule.stages.size
-  listed = "{chapters} {if chapters == 1 { "chapter" } else { "chapters" }}"
+  listed = chapters_in_words(outcome.schedule.stages.size)
   match outcome.tally() {
     :exactly(count) => ["Published {count} of {listed}."]
     :at_least(count) => [
@@ -132,6 +138,23 @@ fn count_lines(outcome: Outcome) -> List<Text> {
       "The service didn't say what it already has.",
     ]
   }
+}
+
+fn revision_lines(schedule: Schedule) -> List<Text> {
+  // There's a line just if a chapter was revised, and its number is in plain digits.
+  claim match schedule.stages.count(stage => stage is :published(:revised)) {
+    0 => result.is_empty()
+    1 => result == ["Revised 1 chapter."]
+    count => result == ["Revised {count} chapters."]
+  }
+
+  count = schedule.stages.count(stage => stage is :published(:revised))
+  if count == 0 { [] } else { ["Revised {chapters_in_words(count)}."] }
+}
+
+// Unlike `with_noun`, this writes no separators.
+fn chapters_in_words(count: Int) -> Text {
+  if count == 1 { "1 chapter" } else { "{count} chapters" }
 }
 
 fn cutoff_lines(names: [Text], schedule: Schedule) -> List<Text> {
@@ -145,12 +168,17 @@ fn cutoff_lines(names: [Text], schedule: Schedule) -> List<Text> {
     some(first) => {
       has_moved = any i, stage in schedule.stages { stage is :failed(_) and i != first }
       is_in_doubt = schedule.stages[first] is :failed(why) and why.may_be_published
+      is_correction = schedule.stages[first] is :failed(cause) and cause.is_correction
       result.size == 1 + Int(has_moved) + Int(is_in_doubt)
         and result[0] == "The cutoff is chapter {first + 1} ({names[first]})."
         and (not has_moved or result[1].starts_with("The cutoff moved back: "))
         and (not is_in_doubt
           or result[result.size - 1].starts_with(
-            "The service may have published chapter {first + 1}."
+            if is_correction {
+              "The service may have revised chapter {first + 1}."
+            } else {
+              "The service may have published chapter {first + 1}."
+            }
           ))
     }
   }
@@ -167,7 +195,8 @@ fn cutoff_lines(names: [Text], schedule: Schedule) -> List<Text> {
   }
 
   if failure.may_be_published {
-    all.push("The service may have published chapter {number}. It's safe to run this again.")
+    done = if failure.is_correction { "revised" } else { "published" }
+    all.push("The service may have {done} chapter {number}. It's safe to run this again.")
   }
 
   all

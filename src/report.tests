@@ -1,4 +1,5 @@
 import ./helpers { blank_draft }
+import ./schedule { Effect }
 
 const names: List<Text> = ["a.md", "b.md", "c.md", "d.md", "e.md"]
 
@@ -19,7 +20,7 @@ test "a whole book" {
   var chapters = all_started()
   for index in 0..5 {
     begin_upload(edit chapters)
-    chapters.confirm_upload(index > 0)
+    chapters.confirm_upload(if index > 0 { :added } else { :already_there })
   }
 
   expect text(names, first_run(chapters)) == """
@@ -56,6 +57,43 @@ test "a cutoff that moved twice, to an upload that's in doubt" {
     The service may have published chapter 1. It's safe to run this again.
 
     """
+}
+
+test "revised chapters are counted, but not a correction that's in doubt" {
+  var chapters = all_started()
+  for effect in [Effect.revised, Effect.already_there, Effect.revised] {
+    begin_upload(edit chapters)
+    chapters.confirm_upload(effect)
+  }
+
+  begin_upload(edit chapters)
+  chapters.cut_off(3, Failure { reason: "no reply", may_be_published: true, is_correction: true })
+
+  expect text(names, Outcome { schedule: chapters, earlier_count: 4 }) == """
+    1. a.md: revised
+    2. b.md: already published
+    3. c.md: revised
+    4. d.md: UNCONFIRMED: no reply (an earlier run published this number)
+    5. e.md: canceled
+
+    Published 4 of 5 chapters.
+    Revised 2 chapters.
+    The cutoff is chapter 4 (d.md).
+    The service may have revised chapter 4. It's safe to run this again.
+
+    """
+}
+
+test "the number of revised chapters is in plain digits" {
+  (size, words) = each((1, "1 chapter"), (1200, "1200 chapters"))
+  var chapters = Schedule.new(size, 0)
+  while chapters.start_check() is not none {
+    begin_upload(edit chapters)
+    chapters.confirm_upload(:revised)
+  }
+
+  expect text(List.filled(size, "a.md"), Outcome { schedule: chapters, earlier_count: size })
+    .ends_with("\nPublished {size} of {words}.\nRevised {words}.\n")
 }
 
 test "other people's text can't add a line or control the terminal" {

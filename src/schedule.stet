@@ -10,9 +10,12 @@ pub type Stage =
   | checking
   | waiting(Draft)  // It passed with this draft, and is waiting for its turn.
   | uploading
-  | published(is_new: Bool)
+  | published(Effect)
   | failed(Failure)
   | canceled
+
+// What this run did to a chapter that the service is known to have.
+pub type Effect = added | already_there | revised
 
 pub data Upload { index: Size, draft: Draft }
 
@@ -173,11 +176,11 @@ pub fn Schedule.start_upload(edit self) -> Upload? {
 }
 
 // Records that the service has the chapter that was being uploaded.
-pub fn Schedule.confirm_upload(edit self, is_new: Bool) {
+pub fn Schedule.confirm_upload(edit self, effect: Effect) {
   require @due < @stages.size and @stages[@due] is :uploading
-  claim has_one_change(old @stages, @stages, old @due, :published(is_new))
+  claim has_one_change(old @stages, @stages, old @due, :published(effect))
 
-  @stages[@due] = :published(is_new)
+  @stages[@due] = :published(effect)
   @due += 1
 }
 

@@ -13,7 +13,7 @@ fn Schedule.upload_all(edit self) -> List<Size> {
   var uploaded = List<Size>()
   while @start_upload() is some(upload) {
     uploaded.push(upload.index)
-    @confirm_upload(true)
+    @confirm_upload(:added)
   }
 
   uploaded
@@ -54,7 +54,7 @@ test "an earlier failure moves the cutoff, and a later one doesn't" {
   expect schedule.upload_all() == [0] and schedule.is_finished()
   expect schedule.cutoff == 1 and schedule.former_cutoffs == [3]
   expect schedule.stages
-    == [:published(true), :failed(typo), :canceled, :failed(typo), :canceled, :canceled]
+    == [:published(:added), :failed(typo), :canceled, :failed(typo), :canceled, :canceled]
 }
 
 type Fate = passes | fails_check | fails_upload
@@ -83,7 +83,7 @@ test "in any order of events, just the chapters before the first bad one are pub
       schedule.cut_off(uploading.remove(0), typo)
     } else {
       published.push(uploading.remove(0))
-      schedule.confirm_upload(true)
+      schedule.confirm_upload(:added)
     }
   }
 
