@@ -28,8 +28,9 @@ pub fn Catalog.new(hashes: [Text]) -> Catalog {
   Catalog { hashes, first_indexes }
 }
 
-// Fails if the chapter's number is live, with another text.
-pub fn Catalog.action_for(self, index: Size, text: [u8]) -> Action {
+// Fails if the chapter's number is live with another text, unless it's a correction. `is_named`
+// says whether --revise names it.
+pub fn Catalog.action_for(self, index: Size, text: [u8], is_named: Bool) -> Action {
   spec own = codec.hex_of(sha256.sha256_of(text))
   spec is_live = index < @hashes.size
   spec is_unchanged = is_live and @hashes[index] == own
@@ -37,6 +38,11 @@ pub fn Catalog.action_for(self, index: Size, text: [u8]) -> Action {
   // A chapter is skipped just if the service listed exactly its text under its number.
   claim (succeeds and result is :skip) == is_unchanged
   claim (succeeds and result is :add) == not is_live
+
+  // It only replaces the text that was listed under a named number, and never by one that's live.
+  claim (succeeds and result is :replace(_))
+    == (is_live and is_named and every listed in @hashes { listed != own })
+  claim if succeeds and result is :replace(replaced) { replaced == @hashes[index] }
 
   // The reason gives the lowest number that has this text, if any does.
   claim if fails Failure(failure) {
@@ -52,6 +58,8 @@ pub fn Catalog.action_for(self, index: Size, text: [u8]) -> Action {
   if @first_indexes.get(hash) is some(other) {
     fail Failure { reason: "its text is published as chapter {other + 1}" }
   }
+
+  if is_named { return :replace(listed) }
 
   fail Failure { reason: "it differs from the published text, and --revise doesn't name it" }
 }

@@ -2,8 +2,9 @@ import io
 
 // What's done with a chapter when it's due.
 pub type Action =
-  | add   // Upload it. That replaces nothing, even if the service has its number.
-  | skip  // The service has this very text under its number.
+  | add                  // Upload it. That replaces nothing, even if the service has its number.
+  | skip                 // The service has this very text under its number.
+  | replace(hash: Text)  // It's a correction of the text that the service listed with this hash.
 
 // A chapter as it was read. It passed its checks, unless it's to be skipped.
 pub data Draft {

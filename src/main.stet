@@ -13,6 +13,7 @@ import ./pipeline { Pipeline }
 import ./report
 import ./schedule { Schedule }
 import ./service { Service }
+import ./span { Span }
 
 // Checks a book's chapters in parallel, and publishes them in the order given, up to the first one
 // that fails.
@@ -20,6 +21,7 @@ data Options {
   chapters: Chapters,             // the whole book so far, in reading order
   book: BookName,                 // the book's name at the service
   checks: CommandLines,           // a checker, which is given a chapter's path as its last argument
+  revisions: List<Span>,          // a published chapter to correct, or a range such as 2-5
   recheck: Bool,                  // check the chapters that are published and unchanged, too
   jobs: Count = 4,                // how many chapters to check at once
   buffer: Size = 8,               // how many chapters may get ahead of the one that's due
@@ -29,7 +31,11 @@ data Options {
 }
 
 Options is cli.Cli {
-  chapters as "CHAPTER", book as "--book NAME", checks as "--check COMMAND", jobs as "-j --jobs N"
+  chapters as "CHAPTER",
+  book as "--book NAME",
+  checks as "--check COMMAND",
+  revisions as "--revise N[-M]",
+  jobs as "-j --jobs N"
 }
 
 type Chapters = List<cli.File> where it.size > 0
@@ -61,12 +67,17 @@ fn configure(options: Options) -> Pipeline {
 
   claim if succeeds {
     result.service.book == options.book
+      and result.revisions == options.revisions
       and result.rechecks == options.recheck
       and result.jobs == options.jobs
       and result.buffer_size == options.buffer
       and result.checks.timeout == options.check_timeout
       and result.service.timeout == options.upload_timeout
       and result.service.max_attempts == options.attempts
+  }
+
+  claim if succeeds {
+    every span in result.revisions { 1 <= span.first <= span.last <= result.files.size }
   }
 
   // The chapters that count as found are the ones whose files were compared.
@@ -76,6 +87,11 @@ fn configure(options: Options) -> Pipeline {
   refuse_repeats(options.chapters, lookups)
   checkers = options.checks.map(line => Checker.parse(line) else fail bad_check(line))
 
+  listed = options.chapters.size
+  if options.revisions.first_where(span => span.last > listed) is some(span) {
+    fail BadUsage { message: "--revise names chapter {span.last}, but the list ends at {listed}" }
+  }
+
   api = web.from_env(url: "PUBLISH_URL", bearer: "PUBLISH_TOKEN") catch e {
     fail BadUsage { message: "{e}" }
   }
@@ -84,6 +100,7 @@ fn configure(options: Options) -> Pipeline {
     files: options.chapters,
     lookups,
     checks: Checks { checkers, timeout: options.check_timeout },
+    revisions: options.revisions,
     rechecks: options.recheck,
     service: Service {
       api,

@@ -20,11 +20,15 @@ with scenarios
 shared type Press {
   chapters: List<Text> = [],
   uploads: Int = 0,
+  // The number and the If-Match header of each of those.
+  conditions: List<(Int, Text?)> = [],
   questions: Int = 0,
   // If this is false, it takes uploads and refuses every other call.
   tells: Bool = true,
   // If this is false, it gives its count without the chapters' hashes.
   lists_hashes: Bool = true,
+  // If there's one, this is its answer to the question.
+  fixed_listing: Text? = none,
   // How long it takes to say what it has.
   telling_time: Duration = 0s,
   // The next uploads are carried out, but get these statuses. A 0 loses the reply.
@@ -48,10 +52,17 @@ Press is Peers {
     number = digits.to_int() else return FakeResponse { status: 404 }
     expect 1 <= number <= @chapters.size + 1  // No chapter is ever sent before its turn.
     @uploads += 1
-    is_new = number > @chapters.size
+    condition = request.header("if-match")
+    @conditions.push((number, condition))
+    is_new = number > @chapters.size and condition is none
     if is_new { @chapters.push(request.body) }
+    if @chapters.get(number - 1) is some(live) and condition == tag_of(live) {
+      @chapters[number - 1] = request.body
+    }
+
     if not @next_statuses.is_empty() { return FakeResponse { status: @next_statuses.remove(0) } }
-    if @chapters[number - 1] != request.body {
+    if @chapters.get(number - 1) != request.body {
+      if condition is not none { return FakeResponse { status: 412 } }
       return FakeResponse { status: 409, body: "a different text is published under this number" }
     }
 
@@ -61,6 +72,8 @@ Press is Peers {
 }
 
 fn Press.listing(self) -> Text {
+  if @fixed_listing is some(body) { return body }
+
   count = json.object().put("chapters", @chapters.size)
   if not @lists_hashes { return count.finish() }
 
@@ -68,6 +81,7 @@ fn Press.listing(self) -> Text {
 }
 
 fn hash_of(text: Str) -> Text { codec.hex(sha256.sha256(text)) }
+fn tag_of(text: Str) -> Text { "\"{hash_of(text)}\"" }
 
 with Peers = Press {}
 
@@ -774,7 +788,8 @@ test "unchanged chapters aren't uploaded, and are only checked with --recheck" {
     rechecks = each(false, true)
     run = run_command("{live_command} {if rechecks { "--recheck" } else { "" }}")
     expect checked_files() == if rechecks { ["1.md", "2.md", "3.md", "4.md"] } else { ["4.md"] }
-    expect run.exit_code == 0 and Peers.uploads == 1 and Peers.chapters == live_texts + ["# Four"]
+    expect Peers.conditions == [(4, none)]
+    expect run.exit_code == 0 and Peers.chapters == live_texts + ["# Four"]
     expect run.stdout == """
       1. 1.md: already published
       2. 2.md: already published
@@ -807,7 +822,9 @@ test "an unchanged chapter can fail --recheck, which cancels the later ones" {
 
 test "a changed chapter is neither checked nor uploaded, and cuts the book off" {
   with_live_book("# Two!", () => {
-    run = run_command("{live_command} {each("", "--recheck")}")
+    run = run_command(
+      "{live_command} {each("", "--recheck", "--revise 3", "--revise 1 --revise 3-4")}"
+    )
     expect run.exit_code == 1 and Peers.uploads == 0 and not checked_files().has("2.md")
     expect run.stdout == """
       1. 1.md: already published
@@ -824,7 +841,7 @@ test "a changed chapter is neither checked nor uploaded, and cuts the book off" 
 
 test "a list that leaves a chapter out fails where the next is misplaced" {
   with_live_book("# Two", () => {
-    run = run_command("--book tale --check 'grep -q ^#' 1.md 3.md")
+    run = run_command("--book tale --check 'grep -q ^#' 1.md 3.md {each("", "--revise 2")}")
     expect run.exit_code == 1 and Peers.uploads == 0 and Exec.calls.is_empty()
     expect run.stdout == """
       1. 1.md: already published
@@ -863,6 +880,153 @@ test "the file of an unchanged chapter isn't published under a new number, but a
     } else {
       expect code == 0 and Peers.chapters == live_texts + ["# Four", "# One"]
     }
+  })
+}
+
+// ## Corrections
+
+const revised_texts: List<Text> = ["# One", "# Two!", "# Three", "# Four"]
+
+const revised_report = """
+  1. 1.md: already published
+  2. 2.md: revised
+  3. 3.md: already published
+  4. 4.md: published
+
+  Published 4 of 4 chapters.
+  Revised 1 chapter.
+
+  """
+
+test "a correction is checked and replaces its chapter, and the same command then does nothing" {
+  with_live_book("# Two!", () => {
+    line = "{live_command} {each("--revise 2", "--revise 1-4 --revise 2", "--revise 1-2", "--revise 2-3")}"
+    run = run_command(line)
+    expect run.exit_code == 0 and run.stdout == revised_report and Peers.chapters == revised_texts
+
+    again = run_command(line)
+    expect again.exit_code == 0
+    expect again.stdout == """
+      1. 1.md: already published
+      2. 2.md: already published
+      3. 3.md: already published
+      4. 4.md: already published
+
+      Published 4 of 4 chapters.
+
+      """
+    expect checked_files() == ["2.md", "4.md"]
+    expect Peers.conditions == [(2, tag_of("# Two")), (4, none)]
+  })
+}
+
+test "a correction that fails its check replaces nothing" {
+  with_live_book("Two!", () => {
+    run = run_command("{live_command} --revise 2")
+    expect run.exit_code == 1 and Peers.uploads == 0
+    expect run.stdout == """
+      1. 1.md: already published
+      2. 2.md: FAILED: the check `grep -q ^#` exited with code 1 {mark}
+      3. 3.md: canceled {mark}
+      4. 4.md: canceled
+
+      Published 3 of 4 chapters.
+      The cutoff is chapter 2 (2.md).
+
+      """
+  })
+}
+
+test "a correction whose reply is lost is sent again, with the same condition" {
+  with_live_book("# Two!", () => {
+    Peers.next_statuses = [0]
+    run = run_command("{live_command} --revise 2")
+    expect run.exit_code == 0 and run.stdout == revised_report and Peers.chapters == revised_texts
+    expect Peers.conditions == [(2, tag_of("# Two")), (2, tag_of("# Two")), (4, none)]
+  })
+}
+
+test "a correction that's never confirmed may have been revised" {
+  with_live_book("# Two!", () => {
+    Peers.next_statuses = [0]
+    run = run_command("{live_command} --revise 2 --attempts 1")
+    expect run.exit_code == 3 and Peers.chapters == revised_texts[..3]
+    expect run.stdout.starts_with("1. 1.md: already published\n2. 2.md: UNCONFIRMED: ")
+    expect run.stdout.lines()[1].ends_with(" {mark}")
+    expect run.stdout.lines()[2..] == [
+      "3. 3.md: canceled {mark}",
+      "4. 4.md: canceled",
+      "",
+      "Published 3 of 4 chapters.",
+      "The cutoff is chapter 2 (2.md).",
+      "The service may have revised chapter 2. It's safe to run this again.",
+    ]
+  })
+}
+
+test "a correction doesn't replace a text that the service got after it listed its hashes" {
+  with_live_book("# Two!", check_time: 10s, () => {
+    Peers.next_statuses = [503]
+    process = start_command("{live_command} --revise 2")
+    wait(5s)
+    Peers.chapters[1] = "# Deux"
+
+    expect process.wait_for_exit(1m) == 1
+    expect Peers.chapters == ["# One", "# Deux", "# Three"] and Peers.uploads == 2
+    expect process.stdout().lines()[1]
+      == "2. 2.md: FAILED: the upload failed after 2 attempts: the service answered 412 {mark}"
+  })
+}
+
+// A simulated run has no stream for its progress, so the warning is tested in test/.
+test "without a hash for each chapter, nothing is replaced" {
+  with_live_book("# Two!", () => {
+    two_hashes = json.encode([hash_of("# One"), hash_of("# Two")])
+    Peers.fixed_listing =
+      "\{\"chapters\": 3{each("", ", \"sha256\": {two_hashes}", `, "sha256": 7`)}}"
+    Peers.tells = each(true, false)
+    run = run_command("{live_command} --revise 2")
+
+    expect run.exit_code == 1
+    expect checked_files()[..2] == ["1.md", "2.md"] and Peers.conditions == [(1, none), (2, none)]
+    expect run.stdout.contains(
+      "2. 2.md: FAILED: the upload failed after 1 attempt: the service answered 409"
+    )
+    if Peers.tells {
+      expect Peers.questions == 1 and run.stdout.contains("\nPublished 3 of 4 chapters.\n")
+    } else {
+      expect run.stdout.contains("\nPublished at least 1 of 4 chapters.\n")
+    }
+  })
+}
+
+test "a mistake in --revise stops it before anything is done" {
+  with_live_book("# Two!", () => {
+    value = each(
+      "0",
+      "5",
+      "2-5",
+      "3-2",
+      "2-",
+      "1,2",
+      "2.md",
+      "",
+      "-",
+      "-2",
+      "+2",
+      "1-+2",
+      " 2",
+      "0-2",
+      "1-2-3",
+      "1--2",
+      "2.0",
+      "1_0",
+      "9223372036854775808",
+      "1-18446744073709551618",
+    )
+    run = run_command("{live_command} {each("", "--revise 2")} --revise {shlex.quote(value)}")
+    expect run.exit_code == 2 and run.stdout == "" and run.stderr.contains("--revise")
+    expect Exec.calls.is_empty() and Peers.questions == 0 and Peers.uploads == 0
   })
 }
 

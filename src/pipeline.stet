@@ -10,12 +10,14 @@ import ./failure { Failure }
 import ./outcome { Outcome }
 import ./schedule { Effect, Schedule, Upload }
 import ./service { Service }
+import ./span { Span }
 
 pub data Pipeline {
   files: List<cli.File>,
   lookups: List<Lookup>,  // There's one for each file.
   checks: Checks,
   rechecks: Bool,  // Whether unchanged chapters are checked too.
+  revisions: List<Span>,
   service: Service,
   jobs: Int,
   buffer_size: Size,
@@ -67,10 +69,10 @@ pub fn Pipeline.run(self) -> Outcome {
 
   claim before Schedule.pass(_, index, draft) { Pipeline.prepare(_, index, _) returned draft }
 
-  claim before Service.publish(service, number, text, _) {
+  claim before Service.publish(service, number, text, replaces) {
     identical(service, @service)
       and any Schedule.start_upload(_) returned some(upload) {
-        number == upload.index + 1 and text == upload.draft.text
+        is_upload_of(upload, number, text, replaces)
       }
   }
 
@@ -100,6 +102,9 @@ pub fn Pipeline.run(self) -> Outcome {
   // This comes first, or an upload whose reply was lost could pass for an earlier run's.
   listing = @service.list_chapters()
   catalog = Catalog.new(listing?.hashes else [])
+  if listing?.hashes is none and not @revisions.is_empty() {
+    backlog.add("--revise can't be used, since the service didn't list the chapters' hashes")
+  }
 
   with Progress = Schedule.new(@files.size, @buffer_size) {
     _ = tasks.all(() => @upload_chapters(), () => @run_checkers(catalog))
@@ -109,6 +114,15 @@ pub fn Pipeline.run(self) -> Outcome {
 
 spec fn Pipeline.has_file(self, index: Int, file: Path) -> Bool {
   0 <= index < @files.size and file == @files[index].path()
+}
+
+// Just a correction names a text to replace, and an unchanged chapter has no upload.
+spec fn is_upload_of(upload: Upload, number: Int, text: [u8], replaces: Str?) -> Bool {
+  number == upload.index + 1 and text == upload.draft.text and match upload.draft.action {
+    :add => replaces is none
+    :replace(hash) => replaces == hash
+    :skip => false
+  }
 }
 
 // Claims can't ask about std's calls on tasks, so they ask about these.
@@ -179,9 +193,10 @@ fn Pipeline.prepare(self, index: Size, catalog: Catalog) -> Draft {
     @has_file(index, file) and at_start == @lookups.get(index)
   }
 
-  claim before Catalog.action_for(used, compared, text) {
+  claim before Catalog.action_for(used, compared, text, is_named) {
     identical(used, catalog)
       and compared == index
+      and is_named == @revisions.any(span => span.first - 1 <= index < span.last)
       and last checks.read_chapter returned as_read
       and as_read.text == text
   }
@@ -211,7 +226,8 @@ fn Pipeline.prepare(self, index: Size, catalog: Catalog) -> Draft {
 
   file = @files[index].path()
   as_read = checks.read_chapter(file, @lookups[index])
-  action = catalog.action_for(index, as_read.text)
+  is_named = @revisions.any(span => span.first <= index + 1 <= span.last)
+  action = catalog.action_for(index, as_read.text, is_named)
   if action is not :skip or @rechecks { @checks.run(file, as_read) }
   Draft { text: as_read.text, source: as_read.stat, action }
 }
@@ -295,8 +311,8 @@ fn Pipeline.upload(self, upload: Upload) {
   // The chapter is sent under its own number, unless it's unchanged, and then it's either confirmed
   // or the cutoff.
   claim Service.publish.calls.size == if upload.draft.action is :skip { 0 } else { 1 }
-  claim before Service.publish(_, number, text, _) {
-    number == upload.index + 1 and text == upload.draft.text
+  claim before Service.publish(_, number, text, replaces) {
+    is_upload_of(upload, number, text, replaces)
   }
 
   claim before Progress.confirm_upload(effect) {
@@ -305,6 +321,7 @@ fn Pipeline.upload(self, upload: Upload) {
         and last Service.publish returned is_new
         and is_new == (effect is :added)
       :skip => effect is :already_there
+      :replace(_) => effect is :revised and Service.publish returned _
     }
   }
 
@@ -319,6 +336,10 @@ fn Pipeline.upload(self, upload: Upload) {
     effect: Effect = match upload.draft.action {
       :add => if @service.publish(number, upload.draft.text) { :added } else { :already_there }
       :skip => :already_there
+      :replace(hash) => {
+        _ = @service.publish(number, upload.draft.text, replaces: hash)
+        :revised
+      }
     }
 
     Progress.confirm_upload(effect)

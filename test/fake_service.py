@@ -37,7 +37,8 @@ class Handler(http.server.BaseHTTPRequestHandler):
             return self.reply(404, "no such route")
 
         chapters = self.server.books.get(route[1], [])
-        self.reply(200, json.dumps({"chapters": len(chapters), "sha256": list(map(hash_of, chapters))}))
+        listing = {"chapters": len(chapters), "sha256": list(map(hash_of, chapters))}
+        self.reply(200, json.dumps(self.server.fixed_listing or listing))
 
     def do_PUT(self):
         text = self.rfile.read(int(self.headers["content-length"]))
@@ -48,23 +49,33 @@ class Handler(http.server.BaseHTTPRequestHandler):
             return self.reply(404, "no such route")
 
         chapters, number = self.server.books.setdefault(route[1], []), int(route[2])
+        condition = self.headers["if-match"]
         self.server.uploads.append(number)
+        self.server.conditions.append(condition)
         time.sleep(self.server.upload_seconds)
         if self.server.refusal is not None and len(chapters) >= self.server.room:
             return self.reply(403, self.server.refusal)
 
-        is_new = number == len(chapters) + 1
-        if is_new:
-            chapters.append(text)
-        if number > len(chapters):
-            return self.reply(409, "an earlier chapter is missing")
-        if chapters[number - 1] != text:
+        live = chapters[number - 1] if number <= len(chapters) else None
+        if live == text:
+            return self.reply(200, json.dumps({"sha256": hash_of(text)}))
+
+        if condition is not None:
+            if live is None or condition != f'"{hash_of(live)}"':
+                return self.reply(412, "that isn't the text that's published under this number")
+            chapters[number - 1] = text
+        elif live is not None:
             return self.reply(409, "a different text is published under this number")
-        if is_new and number in self.server.loses_replies_to:
+        elif number > len(chapters) + 1:
+            return self.reply(409, "an earlier chapter is missing")
+        else:
+            chapters.append(text)
+
+        if number in self.server.loses_replies_to:
             self.close_connection = True
             return
 
-        self.reply(201 if is_new else 200, json.dumps({"sha256": hash_of(text)}))
+        self.reply(201 if live is None else 200, json.dumps({"sha256": hash_of(text)}))
 
     def reply(self, status, body):
         self.send_response(status)
@@ -81,12 +92,14 @@ class Service(http.server.ThreadingHTTPServer):
         super().__init__(("127.0.0.1", port), Handler)
         self.books = {}
         self.uploads = []
+        self.conditions = []  # The If-Match header of each upload.
         self.upload_seconds = 0
         self.connections = 0
         self.loses_replies_to = []
         # If there's a refusal, it's the answer to every upload once a book has `room` chapters.
         self.refusal, self.room = None, 0
         self.tells = True
+        self.fixed_listing = None  # If there's one, it's the answer to what the service has.
 
 
 if __name__ == "__main__":

@@ -269,6 +269,38 @@ class Delivery(unittest.TestCase):
         report = self.finish(self.start(["true", "false"]), code=1, published=1)
         self.assertIn("Published at least 1 of 2 chapters.\n", report)
 
+    def test_a_correction_whose_reply_is_lost_keeps_its_condition(self):
+        self.service.books["tale"] = [b"# One", b"# Two"]
+        self.service.loses_replies_to = [2]
+        process = self.start(["# One", "# Two!", "# Three"], "--revise", "2")
+        report, log = process.communicate(timeout=50)
+        self.assertEqual((process.returncode, self.service.books["tale"]), (0, [b"# One", b"# Two!", b"# Three"]))
+        self.assertIn("2. 2.md: revised\n3. 3.md: published\n", report)
+        self.assertNotIn("--revise", log)
+
+        tag = '"' + fake_service.hash_of(b"# Two") + '"'
+        self.assertEqual((self.service.uploads, self.service.conditions), ([2, 2, 3], [tag, tag, None]))
+
+    def test_a_correction_does_not_replace_a_text_that_was_not_listed(self):
+        self.service.books["tale"] = [b"# Un"]
+        self.service.fixed_listing = {"chapters": 1, "sha256": [fake_service.hash_of(b"# One")]}
+        report = self.finish(self.start(["# One!"], "--revise", "1"), code=1, published=1)
+        self.assertIn("1. 1.md: FAILED: the upload failed after 1 attempt: the service answered 412 ", report)
+        self.assertEqual(self.service.books["tale"], [b"# Un"])
+
+    def test_without_hashes_it_says_that_revise_cannot_be_used(self):
+        live = [b"# One", b"# Two", b"# Three"]
+        self.service.books["tale"] = list(live)
+        spoiled = [{}, {"sha256": list(map(fake_service.hash_of, live[:2]))}, {"sha256": 7}, None]
+        for hashes, options in itertools.product(spoiled, [[], ["--revise", "2"]]):
+            with self.subTest(hashes=hashes, options=options):
+                self.service.tells = hashes is not None
+                self.service.fixed_listing = {"chapters": 3, **(hashes or {})}
+                process = self.start(["# One", "# Two!", "# Three", "# Four"], *options)
+                log = process.communicate(timeout=50)[1]
+                self.assertEqual((process.returncode, self.service.books["tale"]), (1, live))
+                self.assertEqual(log.count("--revise can't be used"), 1 if options else 0)
+
     def test_the_count_has_no_separators(self):
         chapters = ["false" if number == 1100 else "true" for number in range(1, 1201)]
         report = self.finish(self.start(chapters), code=1, published=1099)
