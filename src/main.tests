@@ -1030,6 +1030,161 @@ test "a mistake in --revise stops it before anything is done" {
   })
 }
 
+test "an interrupt waits for the reply to a correction" {
+  with_live_book("# Two!", () => {
+    set_uploads(:slow(20s))
+    process = start_command("{live_command} --revise 2")
+    wait(10s)
+    process.signal(:int)
+
+    expect process.wait_for_exit(15s) == 130 and Peers.chapters == revised_texts[..3]
+    expect process.stdout() == """
+      1. 1.md: already published
+      2. 2.md: revised
+      3. 3.md: unfinished {mark}
+      4. 4.md: unfinished
+
+      The run was interrupted.
+      Published 3 of 4 chapters.
+      Revised 1 chapter.
+
+      """
+  })
+}
+
+test "of two editors who correct a chapter at once, just one replaces it" {
+  with_live_book("# Two!", check_time: 10s, () => {
+    write_file("deux.md", "# Deux")
+    Exec.register("grep", Script { steps: [:sleep(10s)] }, ["-q", "^#", "deux.md"])
+    lines: List<Text> = [live_command, live_command.replace("2.md", "deux.md")]
+    runs = simulate(only: [], () => tasks.map(lines, line => run_command("{line} --revise 2")))
+
+    winner = if Peers.chapters[1] == "# Two!" { 0 } else { 1 }
+    expect Peers.chapters == ["# One", ["# Two!", "# Deux"][winner], "# Three", "# Four"]
+    expect runs[winner].exit_code == 0 and runs[winner].stdout.contains(".md: revised\n")
+    expect runs[1 - winner].exit_code == 1 and runs[1 - winner].stdout.contains("answered 412")
+  })
+}
+
+test "whatever fails, just the named chapter is replaced, and the report is true of it" {
+  with_live_book("# Two!", check_time: 1s, () => {
+    write_file("3.md", "# Three!")
+    run = simulate(() => run_command("{live_command} --revise 2 --attempts 2"))
+    wait(1m)  // The service may still act on a call that was given up on.
+
+    is_replaced = Peers.chapters == revised_texts[..3]
+    expect is_replaced or Peers.chapters == live_texts
+    if run.stdout.lines().first_where(line => line.starts_with("2. ")) is some(line) {
+      reads_revised = line == "2. 2.md: revised"
+      expect line.contains("UNCONFIRMED") or reads_revised == is_replaced
+      expect run.stdout.contains("Revised 1 chapter.") == reads_revised
+    }
+
+    expect run_command("{live_command} --revise 2-3").exit_code == 0
+    expect Peers.chapters == ["# One", "# Two!", "# Three!", "# Four"]
+  })
+}
+
+// Few enough texts that they often coincide. One fails the check.
+table Wording | text: Str {
+  a           | "# A"
+  b           | "# B"
+  c           | "# C"
+  d           | "# D"
+  bad         | "E"
+}
+
+// What the ticket says of one chapter, if no earlier one has failed.
+data Expected { status: Text, is_checked: Bool, is_uploaded: Bool }
+
+fn expected_for(live: [Text], index: Int, text: Str, is_named: Bool, rechecks: Bool) -> Expected {
+  (status, is_checked, is_uploaded): (Text, Bool, Bool) = if index >= live.size {
+    ("published", true, true)
+  } else if live[index] == text {
+    ("already published", rechecks, false)
+  } else if live.find_where(other => other == text) is some(other) {
+    ("FAILED: its text is published as chapter {other + 1}", false, false)
+  } else if is_named {
+    ("revised", true, true)
+  } else {
+    ("FAILED: it differs from the published text, and --revise doesn't name it", false, false)
+  }
+
+  if is_checked and not text.starts_with("#") {
+    return Expected {
+      status: "FAILED: the check `grep -q ^#` exited with code 1",
+      is_checked,
+      is_uploaded: false,
+    }
+  }
+
+  Expected { status, is_checked, is_uploaded }
+}
+
+test "any edits to a live book go as a plain model says" (
+  book: [Wording; 6],
+  had: EarlierChapters,
+  edits: [(Position, Wording)?; 3],
+  ranges: [(Position, Position)?; 3],
+  rechecks: Bool,
+  more_jobs: Small,
+  buffer: Small,
+) {
+  with_book(() => {
+    live = book[..had].map(wording => Text(wording.text))
+    var drafts = book[..5].map(wording => wording.text)
+    for change in edits {
+      if change is some((index, wording)) { drafts[index] = wording.text }
+    }
+
+    Peers.chapters = live
+    write_drafts(drafts, 1s)
+    var line = "{live_command} 5.md --jobs {1 + more_jobs} --buffer {buffer}", named = Set<Int>()
+    if rechecks { line.add(" --recheck") }
+    for range in ranges {
+      (one, other) = range else continue
+      line.add(" --revise {min(one, other) + 1}-{max(one, other) + 1}")
+      for index in min(one, other)..=max(one, other) { named.add(index) }
+    }
+
+    run = run_command(line)
+
+    var chapters = copy live, conditions = List<(Int, Text?)>(), is_cut_off = false
+    for index, text in drafts {
+      expected = expected_for(live, index, text, named.has(index), rechecks)
+      heading = "{index + 1}. {index + 1}.md: "
+      ending: Text = if index < had { " {mark}" } else { "" }
+      has_failed = expected.status.starts_with("FAILED")
+      printed = run.stdout.lines()[index]
+      was_checked = checked_files().has("{index + 1}.md")
+      if is_cut_off {
+        // It may have been checked, or have failed, before the earlier one did.
+        expect printed == "{heading}canceled{ending}"
+          or (has_failed and printed == "{heading}{expected.status}{ending}")
+        expect expected.is_checked or not was_checked
+        continue
+      }
+
+      expect printed == "{heading}{expected.status}{if has_failed { ending } else { "" }}"
+      expect was_checked == expected.is_checked
+      is_cut_off = has_failed
+      if expected.is_uploaded {
+        conditions.push((index + 1, live.get(index).map(replaced => tag_of(replaced))))
+        if index < had { chapters[index] = text } else { chapters.push(text) }
+      }
+    }
+
+    expect Peers.chapters == chapters and Peers.conditions == conditions
+    expect run.exit_code == if is_cut_off { 1 } else { 0 }
+    expect run.stdout.lines()[6] == "Published {min(chapters.size, 5)} of 5 chapters."
+
+    revised = conditions.count(((_, tag)) => tag is not none)
+    expect run.stdout.contains("Revised") == (revised > 0)
+    expect revised == 0
+      or run.stdout.lines()[7] == "Revised {revised.with_noun("chapter", "chapters")}."
+  })
+}
+
 // ## Any timing, and any failure
 
 type Seconds = Int where 0 <= it <= 5
