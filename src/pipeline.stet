@@ -63,8 +63,9 @@ pub fn Pipeline.run(self) -> Outcome {
   claim before Pipeline.prepare(pipeline, index, catalog) {
     identical(pipeline, self)
       and Schedule.start_check(_) returned some(index)
-      and last Service.list_chapters returned listing
-      and catalog.hashes == (listing?.hashes else [])
+      and any Service.list_chapters(_) returned listing {
+        catalog.hashes == (listing?.hashes else [])
+      }
   }
 
   claim before Schedule.pass(_, index, draft) { Pipeline.prepare(_, index, _) returned draft }
