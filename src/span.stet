@@ -10,8 +10,8 @@ pub Span is FromText {
 
   fn read(text: Str) -> Span? {
     (before, after) = text.cut('-')
-    first = try Int.of(try before.parse_digits(10))
-    last = try Int.of(try (after else before).parse_digits(10))
+    first = try before.parse_digits(10)
+    last = try (after else before).parse_digits(10)
     if 1 <= first <= last { Span { first, last } } else { none }
   }
 }
