@@ -31,15 +31,12 @@
 13. A line reads `revised` just if this run got a receipt for that correction.
 
 ## Other rules
-- With hashes, a readable chapter whose number is live is the first of these that fits: unchanged,
-  misplaced, a correction, or changed. The text that's compared is the one that's then checked.
 - Once it's due, an unchanged chapter counts as uploaded with a receipt, also for rule 10 and in the
   progress. Until then it has a place in the buffer, and can be canceled.
 - A misplaced or changed chapter fails as soon as it's read, as if a check had, so it can move the
   cutoff.
-- Unless the service lists one hash of 64 lower-case hex digits for each chapter, its count stands,
-  every chapter is checked and uploaded, and nothing is replaced. A count of 0 needs no `sha256`.
-  Standard error says that `--revise` can't be used whenever the asking ends without hashes.
+- A count of 0 needs no `sha256`. Otherwise standard error says that `--revise` can't be used
+  whenever the asking ends without hashes, even if it's by an interrupt.
 - The numbers in `--revise` are plain digits, with no sign or space. Leading zeros are allowed.
 - In a check, `$'…'` counts as quotes. A line break is LF, CR or CR LF, and a bare one is refused
   even at the end.
@@ -55,7 +52,8 @@
   chapter fails when it's due, with `it's the same file as chapter N`.
 - A chapter that changes during its checks fails, even if the change is undone, or is only to its
   permissions, attributes or hard links. So a checker mustn't change it. One that's edited after it
-  passed is published as it was checked.
+  passed is published as it was checked, and one that's edited after it was found unchanged is still
+  skipped.
 - A chapter's checks end at the first one that fails, and are never retried.
 - A checker is stopped with SIGTERM, and SIGKILL 2 s later, along with all that it started. One that
   leaves a process running for over 2 s after it exits fails the chapter.
