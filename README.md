@@ -220,8 +220,8 @@ Proved of the calls to the service (src/service.stet):
   address is invalid, nothing is sent. It has If-Match, with the hash to replace, just if it's a
   correction.
 - An upload succeeds just on a 200 or 201 whose JSON has that text's SHA-256. A failed one is taken
-  to have stored nothing just if each attempt was never sent, got a 4xx other than 408 or 499, or was
-  followed by a 409, or by a 412 to a correction.
+  to have stored nothing just if each attempt was never sent, got a 4xx other than 408 or 499, or
+  was followed by a 409, or by a 412 to a correction.
 - An upload isn't tried again after a receipt or a refusal. Neither an upload nor the asking makes
   more attempts than `--attempts`. That a temporary failure gets all of those attempts, and that
   each is just one request, is only tested.
