@@ -1,10 +1,13 @@
 # Notes
 
 ## Open questions about the spec
-- **Does an unchanged chapter come due after an interrupt?** No chapter gets its turn after one, as
-  before. So if Ctrl-C comes while chapter 2 is being revised, an unchanged chapter 3 reads
-  `unfinished (an earlier run published this number)`, even if chapter 2 then gets its receipt. The
-  count is the same either way.
+- **With `--numbered`, what if the list leaves a number out?** The ticket doesn't call that a
+  mistake, and rule 1 forbids a gap. So a list may leave out the chapters that the service says it
+  has, and `ch5.md` alone adds to a book of four. A chapter that follows any other missing number
+  fails without being sent, and the ones before it are still published. That includes any missing
+  number if the service doesn't say what it has. Would you rather have every such list refused?
+- **May a range in `--revise` span a number that the list leaves out?** It's a mistake in the
+  command line, like any other number outside the list.
 
 ## Rules that must always hold
 1. Readers get the chapters in reading order, with no gaps.
@@ -29,12 +32,22 @@
     correction, has ruled that out.
 12. A chapter is only skipped as unchanged if the service listed exactly its text under its number.
 13. A line reads `revised` just if this run got a receipt for that correction.
+14. With `--numbered`, a file is only ever published, revised or skipped under the number in its
+    name.
+15. With `--numbered`, the order of the list makes no difference to what readers get.
 
 ## Other rules
+- With `--numbered`, a chapter's number is the first run of digits after the last `/` in its name.
+  A name with no number, with 0 or with another's number is a mistake in the command line. So is a
+  number above 2^63 - 1. If there are several mistakes, standard error gives one.
+- In the progress, `chapter 5 of 6` gives the highest number in the list. The report's count is of
+  the listed chapters, so `ch5.md ch6.md` ends with `Published 2 of 2 chapters.`
+- After an interrupt, an unchanged chapter that hadn't had its turn reads `unfinished`, with the
+  mark for an earlier run.
 - Once it's due, an unchanged chapter counts as uploaded with a receipt, also for rule 10 and in the
   progress. Until then it has a place in the buffer, and can be canceled.
 - A misplaced or changed chapter fails as soon as it's read, as if a check had, so it can move the
-  cutoff.
+  cutoff. One that would leave a gap fails in the same way, but before it's read.
 - A count of 0 needs no `sha256`. Otherwise standard error says that `--revise` can't be used
   whenever the asking ends without hashes, even if it's by an interrupt.
 - The numbers in `--revise` are plain digits, with no sign or space. Leading zeros are allowed.
