@@ -1,13 +1,15 @@
 // What a run knows of the book when it ends.
+import ./numbering { Number, Numbering }
 import ./schedule { Schedule }
 
 pub data Outcome {
   // What this run did. It knows nothing of earlier runs.
   schedule: Schedule,
+  numbering: Numbering,
   // How many chapters the service had before this run's first upload, or none if it didn't say.
   // They're the first ones of the book, and there may be more than this run lists.
   earlier_count: Size?,
-}
+} where numbering.numbers.size == schedule.stages.size
 
 // How many of the listed chapters the service has.
 pub type Tally = exactly(Int) | at_least(Int)
@@ -18,8 +20,16 @@ spec fn Tally.count(self) -> Int {
   }
 }
 
-pub fn Outcome.was_published_earlier(self, index: Int) -> Bool {
-  @earlier_count is some(count) and index < count
+pub fn Outcome.number(self, index: Size) -> Number {
+  require index < @schedule.stages.size
+
+  @numbering.numbers[index]
+}
+
+pub fn Outcome.was_published_earlier(self, index: Size) -> Bool {
+  require index < @schedule.stages.size
+
+  @earlier_count is some(count) and @number(index) <= count
 }
 
 pub fn Outcome.tally(self) -> Tally {
@@ -36,7 +46,7 @@ pub fn Outcome.tally(self) -> Tally {
   listed = @schedule.stages.size
   receipts = @schedule.due
   match @earlier_count {
-    some(count) => :exactly(max(receipts, min(count, listed)))
+    some(count) => :exactly(max(receipts, @numbering.count_up_to(count)))
     none => if receipts == listed { :exactly(receipts) } else { :at_least(receipts) }
   }
 }
@@ -47,12 +57,16 @@ pub proof fn tally_is_true(outcome: Outcome, had: Size, has: Size) {
   require had <= has
   require if outcome.earlier_count is some(told) { had <= told <= has }
   require every i, stage in outcome.schedule.stages {
-    if stage is :published(_) { i < has }
+    if stage is :published(_) { outcome.number(i) <= has }
   }
 
   // No listed chapter that readers already had is left out, unless it says "at least".
-  claim if outcome.tally() is :exactly(count) { count >= min(had, outcome.schedule.stages.size) }
+  claim if outcome.tally() is :exactly(count) {
+    every i, number in outcome.numbering.numbers {
+      if number <= had { i < count }
+    }
+  }
 
   // No chapter is counted that readers don't have.
-  claim outcome.tally().count() <= has
+  claim every i in 0..outcome.tally().count() { outcome.number(i) <= has }
 }

@@ -7,6 +7,7 @@ import ./catalog { Catalog }
 import ./checks { Checks, Lookup }
 import ./draft { Draft }
 import ./failure { Failure }
+import ./numbering { Numbering }
 import ./outcome { Outcome }
 import ./schedule { Effect, Schedule, Upload }
 import ./service { Service }
@@ -109,7 +110,11 @@ pub fn Pipeline.run(self) -> Outcome {
 
   with Progress = Schedule.new(@files.size, @buffer_size) {
     _ = tasks.all(() => @upload_chapters(), () => @run_checkers(catalog))
-    Outcome { schedule: Progress.snapshot(), earlier_count: listing?.count }
+    Outcome {
+      schedule: Progress.snapshot(),
+      numbering: Numbering.by_place(@files.size),
+      earlier_count: listing?.count,
+    }
   }
 }
 

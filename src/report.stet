@@ -29,15 +29,12 @@ fn lines(names: [Text], outcome: Outcome, was_interrupted: Bool) -> List<Text> {
       + (if was_interrupted { ["The run was interrupted."] } else { [] })
       + count_lines(outcome)
       + revision_lines(outcome.schedule)
-      + cutoff_lines(names, outcome.schedule)
+      + cutoff_lines(names, outcome)
 
   var all = chapter_lines(names, outcome)
   all.push("")
   if was_interrupted { all.push("The run was interrupted.") }
-  all
-    + count_lines(outcome)
-    + revision_lines(outcome.schedule)
-    + cutoff_lines(names, outcome.schedule)
+  all + count_lines(outcome) + revision_lines(outcome.schedule) + cutoff_lines(names, outcome)
 }
 
 fn chapter_lines(names: [Text], outcome: Outcome) -> List<Text> {
@@ -70,20 +67,21 @@ fn heading(name: Str, index: Size, outcome: Outcome) -> Text {
   claim not is_indented(result)
 
   // A chapter that the service said it had never reads as new.
-  spec was_live = index + 1 <= (outcome.earlier_count else 0)
-  claim if was_live { result != "{index + 1}. {name}: published" }
+  spec number = outcome.numbering.numbers[index]
+  spec was_live = number <= (outcome.earlier_count else 0)
+  claim if was_live { result != "{number}. {name}: published" }
 
   // A chapter with no receipt can't pass for unpublished if the service said that it has its
   // number.
   spec own = outcome.schedule.stages[index]
   spec is_marked = own is not :published(_) and was_live
   claim result
-    == "{index + 1}. {name}: {describe(own, was_live)}"
+    == "{number}. {name}: {describe(own, was_live)}"
       + if is_marked { " (an earlier run published this number)" } else { "" }
 
   stage = outcome.schedule.stages[index]
   was_published_earlier = outcome.was_published_earlier(index)
-  var line = "{index + 1}. {name}: {describe(stage, was_published_earlier)}"
+  var line = "{outcome.number(index)}. {name}: {describe(stage, was_published_earlier)}"
   if stage is not :published(_) and was_published_earlier {
     line.add(" (an earlier run published this number)")
   }
@@ -157,40 +155,43 @@ fn chapters_in_words(count: Int) -> Text {
   if count == 1 { "1 chapter" } else { "{count} chapters" }
 }
 
-fn cutoff_lines(names: [Text], schedule: Schedule) -> List<Text> {
-  require names.size == schedule.stages.size
+fn cutoff_lines(names: [Text], outcome: Outcome) -> List<Text> {
+  require names.size == outcome.schedule.stages.size
 
   // A cutoff is named just if a chapter failed, and it's the earliest one that did. It's said to
   // have moved just if another failed too, and the editor is warned just if the service may have
   // it.
-  claim match schedule.stages.find_where(stage => stage is :failed(_)) {
+  spec stages = outcome.schedule.stages
+  claim match stages.find_where(stage => stage is :failed(_)) {
     none => result.is_empty()
     some(first) => {
-      has_moved = any i, stage in schedule.stages { stage is :failed(_) and i != first }
-      is_in_doubt = schedule.stages[first] is :failed(why) and why.may_be_published
-      is_correction = schedule.stages[first] is :failed(cause) and cause.is_correction
+      own_number = outcome.numbering.numbers[first]
+      has_moved = any i, stage in stages { stage is :failed(_) and i != first }
+      is_in_doubt = stages[first] is :failed(why) and why.may_be_published
+      is_correction = stages[first] is :failed(cause) and cause.is_correction
       result.size == 1 + Int(has_moved) + Int(is_in_doubt)
-        and result[0] == "The cutoff is chapter {first + 1} ({names[first]})."
+        and result[0] == "The cutoff is chapter {own_number} ({names[first]})."
         and (not has_moved or result[1].starts_with("The cutoff moved back: "))
         and (not is_in_doubt
           or result[result.size - 1].starts_with(
             if is_correction {
-              "The service may have revised chapter {first + 1}."
+              "The service may have revised chapter {own_number}."
             } else {
-              "The service may have published chapter {first + 1}."
+              "The service may have published chapter {own_number}."
             }
           ))
     }
   }
 
+  schedule = outcome.schedule
   failure = schedule.cutoff_failure() else return []
 
-  number = schedule.cutoff + 1
+  number = outcome.number(schedule.cutoff)
   var all: List<Text> = ["The cutoff is chapter {number} ({names[schedule.cutoff]})."]
   if not schedule.former_cutoffs.is_empty() {
     // The first former cutoff is the other chapter that failed.
     prove schedule.former_cutoffs.has(schedule.former_cutoffs[0])
-    former = schedule.former_cutoffs.map(index => "chapter {index + 1}").join(", then ")
+    former = schedule.former_cutoffs.map(index => "chapter {outcome.number(index)}").join(", then ")
     all.push("The cutoff moved back: it was {former}, until chapter {number} failed too.")
   }
 

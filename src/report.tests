@@ -1,4 +1,5 @@
 import ./helpers { blank_draft }
+import ./numbering { Numbering }
 import ./schedule { Effect }
 
 const names: List<Text> = ["a.md", "b.md", "c.md", "d.md", "e.md"]
@@ -9,7 +10,11 @@ fn all_started() -> Schedule {
   chapters
 }
 
-fn first_run(chapters: Schedule) -> Outcome { Outcome { schedule: chapters, earlier_count: 0 } }
+fn later_run(chapters: Schedule, earlier_count: Size) -> Outcome {
+  Outcome { schedule: chapters, numbering: Numbering.by_place(chapters.stages.size), earlier_count }
+}
+
+fn first_run(chapters: Schedule) -> Outcome { later_run(chapters, 0) }
 
 fn begin_upload(edit chapters: Schedule) {
   chapters.pass(chapters.due, blank_draft())
@@ -69,7 +74,7 @@ test "revised chapters are counted, but not a correction that's in doubt" {
   begin_upload(edit chapters)
   chapters.cut_off(3, Failure { reason: "no reply", may_be_published: true, is_correction: true })
 
-  expect text(names, Outcome { schedule: chapters, earlier_count: 4 }) == """
+  expect text(names, later_run(chapters, 4)) == """
     1. a.md: revised
     2. b.md: already published
     3. c.md: revised
@@ -84,6 +89,30 @@ test "revised chapters are counted, but not a correction that's in doubt" {
     """
 }
 
+test "the lines, the marks, the count and the cutoffs go by the chapters' numbers" {
+  var chapters = all_started()
+  chapters.cut_off(3, Failure { reason: "a typo" })
+  begin_upload(edit chapters)
+  chapters.confirm_upload(:already_there)
+  begin_upload(edit chapters)
+  chapters.cut_off(1, Failure { reason: "no reply", may_be_published: true, is_correction: true })
+
+  numbering = Numbering.new([3, 7, 9, 10, 1200])
+  expect text(names, Outcome { schedule: chapters, numbering, earlier_count: 9 }) == """
+    3. a.md: already published
+    7. b.md: UNCONFIRMED: no reply (an earlier run published this number)
+    9. c.md: canceled (an earlier run published this number)
+    10. d.md: FAILED: a typo
+    1200. e.md: canceled
+
+    Published 3 of 5 chapters.
+    The cutoff is chapter 7 (b.md).
+    The cutoff moved back: it was chapter 10, until chapter 7 failed too.
+    The service may have revised chapter 7. It's safe to run this again.
+
+    """
+}
+
 test "the number of revised chapters is in plain digits" {
   (size, words) = each((1, "1 chapter"), (1200, "1200 chapters"))
   var chapters = Schedule.new(size, 0)
@@ -92,7 +121,7 @@ test "the number of revised chapters is in plain digits" {
     chapters.confirm_upload(:revised)
   }
 
-  expect text(List.filled(size, "a.md"), Outcome { schedule: chapters, earlier_count: size })
+  expect text(List.filled(size, "a.md"), later_run(chapters, size))
     .ends_with("\nPublished {size} of {words}.\nRevised {words}.\n")
 }
 
