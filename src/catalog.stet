@@ -3,6 +3,7 @@ import codec
 import sha256
 import ./draft { Action }
 import ./failure { Failure }
+import ./numbering { Number }
 
 pub type Catalog {
   // One for each live chapter, in reading order. There are none if the service didn't list them.
@@ -30,10 +31,10 @@ pub fn Catalog.new(hashes: [Text]) -> Catalog {
 
 // Fails if the chapter's number is live with another text, unless it's a correction. `is_named`
 // says whether --revise names it.
-pub fn Catalog.action_for(self, index: Size, text: [u8], is_named: Bool) -> Action {
+pub fn Catalog.action_for(self, number: Number, text: [u8], is_named: Bool) -> Action {
   spec own = codec.hex_of(sha256.sha256_of(text))
-  spec is_live = index < @hashes.size
-  spec is_unchanged = is_live and @hashes[index] == own
+  spec is_live = number <= @hashes.size
+  spec is_unchanged = is_live and @hashes[number - 1] == own
 
   // A chapter is skipped just if the service listed exactly its text under its number.
   claim (succeeds and result is :skip) == is_unchanged
@@ -42,7 +43,7 @@ pub fn Catalog.action_for(self, index: Size, text: [u8], is_named: Bool) -> Acti
   // It only replaces the text that was listed under a named number, and never by one that's live.
   claim (succeeds and result is :replace(_))
     == (is_live and is_named and every listed in @hashes { listed != own })
-  claim if succeeds and result is :replace(replaced) { replaced == @hashes[index] }
+  claim if succeeds and result is :replace(replaced) { replaced == @hashes[number - 1] }
 
   // The reason gives the lowest number that has this text, if any does.
   claim if fails Failure(failure) {
@@ -51,7 +52,7 @@ pub fn Catalog.action_for(self, index: Size, text: [u8], is_named: Bool) -> Acti
     }
   }
 
-  listed = @hashes.get(index) else return :add
+  listed = @hashes.get(number - 1) else return :add
   hash = codec.hex(sha256.sha256(text))
   if hash == listed { return :skip }
 

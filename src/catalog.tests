@@ -5,8 +5,8 @@ fn catalog_of(texts: [Str]) -> Catalog {
 test "a text that's live under several numbers is unchanged at each, and misplaced elsewhere" {
   catalog = catalog_of(["one", "", "three", ""])
   is_named = each(false, true)
-  expect catalog.action_for(each(1, 3), "", is_named) is :skip
-  expect catalog.action_for(each(0, 2), "", is_named) fails Failure {
+  expect catalog.action_for(each(2, 4), "", is_named) is :skip
+  expect catalog.action_for(each(1, 3), "", is_named) fails Failure {
     reason: "its text is published as chapter 2",
     ..,
   }
@@ -14,14 +14,14 @@ test "a text that's live under several numbers is unchanged at each, and misplac
 
 test "a new number is added, whatever its text" {
   is_named = each(false, true)
-  expect catalog_of(["one"]).action_for(1, each("one", "two"), is_named) is :add
-  expect catalog_of([]).action_for(0, "one", is_named) is :add
+  expect catalog_of(["one"]).action_for(2, each("one", "two"), is_named) is :add
+  expect catalog_of([]).action_for(1, "one", is_named) is :add
 }
 
 test "the number of a misplaced text has no separator" {
   texts = List.filled_by(1200, index => "{index + 1}")
   expect catalog_of(texts.map(text => text[..]))
-    .action_for(0, "1200", is_named: false) fails Failure {
+    .action_for(1, "1200", is_named: false) fails Failure {
       reason: "its text is published as chapter 1200",
       ..,
     }

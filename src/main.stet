@@ -8,6 +8,7 @@ import tasks
 import web
 import ./backlog { Backlog }
 import ./checks { Checker, Checks, Lookup }
+import ./numbering { Numbering }
 import ./outcome { Outcome }
 import ./pipeline { Pipeline }
 import ./report
@@ -98,6 +99,7 @@ fn configure(options: Options) -> Pipeline {
 
   Pipeline {
     files: options.chapters,
+    numbering: Numbering.by_place(listed),
     lookups,
     checks: Checks { checkers, timeout: options.check_timeout },
     revisions: options.revisions,

@@ -26,6 +26,13 @@ pub fn Numbering.by_place(count: Size) -> Numbering {
   Numbering.new(List.filled_by(count, index => index + 1))
 }
 
+// This is 0 if there are no chapters.
+pub fn Numbering.highest(self) -> Int {
+  claim every number in @numbers { number <= result }
+
+  @numbers.last() else 0
+}
+
 // How many of the chapters have this number or a lower one. They're the first ones.
 pub fn Numbering.count_up_to(self, limit: Int) -> Size {
   claim result <= @numbers.size

@@ -7,7 +7,7 @@ import ./catalog { Catalog }
 import ./checks { Checks, Lookup }
 import ./draft { Draft }
 import ./failure { Failure }
-import ./numbering { Numbering }
+import ./numbering { Number, Numbering }
 import ./outcome { Outcome }
 import ./schedule { Effect, Schedule, Upload }
 import ./service { Service }
@@ -15,6 +15,7 @@ import ./span { Span }
 
 pub data Pipeline {
   files: List<cli.File>,
+  numbering: Numbering,
   lookups: List<Lookup>,  // There's one for each file.
   checks: Checks,
   rechecks: Bool,  // Whether unchanged chapters are checked too.
@@ -22,7 +23,7 @@ pub data Pipeline {
   service: Service,
   jobs: Int,
   buffer_size: Size,
-}
+} where numbering.numbers.size == files.size
 
 shared port Progress = Schedule {
   has_checks_to_start,
@@ -54,6 +55,7 @@ pub fn Pipeline.run(self) -> Outcome {
   claim before Schedule.start_check(_) { Service.list_chapters returned _ }
 
   // It has the schedule as the tasks left it, so no upload is still under way.
+  claim result.numbering == @numbering
   claim Schedule.snapshot returned result.schedule
   claim before Schedule.snapshot(_) {
     Pipeline.upload_chapters returned _ and Pipeline.run_checkers returned _
@@ -74,7 +76,7 @@ pub fn Pipeline.run(self) -> Outcome {
   claim before Service.publish(service, number, text, replaces) {
     identical(service, @service)
       and any Schedule.start_upload(_) returned some(upload) {
-        is_upload_of(upload, number, text, replaces)
+        @is_upload_of(upload, number, text, replaces)
       }
   }
 
@@ -82,7 +84,7 @@ pub fn Pipeline.run(self) -> Outcome {
   claim before Schedule.cut_off(_, index, failure) {
     Pipeline.prepare(_, index, _) failed failure
       or (any Service.publish(_, number, _, _) failed why {
-        number == index + 1 and why == failure
+        @has_number(index, number) and why == failure
       })
       or (repeat_failure returned failure
         and any Schedule.start_upload(_) returned some(upload) { upload.index == index })
@@ -110,11 +112,7 @@ pub fn Pipeline.run(self) -> Outcome {
 
   with Progress = Schedule.new(@files.size, @buffer_size) {
     _ = tasks.all(() => @upload_chapters(), () => @run_checkers(catalog))
-    Outcome {
-      schedule: Progress.snapshot(),
-      numbering: Numbering.by_place(@files.size),
-      earlier_count: listing?.count,
-    }
+    Outcome { schedule: Progress.snapshot(), numbering: @numbering, earlier_count: listing?.count }
   }
 }
 
@@ -122,9 +120,19 @@ spec fn Pipeline.has_file(self, index: Int, file: Path) -> Bool {
   0 <= index < @files.size and file == @files[index].path()
 }
 
+spec fn Pipeline.has_number(self, index: Int, number: Int) -> Bool {
+  0 <= index < @numbering.numbers.size and number == @numbering.numbers[index]
+}
+
 // Just a correction names a text to replace, and an unchanged chapter has no upload.
-spec fn is_upload_of(upload: Upload, number: Int, text: [u8], replaces: Str?) -> Bool {
-  number == upload.index + 1 and text == upload.draft.text and match upload.draft.action {
+spec fn Pipeline.is_upload_of(
+  self,
+  upload: Upload,
+  number: Int,
+  text: [u8],
+  replaces: Str?,
+) -> Bool {
+  @has_number(upload.index, number) and text == upload.draft.text and match upload.draft.action {
     :add => replaces is none
     :replace(hash) => replaces == hash
     :skip => false
@@ -201,8 +209,8 @@ fn Pipeline.prepare(self, index: Size, catalog: Catalog) -> Draft {
 
   claim before Catalog.action_for(used, compared, text, is_named) {
     identical(used, catalog)
-      and compared == index
-      and is_named == @revisions.any(span => span.first - 1 <= index < span.last)
+      and @has_number(index, compared)
+      and is_named == @revisions.any(span => span.first <= compared <= span.last)
       and last checks.read_chapter returned as_read
       and as_read.text == text
   }
@@ -232,8 +240,9 @@ fn Pipeline.prepare(self, index: Size, catalog: Catalog) -> Draft {
 
   file = @files[index].path()
   as_read = checks.read_chapter(file, @lookups[index])
-  is_named = @revisions.any(span => span.first <= index + 1 <= span.last)
-  action = catalog.action_for(index, as_read.text, is_named)
+  number = @numbering.numbers[index]
+  is_named = @revisions.any(span => span.first <= number <= span.last)
+  action = catalog.action_for(number, as_read.text, is_named)
   if action is not :skip or @rechecks { @checks.run(file, as_read) }
   Draft { text: as_read.text, source: as_read.stat, action }
 }
@@ -262,7 +271,7 @@ fn Pipeline.upload_chapters(self) {
     last Progress.start_upload returned some(upload)
       and upload.index == index
       and any Pipeline.upload(_, earlier) returned _ {
-        earlier.index == original and earlier.draft.source == upload.draft.source
+        @has_number(earlier.index, original) and earlier.draft.source == upload.draft.source
       }
   }
 
@@ -275,7 +284,7 @@ fn Pipeline.upload_chapters(self) {
 
   // The names led to different files when the run began, but one may have been moved or linked
   // since.
-  var uploaded = Map<io.Stat, Size>()
+  var uploaded = Map<io.Stat, Number>()
   while may_go_on() and not Progress.is_finished() {
     invariant every Pipeline.upload(_, earlier) returned _ { uploaded.has(earlier.draft.source) }
 
@@ -288,7 +297,7 @@ fn Pipeline.upload_chapters(self) {
       refuse_repeat(upload.index, original)
     } else {
       @upload(upload)
-      uploaded[upload.draft.source] = upload.index
+      uploaded[upload.draft.source] = @numbering.numbers[upload.index]
     }
   }
 }
@@ -299,7 +308,7 @@ spec fn uploads_taken() -> Int {
   Progress.start_upload.calls.count(call => call.result is some(some(_)))
 }
 
-fn refuse_repeat(index: Size, original: Size) {
+fn refuse_repeat(index: Size, original: Number) {
   claim Progress.cut_off.calls.size == 1
   claim before Progress.cut_off(refused, failure) {
     refused == index and not failure.may_be_published
@@ -309,8 +318,8 @@ fn refuse_repeat(index: Size, original: Size) {
   progressed.wake_all()
 }
 
-fn repeat_failure(original: Size) -> Failure {
-  Failure { reason: "it's the same file as chapter {original + 1}" }
+fn repeat_failure(original: Number) -> Failure {
+  Failure { reason: "it's the same file as chapter {original}" }
 }
 
 fn Pipeline.upload(self, upload: Upload) {
@@ -318,7 +327,7 @@ fn Pipeline.upload(self, upload: Upload) {
   // or the cutoff.
   claim Service.publish.calls.size == if upload.draft.action is :skip { 0 } else { 1 }
   claim before Service.publish(_, number, text, replaces) {
-    is_upload_of(upload, number, text, replaces)
+    @is_upload_of(upload, number, text, replaces)
   }
 
   claim before Progress.confirm_upload(effect) {
@@ -337,7 +346,7 @@ fn Pipeline.upload(self, upload: Upload) {
 
   claim Progress.confirm_upload.calls.size + Progress.cut_off.calls.size == 1
 
-  number = upload.index + 1
+  number = @numbering.numbers[upload.index]
   {
     effect: Effect = match upload.draft.action {
       :add => if @service.publish(number, upload.draft.text) { :added } else { :already_there }
@@ -349,7 +358,7 @@ fn Pipeline.upload(self, upload: Upload) {
     }
 
     Progress.confirm_upload(effect)
-    backlog.add("chapter {number} of {@files.size} is published")
+    backlog.add("chapter {number} of {@numbering.highest()} is published")
   } catch failure {
     Progress.cut_off(upload.index, failure)
   }
