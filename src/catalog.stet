@@ -6,6 +6,8 @@ import ./failure { Failure }
 import ./numbering { Number }
 
 pub type Catalog {
+  // How many chapters are live, or none if the service didn't say.
+  pub readonly count: Size?,
   // One for each live chapter, in reading order. There are none if the service didn't list them.
   pub readonly hashes: List<Text>,
   // Where each of them first comes in that list.
@@ -18,15 +20,15 @@ spec fn is_first(hashes: [Text], hash: [u8], index: Int) -> Bool {
   0 <= index < hashes.size and hashes[index] == hash and every i in 0..index { hashes[i] != hash }
 }
 
-pub fn Catalog.new(hashes: [Text]) -> Catalog {
-  claim result.hashes == hashes
+pub fn Catalog.new(count: Size?, hashes: [Text]) -> Catalog {
+  claim result.count == count and result.hashes == hashes
 
   var first_indexes = Map<Text, Size>()
   for index, hash in hashes {
     if not first_indexes.has(hash) { first_indexes[hash] = index }
   }
 
-  Catalog { hashes, first_indexes }
+  Catalog { count, hashes, first_indexes }
 }
 
 // Fails if the chapter's number is live with another text, unless it's a correction. `is_named`

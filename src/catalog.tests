@@ -1,5 +1,5 @@
 fn catalog_of(texts: [Str]) -> Catalog {
-  Catalog.new(texts.map(text => codec.hex(sha256.sha256(text))))
+  Catalog.new(texts.size, texts.map(text => codec.hex(sha256.sha256(text))))
 }
 
 test "a text that's live under several numbers is unchanged at each, and misplaced elsewhere" {

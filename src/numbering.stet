@@ -1,4 +1,5 @@
 // Gives each listed chapter the number that it's published under.
+import ./failure { Failure }
 
 pub type Number = Int where it >= 1
 
@@ -39,4 +40,37 @@ pub fn Numbering.count_up_to(self, limit: Int) -> Size {
   claim every i, number in @numbers { (i < result) == (number <= limit) }
 
   @numbers.partition_point(number => number <= limit)
+}
+
+// Fails if the list skips a number just before this chapter, unless the service said that it has
+// that one. `live_count` is how many chapters it has, or none if it didn't say.
+pub fn Numbering.refuse_gap(self, index: Size, live_count: Size?) {
+  require index < @numbers.size
+  claim succeeds == @has_previous(index, live_count else 0)
+  claim if fails Failure(failure) { not failure.may_be_published }
+
+  last_listed: Int = if index > 0 { @numbers[index - 1] } else { 0 }
+  last_known = max(last_listed, live_count else 0)
+  if @numbers[index] - 1 <= last_known { return }
+
+  why = if live_count is none { "the service didn't say that it has it" } else { "isn't published" }
+  fail Failure { reason: "chapter {last_known + 1} isn't in the list, and {why}" }
+}
+
+// Whether the number before this chapter's is live or listed, if there is one.
+spec fn Numbering.has_previous(self, index: Int, live_count: Int) -> Bool {
+  0 <= index < @numbers.size
+    and (@numbers[index] - 1 <= live_count or @numbers.any(other => other == @numbers[index] - 1))
+}
+
+// Readers miss nothing: if no chapter up to this one is refused, every lower number is live, or
+// comes earlier in the list.
+pub proof fn leaves_no_gap(numbering: Numbering, index: Size, live_count: Size) {
+  require index < numbering.numbers.size
+  require every i in 0..=index { numbering.has_previous(i, live_count) }
+  claim every lower in 1..numbering.numbers[index] {
+    lower <= live_count or any i in 0..index { numbering.numbers[i] == lower }
+  }
+
+  if index > 0 { leaves_no_gap(numbering, index - 1, live_count) }
 }

@@ -67,7 +67,7 @@ pub fn Pipeline.run(self) -> Outcome {
     identical(pipeline, self)
       and Schedule.start_check(_) returned some(index)
       and any Service.list_chapters(_) returned listing {
-        catalog.hashes == (listing?.hashes else [])
+        catalog.count == listing?.count and catalog.hashes == (listing?.hashes else [])
       }
   }
 
@@ -105,7 +105,7 @@ pub fn Pipeline.run(self) -> Outcome {
 
   // This comes first, or an upload whose reply was lost could pass for an earlier run's.
   listing = @service.list_chapters()
-  catalog = Catalog.new(listing?.hashes else [])
+  catalog = Catalog.new(listing?.count, listing?.hashes else [])
   if listing?.hashes is none and not @revisions.is_empty() {
     backlog.add("--revise can't be used, since the service didn't list the chapters' hashes")
   }
@@ -201,6 +201,13 @@ fn Pipeline.check(self, index: Size, catalog: Catalog) {
 
 // Reads a chapter, decides what it needs, and checks it if it needs that.
 fn Pipeline.prepare(self, index: Size, catalog: Catalog) -> Draft {
+  // A chapter that would leave a gap goes no further.
+  claim before Numbering.refuse_gap(numbering, tested, live_count) {
+    numbering == @numbering and tested == index and live_count == catalog.count
+  }
+
+  claim before checks.read_chapter(_, _) { Numbering.refuse_gap returned _ }
+
   // This chapter's file is read once, and it's what was read that's compared and checked.
   claim checks.read_chapter.calls.size <= 1 and Checks.run.calls.size <= 1
   claim before checks.read_chapter(file, at_start) {
@@ -235,9 +242,13 @@ fn Pipeline.prepare(self, index: Size, catalog: Catalog) -> Draft {
   // A chapter that the catalog refuses isn't checked.
   claim before Checks.run(_, _, _) { Catalog.action_for returned _ }
   claim fails
-    == (checks.read_chapter failed _ or Catalog.action_for failed _ or Checks.run failed _)
+    == (Numbering.refuse_gap failed _
+      or checks.read_chapter failed _
+      or Catalog.action_for failed _
+      or Checks.run failed _)
   claim if fails Failure(failure) { not failure.may_be_published }
 
+  @numbering.refuse_gap(index, catalog.count)
   file = @files[index].path()
   as_read = checks.read_chapter(file, @lookups[index])
   number = @numbering.numbers[index]
