@@ -8,7 +8,7 @@ import tasks
 import web
 import ./backlog { Backlog }
 import ./checks { Checker, Checks, Lookup }
-import ./numbering { Numbering }
+import ./numbering { NameError, Numbering }
 import ./outcome { Outcome }
 import ./pipeline { Pipeline }
 import ./report
@@ -16,12 +16,13 @@ import ./schedule { Schedule }
 import ./service { Service }
 import ./span { Span }
 
-// Checks a book's chapters in parallel, and publishes them in the order given, up to the first one
+// Checks a book's chapters in parallel, and publishes them in reading order, up to the first one
 // that fails.
 data Options {
-  chapters: Chapters,             // the whole book so far, in reading order
+  chapters: Chapters,             // the whole book so far, in reading order unless --numbered
   book: BookName,                 // the book's name at the service
   checks: CommandLines,           // a checker, which is given a chapter's path as its last argument
+  numbered: Bool,                 // number each chapter by the first digits in its file's name
   revisions: List<Span>,          // a published chapter to correct, or a range such as 2-5
   recheck: Bool,                  // check the chapters that are published and unchanged, too
   jobs: Count = 4,                // how many chapters to check at once
@@ -59,10 +60,20 @@ table Exit      | code: u8 {
 data BadUsage { message: LogLine }
 
 fn configure(options: Options) -> Pipeline {
-  // Each chapter, checker and limit on the command line is the one that's used.
-  claim if succeeds {
+  // Each chapter on the command line is used, under the number in its name or that of its place.
+  claim if succeeds and options.numbered {
+    is_permutation(result.files, options.chapters)
+      and numbering.is_named_for(result.files, result.numbering.numbers)
+  }
+
+  claim if succeeds and not options.numbered {
     result.files == options.chapters
-      and result.checks.checkers.size == options.checks.size
+      and every i, number in result.numbering.numbers { number == i + 1 }
+  }
+
+  // Each checker and limit on the command line is the one that's used.
+  claim if succeeds {
+    result.checks.checkers.size == options.checks.size
       and every i, line in options.checks { Checker.parse(line) == result.checks.checkers[i] }
   }
 
@@ -78,28 +89,32 @@ fn configure(options: Options) -> Pipeline {
   }
 
   claim if succeeds {
-    every span in result.revisions { 1 <= span.first <= span.last <= result.files.size }
+    every span in result.revisions {
+      every number in span.first..=span.last { result.numbering.numbers.has(number) }
+    }
   }
 
   // The chapters that count as found are the ones whose files were compared.
-  claim if succeeds { refuse_repeats(options.chapters, result.lookups) returned _ }
+  claim if succeeds { refuse_repeats(result.files, result.lookups) returned _ }
 
-  lookups = options.chapters.map(file => Lookup.of(file.path()))
-  refuse_repeats(options.chapters, lookups)
-  checkers = options.checks.map(line => Checker.parse(line) else fail bad_check(line))
-
-  listed = options.chapters.size
-  if options.revisions.first_where(span => span.last > listed) is some(span) {
-    fail BadUsage { message: "--revise names chapter {span.last}, but the list ends at {listed}" }
+  (files, chapter_numbers) = if options.numbered {
+    numbering.by_name(options.chapters) catch e { fail bad_name(e) }
+  } else {
+    (options.chapters, Numbering.by_place(options.chapters.size))
   }
+
+  lookups = files.map(file => Lookup.of(file.path()))
+  refuse_repeats(files, lookups)
+  checkers = options.checks.map(line => Checker.parse(line) else fail bad_check(line))
+  refuse_unlisted(options.revisions, chapter_numbers)
 
   api = web.from_env(url: "PUBLISH_URL", bearer: "PUBLISH_TOKEN") catch e {
     fail BadUsage { message: "{e}" }
   }
 
   Pipeline {
-    files: options.chapters,
-    numbering: Numbering.by_place(listed),
+    files,
+    numbering: chapter_numbers,
     lookups,
     checks: Checks { checkers, timeout: options.check_timeout },
     revisions: options.revisions,
@@ -112,6 +127,35 @@ fn configure(options: Options) -> Pipeline {
     },
     jobs: options.jobs,
     buffer_size: options.buffer,
+  }
+}
+
+fn bad_name(error: NameError) -> BadUsage {
+  message: LogLine = match error {
+    :repeated(number, one, other) => "both {one} and {other} have the number {number}"
+    :unusable(name) => if numbering.digits_in(name).is_empty() {
+      "there's no number in the name of {name}"
+    } else {
+      "the number in {name} is 0, or is too large"
+    }
+  }
+
+  BadUsage { message }
+}
+
+fn refuse_unlisted(revisions: [Span], chapter_numbers: Numbering) {
+  end = chapter_numbers.highest()
+  if revisions.first_where(span => span.last > end) is some(span) {
+    fail BadUsage { message: "--revise names chapter {span.last}, but the list ends at {end}" }
+  }
+
+  listed = Set.of(chapter_numbers.numbers)
+  for span in revisions {
+    for number in span.first..=span.last {
+      if not listed.has(number) {
+        fail BadUsage { message: "--revise names chapter {number}, which isn't in the list" }
+      }
+    }
   }
 }
 

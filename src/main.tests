@@ -1185,6 +1185,136 @@ test "any edits to a live book go as a plain model says" (
   })
 }
 
+// ## Numbers from names
+
+const unnumbered_command = "--book tale --check 'grep -q ^#'"
+const numbered_command = "{unnumbered_command} --numbered"
+
+fn headings_to(count: Size) -> List<Text> { List.filled_by(count, index => "# {index + 1}") }
+
+fn write_chapter(name: Str, text: Str) {
+  write_file(name, text)
+  Exec.register("grep", Script { code: if text.starts_with("#") { 0 } else { 1 } }, [
+    "-q",
+    "^#",
+    name,
+  ])
+}
+
+// The files ch1.md to ch11.md each hold "# N", and the service has the first `had` of them.
+fn with_numbered_book(had: Size = 0, scene: fn()) {
+  with_book(() => {
+    Peers.chapters = headings_to(had)
+    for index, text in headings_to(11) { write_chapter("ch{index + 1}.md", text) }
+    scene()
+  })
+}
+
+test "a list in the shell's order is published by its names' numbers, and just once" {
+  with_numbered_book(() => {
+    names = [1, 10, 11, 2, 3, 4, 5, 6, 7, 8, 9].map(number => "ch{number}.md")
+    run = run_command("{numbered_command} {names.join(" ")}")
+    expect run.exit_code == 0 and Peers.chapters == headings_to(11)
+    expect run.stdout.lines()[1] == "2. ch2.md: published"
+    expect run.stdout.lines()[9] == "10. ch10.md: published"
+    expect run.stdout.ends_with("\n\nPublished 11 of 11 chapters.\n")
+
+    for list in [names.join(" "), names.reversed().join(" ")] {
+      again = run_command("{numbered_command} {list}")
+      expect again.exit_code == 0 and Exec.calls.size == 11 and Peers.uploads == 11
+      expect again.stdout.lines()[..11].map(line => Text(line))
+        == List.filled_by(11, index => "{index + 1}. ch{index + 1}.md: already published")
+    }
+  })
+}
+
+test "without --numbered, a chapter's number is its place, whatever its name" {
+  with_numbered_book(() => {
+    run = run_command("{unnumbered_command} ch2.md ch1.md")
+    expect run.exit_code == 0 and Peers.chapters == ["# 2", "# 1"]
+    expect run.stdout.starts_with("1. ch2.md: published\n")
+  })
+}
+
+test "the report is in the order of the numbers, and has each name as it was given" {
+  with_numbered_book(() => {
+    write_chapter("part1/003-the-39-steps.md", "# 3")
+    write_chapter("./2.md", "# 2")
+    write_chapter("part9/ch01.md", "# 1")
+    run = run_command("{numbered_command} part1/003-the-39-steps.md ./2.md part9/ch01.md")
+    expect run.exit_code == 0 and Peers.chapters == headings_to(3)
+    expect run.stdout == """
+      1. part9/ch01.md: published
+      2. ./2.md: published
+      3. part1/003-the-39-steps.md: published
+
+      Published 3 of 3 chapters.
+
+      """
+  })
+}
+
+test "a failure cancels the higher numbers, wherever they are in the list" {
+  with_numbered_book(() => {
+    write_chapter("ch2.md", "Two")
+    run = run_command("{numbered_command} ch3.md ch1.md ch2.md")
+    expect run.exit_code == 1 and Peers.chapters == ["# 1"] and Peers.uploads == 1
+    expect run.stdout == """
+      1. ch1.md: published
+      2. ch2.md: FAILED: the check `grep -q ^#` exited with code 1
+      3. ch3.md: canceled
+
+      Published 1 of 3 chapters.
+      The cutoff is chapter 2 (ch2.md).
+
+      """
+  })
+}
+
+test "--revise names a chapter by the number in its name, and not by its place" {
+  with_numbered_book(had: 3, () => {
+    write_chapter("ch3.md", "# 3!")
+    line = "{numbered_command} ch3.md ch4.md ch1.md ch2.md"
+    refused = run_command("{line} --revise 1")
+    expect refused.exit_code == 1 and Peers.uploads == 0
+    expect refused.stdout.lines()[2]
+      == "3. ch3.md: FAILED: it differs from the published text, and --revise doesn't name it {mark}"
+
+    run = run_command("{line} --revise 3")
+    expect run.exit_code == 0 and Peers.chapters == ["# 1", "# 2", "# 3!", "# 4"]
+    expect Peers.conditions == [(3, tag_of("# 3")), (4, none)]
+    expect run.stdout == """
+      1. ch1.md: already published
+      2. ch2.md: already published
+      3. ch3.md: revised
+      4. ch4.md: published
+
+      Published 4 of 4 chapters.
+      Revised 1 chapter.
+
+      """
+  })
+}
+
+test "a mistake in the numbers stops it before anything is done" {
+  with_numbered_book(() => {
+    (list, message): (Str, Str) = each(
+      ("ch1.md epilogue.md", "there's no number in the name of epilogue.md"),
+      ("ch1.md 2/notes.md", "there's no number in the name of 2/notes.md"),
+      ("ch00.md ch1.md", "the number in ch00.md is 0, or is too large"),
+      ("18446744073709551617.md", "the number in 18446744073709551617.md is 0, or is too large"),
+      ("ch1.md ch2.md ch02-old.md", "both ch2.md and ch02-old.md have the number 2"),
+      ("ch2.md ch1.md ch2.md", "both ch2.md and ch2.md have the number 2"),
+      ("ch4.md ch2.md --revise 5", "--revise names chapter 5, but the list ends at 4"),
+      ("ch4.md ch2.md --revise 1", "--revise names chapter 1, which isn't in the list"),
+      ("ch4.md ch2.md --revise 2-4", "--revise names chapter 3, which isn't in the list"),
+    )
+    run = run_command("{numbered_command} {list}")
+    expect run == CommandResult { exit_code: 2, stderr: "deliver: {message}\n" }
+    expect Exec.calls.is_empty() and Peers.questions == 0 and Peers.uploads == 0
+  })
+}
+
 // ## Any timing, and any failure
 
 type Seconds = Int where 0 <= it <= 5

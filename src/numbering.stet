@@ -1,4 +1,5 @@
 // Gives each listed chapter the number that it's published under.
+import cli
 import ./failure { Failure }
 
 pub type Number = Int where it >= 1
@@ -25,6 +26,57 @@ pub fn Numbering.by_place(count: Size) -> Numbering {
   claim result.numbers.size == count and every i, number in result.numbers { number == i + 1 }
 
   Numbering.new(List.filled_by(count, index => index + 1))
+}
+
+pub type NameError = unusable(name: Text) | repeated(number: Number, one: Text, other: Text)
+
+// Numbers the chapters by their names, and returns their files in that order too.
+pub fn by_name(files: [cli.File]) -> (List<cli.File>, Numbering) {
+  // No file is lost or added, and each has the number in its name.
+  claim if succeeds {
+    is_permutation(result.0, files) and is_named_for(result.0, result.1.numbers)
+  }
+
+  // A list is only refused for a name with no usable number, or for two names with the same one.
+  claim if fails NameError(error) {
+    match error {
+      :unusable(name) => number_in(name) is none and any file in files { file.text() == name }
+      :repeated(number, one, other) => number_in(one) == number
+        and number_in(other) == number
+        and files.count(file => number_in(file.text()) == number) >= 2
+    }
+  }
+
+  var sorted = copy files
+  sorted.sort_by_int(file => number_in(file.text()) else 0)
+
+  var numbers = List<Number>()
+  for index, file in sorted {
+    number = number_in(file.text()) else fail NameError.unusable(file.text())
+    if numbers.last() == number {
+      fail NameError.repeated(number, sorted[index - 1].text(), file.text())
+    }
+
+    numbers.push(number)
+  }
+
+  (sorted, Numbering.new(numbers))
+}
+
+pub spec fn is_named_for(files: [cli.File], numbers: [Number]) -> Bool {
+  files.size == numbers.size and every i, file in files { number_in(file.text()) == numbers[i] }
+}
+
+// Returns none if the name has no number, or that's 0 or too large for an Int.
+pub fn number_in(name: Str) -> Number? { Number.of(try digits_in(name).parse_digits(10)) }
+
+const digit = ascii_set("0123456789")
+
+// The first run of digits after the last slash, which is empty if there's none.
+pub fn digits_in(name: [u8]) -> [u8] {
+  base = if name.find_last('/') is some(slash) { name[slash + 1..] } else { name }
+  start = base.find_in(digit) else base.size
+  base[start..base.skip(start, digit)]
 }
 
 // This is 0 if there are no chapters.

@@ -1,3 +1,24 @@
+test "a name's number is its first run of digits after the last slash" {
+  expect number_in(
+    each(
+      "ch7.md",
+      "007.md",
+      "part2/07-the-39-steps.md",
+      "7",
+      "/1/2/-7.5",
+      "é٣7",
+      "{"0".repeat(40)}7",
+    )
+  ) == 7
+  expect number_in("book2-ch7.md") == 2 and number_in("ch1_000.md") == 1
+  expect number_in("9223372036854775807.md") == Int.max_value()
+}
+
+test "a name may have no number that a chapter can have" {
+  expect number_in(each("", "epilogue.md", "2/notes.md", "ch2/", "٣.md")) is none
+  expect number_in(each("ch00.md", "0-1.md", "9223372036854775808", "18446744073709551617")) is none
+}
+
 test "a list may only leave out the chapters that are live" {
   numbering = Numbering.new([3, 4, 7])
   for index in 0..3 { numbering.refuse_gap(index, each(6, 7, 100)) }
