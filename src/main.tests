@@ -1315,6 +1315,114 @@ test "a mistake in the numbers stops it before anything is done" {
   })
 }
 
+test "a chapter that would leave a gap is neither checked nor sent, until the gap is filled" {
+  with_numbered_book(() => {
+    run = run_command("{numbered_command} ch5.md ch4.md ch2.md ch1.md")
+    expect run.exit_code == 1 and Peers.uploads == 2 and not checked_files().has("ch4.md")
+    expect run.stdout == """
+      1. ch1.md: published
+      2. ch2.md: published
+      4. ch4.md: FAILED: chapter 3 isn't in the list, and isn't published
+      5. ch5.md: canceled
+
+      Published 2 of 4 chapters.
+      The cutoff is chapter 4 (ch4.md).
+
+      """
+
+    again = run_command("{numbered_command} ch5.md ch4.md ch3.md")
+    expect again.exit_code == 0 and Peers.chapters == headings_to(5)
+    expect again.stdout.ends_with("5. ch5.md: published\n\nPublished 3 of 3 chapters.\n")
+  })
+}
+
+test "a list can start after the live chapters, if the service says how many it has" {
+  with_numbered_book(had: 4, () => {
+    Peers.lists_hashes = each(true, false)
+    Peers.tells = each(true, false)
+    run = run_command("{numbered_command} ch5.md")
+    if Peers.tells {
+      expect run.exit_code == 0 and Peers.chapters == headings_to(5)
+      expect run.stdout == "5. ch5.md: published\n\nPublished 1 of 1 chapter.\n"
+    } else {
+      expect run.exit_code == 1 and Peers.uploads == 0
+      expect run.stdout.starts_with(
+        "5. ch5.md: FAILED: chapter 1 isn't in the list, and the service didn't say that it has it\n"
+      )
+    }
+  })
+}
+
+test "one file isn't published under two names' numbers, whenever they're linked" {
+  with_numbered_book(had: 4, () => {
+    Exec.register("grep", Script { steps: [:sleep(10s)] }, ["-q", "^#", "six-6.md"])
+    write_file("six-6.md", "# 6")
+    line = "{numbered_command} --jobs 1 ch7.md six-6.md ch5.md"
+    process = start_command(line)
+    wait(5s)
+    remove_file("ch7.md")
+    file_details.make_symlink("ch5.md", at: "ch7.md")
+
+    expect process.wait_for_exit(1m) == 1 and Peers.chapters == headings_to(6)
+    expect process.stdout().contains("7. ch7.md: FAILED: it's the same file as chapter 5\n")
+    expect run_command(line).exit_code == 2 and Peers.uploads == 2
+  })
+}
+
+// The chapters with a lower `place` come earlier in the list.
+data Entry { place: Small, zeros: Small, is_left_out: Bool, is_edited: Bool, is_named: Bool }
+
+test "any part of a book, in any order, goes as a plain model says" (
+  entries: [Entry; 6],
+  had: EarlierChapters,
+  more_jobs: Small,
+  buffer: Small,
+) {
+  with_book(() => {
+    var words = List<(Int, Text)>(), lines = List<Text>(), chapters = headings_to(had)
+    var is_cut_off = false, uploads = 0
+    Peers.chapters = chapters
+    for index, entry in entries {
+      if entry.is_left_out { continue }
+
+      number = index + 1
+      name = "part{entry.place}/ch{"0".repeat(entry.zeros)}{number}-{entry.place}.md"
+      text = "# {number}{if entry.is_edited { "!" } else { "" }}"
+      write_chapter(name, text)
+      words.push((entry.place, if entry.is_named { "{name} --revise {number}" } else { name }))
+      if is_cut_off { continue }
+
+      status = if number > chapters.size + 1 {
+        "FAILED: chapter {chapters.size + 1} isn't in the list"
+      } else if number > had {
+        chapters.push(text)
+        uploads += 1
+        "published"
+      } else if not entry.is_edited {
+        "already published"
+      } else if entry.is_named {
+        chapters[index] = text
+        uploads += 1
+        "revised"
+      } else {
+        "FAILED: it differs"
+      }
+
+      lines.push("{number}. {name}: {status}")
+      is_cut_off = status.starts_with("FAILED")
+    }
+
+    list = words.sorted_by(word => word.0).map(word => word.1).join(" ")
+    run = run_command("{numbered_command} --jobs {1 + more_jobs} --buffer {buffer} {list}")
+    expect Peers.chapters == chapters and Peers.uploads == uploads
+    expect run.exit_code == if words.is_empty() { 2 } else if is_cut_off { 1 } else { 0 }
+    for index, line in lines { expect run.stdout.lines()[index].starts_with(line) }
+
+    live = entries[..chapters.size].count(entry => not entry.is_left_out)
+    expect words.is_empty() or run.stdout.contains("\nPublished {live} of {words.size} chapter")
+  })
+}
+
 // ## Any timing, and any failure
 
 type Seconds = Int where 0 <= it <= 5

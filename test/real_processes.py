@@ -330,5 +330,21 @@ class Delivery(unittest.TestCase):
         self.assertEqual(report.count(": already published\n"), 20_000)
         self.assertTrue(report.endswith("20001.md: published\n\nPublished 20001 of 20001 chapters.\n"))
 
+    def test_a_long_book_in_the_order_of_the_shell_is_numbered_by_its_names(self):
+        chapters = [f"# {number}".encode() for number in range(1, 20_013)]
+        for index, text in enumerate(chapters):
+            (self.folder / f"ch{index + 1}.md").write_bytes(text)
+
+        self.service.books["tale"] = chapters[:9_995]
+        command = "deliver --check 'grep -q ^#' --numbered"
+        log = self.start_in_shell(f"{command} ch1000?.md ch999?.md").communicate(timeout=50)[1]
+        self.assertEqual(self.service.uploads, list(range(9_996, 10_010)))
+        self.assertEqual(log.splitlines(), [f"chapter {n} of 10009 is published" for n in range(9_990, 10_010)])
+
+        self.service.books["tale"] += chapters[10_009:20_000]
+        report = self.finish(self.start_in_shell(f"{command} ch*.md"), code=0, published=20_012)
+        self.assertTrue(self.service.books["tale"] == chapters)
+        self.assertTrue(report.endswith("20012. ch20012.md: published\n\nPublished 20012 of 20012 chapters.\n"))
+
 
 unittest.main()
