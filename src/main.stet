@@ -89,9 +89,7 @@ fn configure(options: Options) -> Pipeline {
   }
 
   claim if succeeds {
-    every span in result.revisions {
-      every number in span.first..=span.last { result.numbering.numbers.has(number) }
-    }
+    every span in result.revisions { is_listed(span, result.numbering) }
   }
 
   // The chapters that count as found are the ones whose files were compared.
@@ -143,7 +141,13 @@ fn bad_name(error: NameError) -> BadUsage {
   BadUsage { message }
 }
 
+spec fn is_listed(span: Span, chapter_numbers: Numbering) -> Bool {
+  every number in span.first..=span.last { chapter_numbers.numbers.has(number) }
+}
+
 fn refuse_unlisted(revisions: [Span], chapter_numbers: Numbering) {
+  claim succeeds == every span in revisions { is_listed(span, chapter_numbers) }
+
   end = chapter_numbers.highest()
   if revisions.first_where(span => span.last > end) is some(span) {
     fail BadUsage { message: "--revise names chapter {span.last}, but the list ends at {end}" }

@@ -37,7 +37,8 @@ pub fn by_name(files: [cli.File]) -> (List<cli.File>, Numbering) {
     is_permutation(result.0, files) and is_named_for(result.0, result.1.numbers)
   }
 
-  // A list is only refused for a name with no usable number, or for two names with the same one.
+  // A list is refused just for a name with no usable number, or for two names with the same one.
+  claim succeeds == has_own_numbers(files)
   claim if fails NameError(error) {
     match error {
       :unusable(name) => number_in(name) is none and any file in files { file.text() == name }
@@ -67,16 +68,72 @@ pub spec fn is_named_for(files: [cli.File], numbers: [Number]) -> Bool {
   files.size == numbers.size and every i, file in files { number_in(file.text()) == numbers[i] }
 }
 
+spec fn has_own_numbers(files: [cli.File]) -> Bool {
+  every file in files {
+    number_in(file.text()) is some(number)
+      and files.count(other => number_in(other.text()) == number) == 1
+  }
+}
+
+// The order of the list makes no difference to whether it's refused.
+pub proof fn refusal_ignores_order(one: [cli.File], other: [cli.File]) {
+  require is_permutation(one, other)
+  claim has_own_numbers(one) == has_own_numbers(other)
+}
+
+// Nor to what's delivered, since there's only one way to number the same files as `by_name` does.
+pub proof fn delivery_ignores_order(
+  one: [cli.File],
+  one_numbering: Numbering,
+  other: [cli.File],
+  other_numbering: Numbering,
+) {
+  require is_permutation(one, other)
+  require is_named_for(one, one_numbering.numbers), is_named_for(other, other_numbering.numbers)
+  claim identical(one, other) and one_numbering == other_numbering
+
+  permutation_sorted(
+    one,
+    other,
+    (a, b) => (number_in(a.text()) else 0) < (number_in(b.text()) else 0),
+  )
+}
+
 // Returns none if the name has no number, or that's 0 or too large for an Int.
-pub fn number_in(name: Str) -> Number? { Number.of(try digits_in(name).parse_digits(10)) }
+pub fn number_in(name: Str) -> Number? {
+  claim match digits_in(name).parse_digits(10) {
+    none | some(0) => result is none
+    some(number) => result == number
+  }
+
+  Number.of(try digits_in(name).parse_digits(10))
+}
 
 const digit = ascii_set("0123456789")
 
 // The first run of digits after the last slash, which is empty if there's none.
 pub fn digits_in(name: [u8]) -> [u8] {
+  claim result.is_empty() == every i, _ in name { not is_own_digit(name, i) }
+  claim every first in 0..name.size {
+    every end in first + 1..=name.size {
+      if is_first_run(name, first, end) { result == name[first..end] }
+    }
+  }
+
   base = if name.find_last('/') is some(slash) { name[slash + 1..] } else { name }
   start = base.find_in(digit) else base.size
   base[start..base.skip(start, digit)]
+}
+
+// Whether there's a digit here that isn't part of a folder's name.
+spec fn is_own_digit(name: [u8], at: Int) -> Bool {
+  0 <= at < name.size and name[at] is '0'..='9' and every i in at..name.size { name[i] != '/' }
+}
+
+spec fn is_first_run(name: [u8], first: Int, end: Int) -> Bool {
+  (every i in 0..first { not is_own_digit(name, i) })
+    and (every i in first..end { is_own_digit(name, i) })
+    and not is_own_digit(name, end)
 }
 
 // This is 0 if there are no chapters.
