@@ -37,9 +37,8 @@
 15. With `--numbered`, the order of the list makes no difference to what readers get.
 
 ## Other rules
-- With `--numbered`, a chapter's number is the first run of digits after the last `/` in its name.
-  A name with no number, with 0 or with another's number is a mistake in the command line. So is a
-  number above 2^63 - 1. If there are several mistakes, standard error gives one.
+- If several names have mistakes in their numbers, standard error gives just one.
+- The reason for a gap gives the lowest number in that gap that the service isn't known to have.
 - In the progress, `chapter 5 of 6` gives the highest number in the list. The report's count is of
   the listed chapters, so `ch5.md ch6.md` ends with `Published 2 of 2 chapters.`
 - After an interrupt, an unchanged chapter that hadn't had its turn reads `unfinished`, with the

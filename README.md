@@ -27,9 +27,9 @@ Published 1 of 3 chapters.
 The cutoff is chapter 2 (2.md).
 ```
 
-Mend the chapter and run the same command again. Always list the book from its first chapter, since
-a chapter's number is its place in the list. The report goes to standard output, and progress to
-standard error.
+Mend the chapter and run the same command again. A chapter's number is its place in the list, so
+list the book in order from its first chapter, or give `--numbered`. The report goes to standard
+output, and progress to standard error.
 
 Save every chapter before you start. One whose file can't be found when the run begins fails in its
 turn, even if it's there by then.
@@ -49,6 +49,7 @@ The service didn't say what it already has.
 |-|-|-|
 | `--book NAME` | The book's name at the service | required |
 | `--check COMMAND` | A checker. Repeat it for more, which run in turn on each chapter | required |
+| `--numbered` | Take each chapter's number from its file's name | off |
 | `--revise N`, `--revise N-M` | A published chapter to correct, or a range with both its ends. Repeat it for more | none |
 | `--recheck` | Check the unchanged chapters too | off |
 | `-j`, `--jobs N` | How many chapters to check at once, as far as the buffer has room | 4 |
@@ -73,6 +74,30 @@ prints the report, and ends the program by that signal. A second Ctrl-C ends it 
 | 2 | The command line or a variable is wrong, and nothing was done |
 | 3 | As for 1, but the service may have the chapter that failed. It's safe to run again |
 | 4 | The report couldn't be written |
+
+## Numbers from names
+
+The shell lists `ch*.md` with ch10.md before ch2.md. With `--numbered`, the order of the list makes
+no difference, and a chapter's number is the first run of the digits 0 to 9 after the last `/` in
+its name. So `ch7.md`, `007.md` and `part2/07-the-39-steps.md` are each chapter 7. Chapters are
+checked, uploaded and reported from the lowest number up, and `--revise` and the progress use those
+numbers too.
+
+A name with no number or with 0 is a mistake in the command line, and so are two names with the same
+number.
+
+The list may leave out the chapters that the service says it has, so `ch5.md` alone adds to a book
+of four. Readers never get a gap: the chapter after any other missing number fails without being
+checked or sent. For `ch4.md ch1.md ch2.md` and a new book, that gives:
+
+```text
+1. ch1.md: published
+2. ch2.md: published
+4. ch4.md: FAILED: chapter 3 isn't in the list, and isn't published
+
+Published 2 of 3 chapters.
+The cutoff is chapter 4 (ch4.md).
+```
 
 ## Keeping a live book up to date
 
@@ -107,6 +132,8 @@ nothing is replaced. Standard error then says that `--revise` can't be used, if 
 
 ## Limits
 
+- `--numbered` takes the first number in a name, so `book2-ch7.md` is chapter 2. It refuses one
+  above 2^63 - 1.
 - An UNCONFIRMED upload of a new number isn't counted, so the service may have one more chapter than
   the count says.
 - Checkers get the file itself, so a folder or a link on the way to it mustn't be swapped during a
@@ -166,8 +193,17 @@ proofs take Stet's libraries as given, and say what happens to a run that doesn'
 Proved of the command (src/main.stet):
 - It delivers at most once, with the chapters, checkers, book, named numbers and limits from its
   options. It has no other way to call the service or to run a program than those below.
+- With `--numbered`, each listed file gets the number in its name. Without it, that's its place.
 - What it writes to standard output after a delivery is the report of that delivery. The delivery
   only gets the exit code for success if every chapter has a receipt or was skipped as unchanged.
+
+Proved of the numbers (src/numbering.stet):
+- A name's number is read from its first run of digits after the last `/`.
+- With `--numbered`, the numbers are refused just if a name has none that can be used, or two have
+  the same. Otherwise the files are put in the order of their numbers. Neither depends on the order
+  of the list.
+- A chapter is refused for a gap just if the number before it is neither listed nor one that the
+  service said it has. If none up to a chapter is refused, every lower number is one or the other.
 
 Proved of comparing a text with the service's hashes (src/catalog.stet):
 - A chapter is skipped just if the service listed its text's SHA-256 under its number.
@@ -190,7 +226,7 @@ Proved of the checks (src/checks.stet):
 
 Proved of the schedule (src/schedule.stet), for any order of events:
 - It hands out only the next chapter to upload or skip, with the text that was recorded for it. The
-  chapters that have a receipt or were skipped are the start of the book, with no gaps.
+  chapters that have a receipt or were skipped are the lowest in the list, with none passed over.
 - No chapter goes back a stage, so none is handed out twice, and no result is rewritten.
 - No chapter is in its checks or waiting further ahead than the buffer allows. Only a full buffer
   holds a chapter back, and never the one that's due.
@@ -205,7 +241,8 @@ Proved of the tasks (src/pipeline.stet):
   unchanged.
 - The text that's recorded for a chapter is the one that was read from its file and compared with
   the hashes from this run's asking. It passed the checks, unless it's unchanged and `--recheck`
-  wasn't given. A misplaced or changed chapter isn't checked.
+  wasn't given. A misplaced or changed chapter isn't checked, and one that would leave a gap isn't
+  even read.
 - The text that's uploaded is the one that the schedule handed out, under that chapter's number. It
   names a hash to replace just if it's a correction, and that's the hash from the comparison.
 - Every result is recorded, against its own chapter, except for a failure to read, compare or check
@@ -257,11 +294,12 @@ Only tested:
 - Noticing an interrupt and winding down, reading the command line and the ranges in `--revise`,
   looking up each file when the run begins, and refusing one that's listed twice.
 - The warning that `--revise` can't be used.
+- The numbers in the progress, and the messages for mistakes in the command line.
 - The reasons and output that the report gives for a failure, its list of former cutoffs, and the
   numbers of the exit codes.
 
 The tests run the whole command against a fake service with injected faults, and compare edits to a
-live book with a plain model. They run the built program with real processes, on up to 2,000 new
-chapters, one of 50 MB, and 20,000 live ones. That a retry or a second run publishes nothing twice,
-and that a correction only replaces the text that was listed, also depend on the service keeping to
-the API above.
+live book, and numbered lists in any order, with plain models. They run the built program with real
+processes, on up to 2,000 new chapters, one of 50 MB, and 20,000 live ones. That a retry or a second
+run publishes nothing twice, and that a correction only replaces the text that was listed, also
+depend on the service keeping to the API above.

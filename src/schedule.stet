@@ -33,7 +33,7 @@ pub type Schedule {
   pub readonly former_cutoffs: List<Size> = [],
 }
   claim @due <= @cutoff <= @stages.size and @due <= @started <= @stages.size
-  // What's published is the start of the book, with no gaps, and only the next chapter is uploaded.
+  // What's published is the start of the list, with no gaps, and only the next chapter is uploaded.
   claim every i, stage in @stages { (stage is :published(_)) == (i < @due) }
   claim every i, stage in @stages {
     if stage is :uploading { i == @due }
