@@ -186,120 +186,112 @@ The other call asks what the service has, before the first check. It has the sam
 
 ## What's proved, and what's tested
 
-Each part below is proved by itself, and claims on the calls between the parts join them up. No
-single claim spans a whole run, since a proof can't follow a value from one task to another. The
-proofs take Stet's libraries as given, and say what happens to a run that doesn't panic or hang.
+Each rule below is proved of one part of the program, and other proofs cover how the parts call each
+other. These gaps apply to all of them:
+- No single proof covers a whole run. Whole runs are only tested.
+- The proofs trust Stet's libraries, and don't cover a run that crashes or hangs.
+- They trust the service to keep to the API above. Without that, a retry or a second run could
+  publish a chapter twice, or a correction could replace the wrong text.
+- "Live" means what the service listed when the run began. That list isn't updated, even by this
+  run's corrections. So `its text is published as chapter 2` can name a text that this run has just
+  replaced, and two corrections in one run can have the same text.
 
-Proved of the command (src/main.stet):
-- It delivers at most once, with the chapters, checkers, book, named numbers and limits from its
-  options. It has no other way to call the service or to run a program than those below.
-- With `--numbered`, each listed file gets the number in its name. Without it, that's its place.
-- What it writes to standard output after a delivery is the report of that delivery. The delivery
-  only gets the exit code for success if every chapter has a receipt or was skipped as unchanged.
+**The command** (src/main.stet)
+- It makes at most one delivery, with the chapters, checkers, book, `--revise` numbers and limits in
+  its options. It calls the service and runs programs only as described below.
+- It prints that delivery's report, and the delivery only ends in success if every chapter got a
+  receipt or was skipped as unchanged.
 
-Proved of the numbers (src/numbering.stet):
-- A name's number is read from its first run of digits after the last `/`.
-- With `--numbered`, the numbers are refused just if a name has none that can be used, or two have
-  the same. Otherwise the files are put in the order of their numbers. Neither depends on the order
-  of the list.
-- A chapter is refused for a gap just if the number before it is neither listed nor one that the
-  service said it has. If none up to a chapter is refused, every lower number is one or the other.
+**Chapter numbers** (src/numbering.stet)
+- Without `--numbered`, a chapter's number is its place in the list.
+- With it, the number is the first run of digits after the last `/` in its name, and chapters go
+  from the lowest number up. The names are refused exactly when one has no usable number, or two
+  have the same. The order of the list changes none of this.
+- A chapter above 1 fails for a gap, without being read, exactly when the number before it is
+  neither in your list nor live. So none goes out unless every lower number is one or the other.
 
-Proved of comparing a text with the service's hashes (src/catalog.stet):
-- A chapter is skipped just if the service listed its text's SHA-256 under its number.
-- It's a correction just if its number is live and named, and no number has its text's hash. It's to
-  replace the hash that was listed under that number.
-- Any other chapter whose number has a hash fails. If its text is live, the reason gives the lowest
-  number that has it.
+**Unchanged chapters and corrections** (src/catalog.stet), if the service listed its hashes
+- A chapter counts as unchanged exactly when its text's SHA-256 is listed under its number.
+- It's a correction exactly when its number is live, `--revise` names it, and its text isn't live
+  under any number.
+- Any other chapter with a live number fails without being checked. If its text is live, the reason
+  gives the lowest number that has it.
 
-Proved of the checks (src/checks.stet):
-- A chapter only passes after each checker has been run once, in order, with the chapter's file as
-  its last argument, and has exited with 0. None runs after one has failed.
-- The text that passes is what the file held both before the first checker and after the last, with
-  the same size, identity, modification time and change time (ctime). The checkers open the file for
-  themselves, so they can still read another text if a folder or a link on the way to it is swapped
+**Checks** (src/checks.stet)
+- A chapter only passes if each checker ran once, in order, with the chapter's file as its last
+  argument, and exited with 0. No checker runs on it after one has failed.
+- The text that passes is what the file held both before the first checker and after the last, and
+  the file's identity, size, modification time and change time were the same too. That the checkers
+  read that same text is only tested. They may not if a folder or a link on the way to it is swapped
   and then swapped back.
-- A chapter's checks fail just if a checker does, or if the file wasn't found when the run began,
-  can't be read, has changed, or is found to be the command's own input or output.
-- A check in which a bare operator is found is refused, and any other is split by Stet's shlex.
-  Finding those operators is only tested, against shlex on every kind of short line.
+- The checks fail exactly when a checker fails, or the file wasn't found when the run began, can't
+  be read, has changed, or is found to be the command's own input or output.
+- A `--check` is refused if a shell's operator is found outside its quotes, and is otherwise split
+  into words by Stet's library. Finding those operators is only tested.
 
-Proved of the schedule (src/schedule.stet), for any order of events:
-- It hands out only the next chapter to upload or skip, with the text that was recorded for it. The
-  chapters that have a receipt or were skipped are the lowest in the list, with none passed over.
-- No chapter goes back a stage, so none is handed out twice, and no result is rewritten.
-- No chapter is in its checks or waiting further ahead than the buffer allows. Only a full buffer
-  holds a chapter back, and never the one that's due.
-- The cutoff only moves back, to a chapter that failed, and each move is recorded. Every later
-  chapter is given up, and no earlier one is.
+**Order, the buffer and the cutoff** (src/schedule.stet, src/pipeline.stet), whatever finishes first
+- Chapters are uploaded or skipped one at a time, in reading order, with none passed over. A run
+  takes none of them twice.
+- At most `--jobs` chapters are checked at once, and none starts further ahead than `--buffer`
+  allows. The buffer only holds a chapter back when it's full, and never the one that's due.
+- When a chapter fails, every later one is given up, and no earlier one is. The cutoff only ever
+  moves back, to another chapter that failed.
+- Only an interrupt stops the uploads short of the cutoff.
 
-Proved of the tasks (src/pipeline.stet):
-- They check and upload only the chapters that the schedule hands out, each once. At most `--jobs`
-  tasks check, and one uploads. Each takes one chapter at a time.
-- No two chapters are uploaded or skipped from a file with the same identity, size and modification
-  time. The later one fails instead. Any other chapter that's handed out is uploaded, unless it's
-  unchanged.
-- The text that's recorded for a chapter is the one that was read from its file and compared with
-  the hashes from this run's asking. It passed the checks, unless it's unchanged and `--recheck`
-  wasn't given. A misplaced or changed chapter isn't checked, and one that would leave a gap isn't
-  even read.
-- The text that's uploaded is the one that the schedule handed out, under that chapter's number. It
-  names a hash to replace just if it's a correction, and that's the hash from the comparison.
-- Every result is recorded, against its own chapter, except for a failure to read, compare or check
-  it after an interrupt. A chapter is only recorded as published if its upload succeeded or it's
-  unchanged, and as revised just if it's a correction whose upload succeeded.
-- The uploads only stop short of the cutoff at an interrupt.
-- The report gets the schedule as the tasks left it, and the service's answer from before the first
-  check or upload.
+**What's sent** (src/pipeline.stet, src/service.stet)
+- An upload goes to the chapter's own number in your book. It holds the text that was read from that
+  chapter's file, compared with the service's hashes, and passed by the checks.
+- An unchanged chapter isn't uploaded, and is checked only with `--recheck`.
+- Only a correction is sent with If-Match, and always with the hash that was listed for its number.
+- One run never uploads or skips two chapters from a file with the same identity, size and
+  modification time. The later one fails.
 
-Proved of the calls to the service (src/service.stet):
-- Each attempt at an upload is a PUT of the chapter's text, to its number in the book. If that
-  address is invalid, nothing is sent. It has If-Match, with the hash to replace, just if it's a
-  correction.
-- An upload succeeds just on a 200 or 201 whose JSON has that text's SHA-256. A failed one is taken
-  to have stored nothing just if each attempt was never sent, got a 4xx other than 408 or 499, or
-  was followed by a 409, or by a 412 to a correction.
-- An upload isn't tried again after a receipt or a refusal. Neither an upload nor the asking makes
-  more attempts than `--attempts`. That a temporary failure gets all of those attempts, and that
-  each is just one request, is only tested.
-- The service's count is taken just from a 200 whose JSON has one, in answer to a GET of the book.
-  Its hashes are taken just if that answer has a well-formed one for each chapter. Telling whether a
-  hash is well formed is only tested.
+**The service's answers** (src/service.stet)
+- An upload succeeds exactly when it gets a receipt: a 200 or 201 with that text's SHA-256.
+- A failed upload is UNCONFIRMED unless every attempt is known to have stored nothing. That's an
+  attempt that was never sent, got a 4xx other than 408 or 499, or was followed by a 409, or by a
+  412 to a correction.
+- An upload isn't tried again after a receipt, or after a refusal whose headers could be read. No
+  call is tried more often than `--attempts`.
+- The service is asked what it has before any check or upload. Its count is only taken from a 200,
+  and its hashes only if it gives a well-formed one for each chapter. Telling whether a hash is well
+  formed is only tested.
 
-Proved of the report (src/report.stet, src/outcome.stet):
-- Each chapter has one line, in order, and no name or output can add another that isn't indented. It
-  says "revised" just on a correction's receipt, "published" or "already published" just on another
-  receipt or a skip, and UNCONFIRMED just if the failed upload may have been stored.
-- If the service said that it had a chapter's number, that line reads "already published" or
-  "revised", or else is marked as an earlier run's. No other line is marked.
-- The count's two numbers are written in plain digits. So is the number of revised chapters, which
-  follows just if there are any.
-- For an UNCONFIRMED cutoff, it says "may have revised" just if that upload was a correction.
-- It names a cutoff just if a chapter failed, and that's the earliest one that did. It says that the
-  cutoff moved just if another failed too.
-- If the service's answer and receipts are true, the count includes no chapter that the service
-  doesn't have. It leaves out no listed chapter that the service had when the run began, unless it's
-  "at least". It's "at least" just when the service didn't say, and some chapter has no receipt.
+**The report** (src/report.stet, src/outcome.stet)
+- Each chapter has one line, in order, with its own result. No file name or checker's output can add
+  a line that isn't indented. A check or a read that fails after an interrupt isn't held against its
+  chapter.
+- A line reads `revised` exactly when a correction got a receipt, and `published` or
+  `already published` exactly when another upload got one or the chapter was skipped.
+- A chapter with a live number reads `already published` or `revised`, or else is marked as an
+  earlier run's. No other line is marked.
+- The count goes by numbers, and not by texts. It includes each listed chapter that got a receipt or
+  has a live number, and no other. So it includes a chapter that failed, if the service has another
+  text under its number.
+- The count says "at least" exactly when the service didn't say what it has, and some chapter has no
+  receipt. The number of revised chapters follows if there are any. Both are in plain digits.
+- The cutoff is the earliest chapter that failed, and there's none if none did. It's said to have
+  moved exactly when another failed too.
+- An UNCONFIRMED cutoff says "may have revised" for a correction, and otherwise
+  "may have published".
 
-Checked on every call, by a panic: that a result is only recorded for a chapter that's under way or
-canceled, and that the report has a name for each chapter.
+**Checked on every call,** by a panic: that a result is only recorded for a chapter that's under way
+or canceled, and that the report has a name for each chapter.
 
-Only tested:
-- That no task gets stuck or waits needlessly, and that a canceled chapter's checker is stopped.
-  Whole runs are timed against a plain model.
-- That a chapter's name leads its checkers to the same file, even if it's a name like /dev/fd/3, and
-  that an undone edit to the file or to its own link shows in those times.
+**Only tested**
+- That a run doesn't get stuck or wait needlessly, and that a canceled chapter's checker is stopped.
 - That the time limits are kept, even while nobody reads the progress.
-- The waits between attempts, and when the asking is retried.
-- Noticing an interrupt and winding down, reading the command line and the ranges in `--revise`,
-  looking up each file when the run begins, and refusing one that's listed twice.
-- The warning that `--revise` can't be used.
-- The numbers in the progress, and the messages for mistakes in the command line.
-- The reasons and output that the report gives for a failure, its list of former cutoffs, and the
-  numbers of the exit codes.
+- That an edit to a chapter or its link is noticed even if it's undone.
+- Retries: that a temporary failure gets all of its attempts, that each is one request, and the
+  waits between them.
+- Noticing an interrupt, and winding down.
+- Reading the command line and the ranges in `--revise`, looking up each file when the run begins,
+  and refusing one that's listed twice.
+- The progress, the messages for mistakes in the command line, and the warning that `--revise` can't
+  be used.
+- The other reasons and the output that the report gives for a failure, its list of former cutoffs,
+  and the numbers of the exit codes.
 
-The tests run the whole command against a fake service with injected faults, and compare edits to a
-live book, and numbered lists in any order, with plain models. They run the built program with real
-processes, on up to 2,000 new chapters, one of 50 MB, and 20,000 live ones. That a retry or a second
-run publishes nothing twice, and that a correction only replaces the text that was listed, also
-depend on the service keeping to the API above.
+The tests run the whole command against a fake service with injected faults. They compare its
+timing, edits to a live book, and numbered lists in any order with plain models. They also run the
+built program with real processes, on up to 2,000 new chapters, one of 50 MB, and 20,000 live ones.
