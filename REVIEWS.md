@@ -50,3 +50,53 @@ You've already accepted these, and each was seen as README.md gives it:
 - An UNCONFIRMED chapter that the service had stored wasn't counted.
 - A good chapter failed after the command was suspended, and so did one with `-j 100 --buffer 100`
   under a limit of 64 open files.
+
+## 2027-01-06, of 34bd1e9
+
+**One bug was found,** and it takes an unusual check. This review looked where the one above didn't.
+The code is the same, so that one's questions for the owner still stand.
+
+### The bug: a check of two commented lines runs only the first
+1.md holds `# One`, 2.md holds `Two`, and the service has nothing. Each comment has an apostrophe:
+
+```sh
+deliver --book tale --check "grep -q . # it isn't empty
+grep -q ^# # it's got a heading" 1.md 2.md
+```
+
+- **The right answer** is exit code 2, with nothing done. By rule 9 in NOTES.md, a check that's
+  written as two commands is refused, and never passes a chapter on the strength of one. Both sh and
+  bash run this text as two commands, and the second fails `Two`.
+- **The program** published both chapters, with exit code 0 and no warning, though 2.md has no
+  heading. Without the two apostrophes, it refuses the same check.
+
+### What was tried
+All of it used the built program, with real checkers and a service on this machine.
+- **Checks:** 12,000 random lines of quotes, escapes and operators. The accepted ones had the same
+  words as in bash, apart from those with a `#` comment. Also scripts with no `#!` or with CR LF,
+  and checkers that leave or signal their group, stop themselves, or exit with 0 when they time out.
+- **https:** TLS 1.2 and 1.3, bad certificates, a demand for a client's, handshakes that break or
+  stall while the terminal is paused, lost and early replies, a chapter of 200 MB, 1,500 connections
+  in a row, and an interrupt during an upload that took 130 s.
+- **The service:** URLs with a path or a query, odd tokens, 1xx replies, long and Latin-1 headers,
+  replies with no length, and extra JSON fields.
+- **Its surroundings:** nohup, ignored and blocked signals, a signal to all of its processes at
+  once, no PATH, a deleted working folder, and output to a socket, a non-blocking pipe or one log.
+- **Files and size:** a file that can't be read, and a folder that's made again during the run.
+  20,000 unchanged chapters in a folder each took 2.5 s, or 5 s through links. Books of 30 and of
+  300 chapters of 5 MB each took about 60 MB of memory.
+
+### For the owner, worst first
+1. **A misplaced quote publishes the checker as chapter 1.** With
+   `--check 'test -s' ./spell.sh 1.md 2.md`, readers of a new book got the script as chapter 1, and
+   the chapters as 2 and 3, with exit code 0. `--numbered` refused that list. Should there be a way
+   to see what a run would publish, before it does?
+2. **A name with `=` can get past an awk check.** `--check "awk '/teh/{exit 1}'"` passed `ch1=x.md`,
+   which held `teh`, and it was published. Awk takes such a name as an assignment. As `./ch1=x.md`
+   it failed. Should a checker always get a relative name with `./` in front?
+3. **A second `--book` wins without a word.** `--book tale --book other` published to `other`.
+   Should that be a mistake in the command line?
+4. **Some https services can't get past chapter 1.** If a reply has no length, and the service
+   closes without ending TLS properly, a whole receipt doesn't count. Both runs that were tried read
+   UNCONFIRMED, and said to `set Request.allow_close_delimited`, which an editor can't do. The same
+   service works over http. Should README.md ask the service for a length?
