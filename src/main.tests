@@ -1423,6 +1423,133 @@ test "any part of a book, in any order, goes as a plain model says" (
   })
 }
 
+// ## Texts that move to another number
+
+const insertion_command = "{numbered_command} ch1.md ch2.md ch3.md ch4.md ch5.md ch6.md ch7.md"
+
+fn lettered(letters: Str) -> List<Text> { letters.char_list().map(letter => "# {letter}") }
+
+// The service has a chapter for each letter of `live`, and ch1.md and so on hold those of `drafts`.
+fn with_letters(live: Str, drafts: Str, scene: fn()) {
+  with_book(() => {
+    Peers.chapters = lettered(live)
+    for index, text in lettered(drafts) { write_chapter("ch{index + 1}.md", text) }
+    scene()
+  })
+}
+
+fn with_insertion(scene: fn()) { with_letters("ABCDEF", "ANBCDEF", scene) }
+
+fn script_check(number: Int, time: Duration, code: Int = 0) {
+  Exec.register("grep", Script { code, steps: [:sleep(time)] }, ["-q", "^#", "ch{number}.md"])
+}
+
+test "one run inserts a chapter, and the same command then does nothing" {
+  with_insertion(() => {
+    script_check(2, each(0s, 1s))
+    list = insertion_command.replace("--numbered", each("--numbered", ""))
+    line = "{list} --revise 2-7 {each("", "-j 1 --buffer 0")}"
+    run = run_command(line)
+    expect run.stdout == """
+      1. ch1.md: already published
+      2. ch2.md: revised
+      3. ch3.md: revised
+      4. ch4.md: revised
+      5. ch5.md: revised
+      6. ch6.md: revised
+      7. ch7.md: published
+
+      Published 7 of 7 chapters.
+      Revised 5 chapters.
+
+      """
+    expect run.exit_code == 0 and Peers.chapters == lettered("ANBCDEF")
+
+    expect run_command(line).exit_code == 0
+    expect checked_files() == List.filled_by(6, index => "ch{index + 2}.md")
+    replaced = lettered("BCDEF")
+    expect Peers.conditions
+      == List.filled_by(6, index => (index + 2, replaced.get(index).map(text => tag_of(text))))
+  })
+}
+
+test "an insertion that a check cuts off is finished by one more run" {
+  with_insertion(() => {
+    script_check(4, 0s, code: 1)
+    run = run_command("{insertion_command} --revise 2-7")
+    expect run.exit_code == 1 and Peers.chapters == lettered("ANBDEF")
+    expect run.stdout.lines()[3..] == [
+      "4. ch4.md: FAILED: the check `grep -q ^#` exited with code 1 {mark}",
+      "5. ch5.md: canceled {mark}",
+      "6. ch6.md: canceled {mark}",
+      "7. ch7.md: canceled",
+      "",
+      "Published 6 of 7 chapters.",
+      "Revised 2 chapters.",
+      "The cutoff is chapter 4 (ch4.md).",
+    ]
+
+    script_check(4, 0s)
+    again = run_command("{insertion_command} --revise 2-7")
+    expect again.exit_code == 0 and Peers.chapters == lettered("ANBCDEF")
+    expect again.stdout.ends_with("\nRevised 3 chapters.\n")
+  })
+}
+
+test "a moved text that --revise doesn't name has changed, once its old number is revised" {
+  with_insertion(() => {
+    run = run_command("{insertion_command} --revise 2")
+    expect run.exit_code == 1 and Peers.chapters == lettered("ANCDEF")
+    expect checked_files() == ["ch2.md"]
+    expect run.stdout.lines()[1..4] == [
+      "2. ch2.md: revised",
+      "3. ch3.md: FAILED: it differs from the published text, and --revise doesn't name it {mark}",
+      "4. ch4.md: canceled {mark}",
+    ]
+  })
+}
+
+type Setback = bad_check | lost_reply | interrupt
+
+test "a chapter is canceled or unfinished if a correction that it depends on gets no receipt" {
+  // With a receipt, chapter 3 would be revised, fail its check, be changed or be misplaced.
+  with_letters(each("ABCDEF", "ABCDBF"), "ANBCDEF", () => {
+    script_check(3, 0s, code: each(0, 1))
+    setback = each(Setback.all)
+    script_check(2, 10s, code: Int(setback is :bad_check))
+    if setback is :lost_reply { Peers.next_statuses = [0] }
+    process = start_command("{insertion_command} --revise {each("2-7", "2")} --attempts 1")
+    wait(5s)
+    if setback is :interrupt { process.signal(:int) }
+
+    (code, second, third): (Int, Str, Str) = match setback {
+      :bad_check => (1, "FAILED", "canceled")
+      :lost_reply => (3, "UNCONFIRMED", "canceled")
+      :interrupt => (130, "unfinished", "unfinished")
+    }
+
+    expect process.wait_for_exit(1m) == code
+    expect process.stdout().lines()[1].starts_with("2. ch2.md: {second}")
+    expect process.stdout().lines()[2] == "3. ch3.md: {third} {mark}"
+    expect not process.stdout().contains("moved back")
+  })
+}
+
+test "a text is misplaced under the lowest number that isn't revised before it's due" {
+  (live, drafts, number, other, uploads): (Str, Str, Int, Int, Int) = each(
+    ("ABCDEF", "ABB", 3, 2, 0),
+    ("ABCDEF", "ACB", 2, 3, 0),
+    ("ABCBBF", "ANB", 3, 4, 1),
+    ("BBCDEF", "NBB", 3, 2, 1),
+  )
+  with_letters(live, drafts, () => {
+    run = run_command("{numbered_command} ch1.md ch2.md ch3.md --revise 1-3")
+    expect run.exit_code == 1 and Peers.uploads == uploads and Exec.calls.size == uploads
+    expect run.stdout.lines()[number - 1]
+      == "{number}. ch{number}.md: FAILED: its text is published as chapter {other} {mark}"
+  })
+}
+
 // ## Any timing, and any failure
 
 type Seconds = Int where 0 <= it <= 5
