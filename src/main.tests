@@ -1094,10 +1094,11 @@ table Wording | text: Str {
   bad         | "E"
 }
 
-// What the ticket says of one chapter, if no earlier one has failed.
+// What the tickets say of one chapter, if no earlier one has failed.
 data Expected { status: Text, is_checked: Bool, is_uploaded: Bool }
 
-fn expected_for(live: [Text], index: Int, text: Str, is_named: Bool, rechecks: Bool) -> Expected {
+// `live` has none for each number that's revised by the time this chapter is due.
+fn expected_for(live: [Text?], index: Int, text: Str, is_named: Bool, rechecks: Bool) -> Expected {
   (status, is_checked, is_uploaded): (Text, Bool, Bool) = if index >= live.size {
     ("published", true, true)
   } else if live[index] == text {
@@ -1126,6 +1127,7 @@ test "any edits to a live book go as a plain model says" (
   had: EarlierChapters,
   edits: [(Position, Wording)?; 3],
   ranges: [(Position, Position)?; 3],
+  names_all: Bool,
   rechecks: Bool,
   more_jobs: Small,
   buffer: Small,
@@ -1141,6 +1143,7 @@ test "any edits to a live book go as a plain model says" (
     write_drafts(drafts, 1s)
     var line = "{live_command} 5.md --jobs {1 + more_jobs} --buffer {buffer}", named = Set<Int>()
     if rechecks { line.add(" --recheck") }
+    if names_all { line.add(" --revise 1-5") }
     for range in ranges {
       (one, other) = range else continue
       line.add(" --revise {min(one, other) + 1}-{max(one, other) + 1}")
@@ -1150,8 +1153,11 @@ test "any edits to a live book go as a plain model says" (
     run = run_command(line)
 
     var chapters = copy live, conditions = List<(Int, Text?)>(), is_cut_off = false
+    var unrevised = live.map(text => some(text))
     for index, text in drafts {
-      expected = expected_for(live, index, text, named.has(index), rechecks)
+      expected = expected_for(unrevised, index, text, names_all or named.has(index), rechecks)
+      if index < had and live[index] != text and expected.is_checked { unrevised[index] = none }
+
       heading = "{index + 1}. {index + 1}.md: "
       ending: Text = if index < had { " {mark}" } else { "" }
       has_failed = expected.status.starts_with("FAILED")
@@ -1547,6 +1553,77 @@ test "a text is misplaced under the lowest number that isn't revised before it's
     expect run.exit_code == 1 and Peers.uploads == uploads and Exec.calls.size == uploads
     expect run.stdout.lines()[number - 1]
       == "{number}. ch{number}.md: FAILED: its text is published as chapter {other} {mark}"
+  })
+}
+
+test "any chapters are inserted in one run, which takes no longer than a new book would" (
+  places: [Position?; 3],
+  durations: [Seconds; 7],
+  more_jobs: Small,
+  buffer: Small,
+) {
+  var drafts = "ABCD"
+  for index, place in places {
+    if place is some(at) { drafts.insert(at, ["X", "Y", "Z"][index]) }
+  }
+
+  with_letters("ABCD", drafts, () => {
+    check_times = durations[..drafts.size].map(steps => 5 * steps)
+    for index, seconds in check_times { script_check(index + 1, 1s * seconds) }
+    list = List.filled_by(drafts.size, index => "ch{index + 1}.md").join(" ")
+    options = "--recheck --revise 1-4 --jobs {1 + more_jobs} --buffer {buffer}"
+    began = Clock.monotonic()
+    run = run_command("{numbered_command} {options} {list}")
+    expect run.exit_code == 0 and Peers.chapters == lettered(drafts)
+
+    expected = 1s * seconds_to_end(check_times, [0; 7], 1 + more_jobs, buffer)
+    expect expected <= Clock.monotonic() - began < expected + 1s
+  })
+}
+
+// What one file holds, and how long its check takes.
+data Move { wording: Wording, is_unnamed: Bool, seconds: Seconds }
+
+test "however a run ends, a text that's said to be published as a chapter is still there" (
+  book: [Wording; 4],
+  moves: [Move; 4],
+  lost_reply: Position?,
+  interrupt_at: Seconds?,
+  more_jobs: Small,
+  buffer: Small,
+) {
+  with_book(() => {
+    // Chapter 1 is always corrected, so that most runs replace something.
+    Peers.chapters = ["# A"] + book.map(wording => Text(wording.text))
+    write_chapter("ch1.md", "# New")
+    var line = "{numbered_command} --attempts 1 -j {1 + more_jobs} --buffer {buffer}"
+    for index, move in moves {
+      write_file("ch{index + 2}.md", move.wording.text)
+      script_check(index + 2, 1s * move.seconds, code: Int(move.wording is :bad))
+      line.add(" ch{index + 2}.md")
+      if not move.is_unnamed { line.add(" --revise {index + 2}") }
+    }
+
+    if lost_reply is some(index) {
+      lost = Behavior { response: :late(1s), path: "/books/tale/chapters/{index + 1}" }
+      set_peer_behavior("press", lost, optional: true)
+    }
+
+    process = start_command("{line} ch1.md --revise 1")
+    if interrupt_at is some(seconds) {
+      wait(500ms + 1s * seconds)
+      if process.exit_code() is none { process.signal(:int) }
+    }
+
+    expect process.wait_for_exit(2m) is not none
+    wait(1m)  // The service may still act on a call that was given up on.
+    for index, move in moves {
+      (_, some(rest)) =
+        process.stdout().lines()[index + 1].cut_text("published as chapter ") else continue
+      expect rest.cut(' ').0.to_int() is some(other)
+        and Peers.chapters[other - 1] == move.wording.text
+        and Peers.conditions.all(((sent, _)) => sent != other)
+    }
   })
 }
 
