@@ -1,13 +1,7 @@
 # Notes
 
 ## Open questions about the spec
-- **With `--numbered`, what if the list leaves a number out?** The ticket doesn't call that a
-  mistake, and rule 1 forbids a gap. So a list may leave out the chapters that the service says it
-  has, and `ch5.md` alone adds to a book of four. A chapter that follows any other missing number
-  fails without being sent, and the ones before it are still published. That includes any missing
-  number if the service doesn't say what it has. Would you rather have every such list refused?
-- **May a range in `--revise` span a number that the list leaves out?** It's a mistake in the
-  command line, like any other number outside the list.
+There are none.
 
 ## Rules that must always hold
 1. Readers get the chapters in reading order, with no gaps.
@@ -35,6 +29,8 @@
 14. With `--numbered`, a file is only ever published, revised or skipped under the number in its
     name.
 15. With `--numbered`, the order of the list makes no difference to what readers get.
+16. The report never says that a text is published under a number where this run has, or may have,
+    replaced it.
 
 ## Other rules
 - If several names have mistakes in their numbers, standard error gives just one.
@@ -45,8 +41,12 @@
   mark for an earlier run.
 - Once it's due, an unchanged chapter counts as uploaded with a receipt, also for rule 10 and in the
   progress. Until then it has a place in the buffer, and can be canceled.
-- A misplaced or changed chapter fails as soon as it's read, as if a check had, so it can move the
-  cutoff. One that would leave a gap fails in the same way, but before it's read.
+- A misplaced or changed chapter fails as soon as it and the earlier ones have been read, as if a
+  check had, and no later chapter is checked. One that would leave a gap fails in the same way, but
+  before it's read.
+- A chapter depends on a correction if it would otherwise be misplaced under that earlier number.
+  It's checked without waiting for the receipt, but only fails once it's due, even for a check. So
+  later checkers run on until then, and any earlier failure leaves it `canceled`.
 - A count of 0 needs no `sha256`. Otherwise standard error says that `--revise` can't be used
   whenever the asking ends without hashes, even if it's by an interrupt.
 - The numbers in `--revise` are plain digits, with no sign or space. Leading zeros are allowed.

@@ -88,7 +88,8 @@ number.
 
 The list may leave out the chapters that the service says it has, so `ch5.md` alone adds to a book
 of four. Readers never get a gap: the chapter after any other missing number fails without being
-checked or sent. For `ch4.md ch1.md ch2.md` and a new book, that gives:
+checked or sent. That's every missing number if the service doesn't say what it has. For
+`ch4.md ch1.md ch2.md` and a new book, you get:
 
 ```text
 1. ch1.md: published
@@ -107,7 +108,7 @@ the first of these that fits. A new number is checked and uploaded, whatever its
 | The chapter | When | What happens |
 |-|-|-|
 | Unchanged | Its text has that number's hash | It reads `already published` in its turn. It isn't uploaded, and is only checked with `--recheck` |
-| Misplaced | Its text has another number's hash | It fails with `its text is published as chapter M`, the lowest such number |
+| Misplaced | Its text has the hash of another number, which this run won't have revised by the time it's due | It fails with `its text is published as chapter M`, the lowest such number |
 | A correction | `--revise` names it | It's checked, replaces the published text in its turn, and reads `revised` |
 | Changed | Otherwise | It fails with `it differs from the published text, and --revise doesn't name it` |
 
@@ -124,8 +125,12 @@ Revised 1 chapter.
 ```
 
 Naming an unchanged or new chapter has no effect, so the same command is safe to run again. A number
-outside the list is a mistake in the command line. Any failure cancels the later chapters, including
-corrections and unchanged ones.
+outside the list is a mistake in the command line, even in the middle of a range. Any failure
+cancels the later chapters, including corrections and unchanged ones.
+
+To insert a chapter, renumber the later files and name them all. For a new second chapter in a book
+of six, that's `--revise 2-7`. Each text that moves depends on the correction of its old number. If
+that gets no receipt, the chapter reads `canceled`, or `unfinished` after an interrupt.
 
 If the service doesn't list one hash for each chapter, every chapter is checked and uploaded, and
 nothing is replaced. Standard error then says that `--revise` can't be used, if you gave it.
@@ -140,8 +145,11 @@ nothing is replaced. Standard error then says that `--revise` can't be used, if 
   run, or unchecked text may be published.
 - A file is known by its inode, size and modification time. So one that's both edited and moved or
   linked to a later chapter's name during a run is another file, and both texts may be published.
-- A correction can't give a chapter the very text that another has, since it then counts as
-  misplaced. So two live chapters can't be swapped in one run.
+- An insertion that's cut off leaves one text out of the book, for each chapter that it has
+  inserted, until a rerun finishes it.
+- A correction can't give a chapter the very text that a later one has, since it then counts as
+  misplaced. So two live chapters can't be swapped in one run, and an insertion stops at a text
+  that the book repeats further on.
 - Only the first 16 MiB of what the service lists is read, which is about 240,000 hashes. A longer
   answer counts as none.
 - Time limits run on while the command is suspended, so after Ctrl-Z a checker that passed can be
@@ -192,9 +200,8 @@ other. These gaps apply to all of them:
 - The proofs trust Stet's libraries, and don't cover a run that crashes or hangs.
 - They trust the service to keep to the API above. Without that, a retry or a second run could
   publish a chapter twice, or a correction could replace the wrong text.
-- "Live" means what the service listed when the run began. That list isn't updated, even by this
-  run's corrections. So `its text is published as chapter 2` can name a text that this run has just
-  replaced, and two corrections in one run can have the same text.
+- "Live" means what the service listed when the run began. This run's new texts aren't added to
+  that list, so two corrections in one run can have the same text.
 
 **The command** (src/main.stet)
 - It makes at most one delivery, with the chapters, checkers, book, `--revise` numbers and limits in
@@ -212,10 +219,12 @@ other. These gaps apply to all of them:
 
 **Unchanged chapters and corrections** (src/catalog.stet), if the service listed its hashes
 - A chapter counts as unchanged exactly when its text's SHA-256 is listed under its number.
-- It's a correction exactly when its number is live, `--revise` names it, and its text isn't live
-  under any number.
-- Any other chapter with a live number fails without being checked. If its text is live, the reason
-  gives the lowest number that has it.
+- Otherwise it's a correction exactly when its number is live, `--revise` names it, and its text
+  isn't live under any number but those already found to be corrections.
+- Any other chapter with a live number fails without being checked. The reason gives the lowest
+  number that has its text, apart from those corrections, or no number if there's none.
+- That those are just the numbers that are revised before it's due is only tested. So is that it's
+  canceled if one that it depends on gets no receipt.
 
 **Checks** (src/checks.stet)
 - A chapter only passes if each checker ran once, in order, with the chapter's file as its last
@@ -293,5 +302,6 @@ or canceled, and that the report has a name for each chapter.
   and the numbers of the exit codes.
 
 The tests run the whole command against a fake service with injected faults. They compare its
-timing, edits to a live book, and numbered lists in any order with plain models. They also run the
-built program with real processes, on up to 2,000 new chapters, one of 50 MB, and 20,000 live ones.
+timing, edits and insertions in a live book, and numbered lists in any order with plain models. They
+also run the built program with real processes, on up to 2,000 new or moved chapters, one of 50 MB,
+and 20,000 live ones.

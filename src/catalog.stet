@@ -1,39 +1,67 @@
 // Decides what a chapter needs, by comparing its text with the hashes that the service listed.
+// Chapters are compared and accepted in reading order, so each is compared with the book as it will
+// be when that chapter is due.
 import codec
 import sha256
 import ./draft { Action }
-import ./failure { Failure }
 import ./numbering { Number }
 
+// Why a chapter can't go under its number.
+pub data Refusal { reason: Text }
+
 pub type Catalog {
-  // How many chapters are live, or none if the service didn't say.
-  pub readonly count: Size?,
   // One for each live chapter, in reading order. There are none if the service didn't list them.
   pub readonly hashes: List<Text>,
-  // Where each of them first comes in that list.
-  first_indexes: Map<Text, Size>,
+  // Where each of them comes in that list.
+  indexes: Map<Text, List<Size>>,
+  // How many chapters have been accepted, and the numbers of the corrections among them.
+  accepted: Size = 0,
+  corrected: Set<Int> = Set(),
 }
-  claim every hash in @hashes { @first_indexes.has(hash) }
-  claim every hash, index in @first_indexes { is_first(@hashes, hash, index) }
+  claim every hash in @hashes { @indexes.has(hash) }
+  claim every hash, found in @indexes { are_indexes_of(@hashes, hash, found) }
+  claim every method { @hashes == old @hashes }
 
-spec fn is_first(hashes: [Text], hash: [u8], index: Int) -> Bool {
-  0 <= index < hashes.size and hashes[index] == hash and every i in 0..index { hashes[i] != hash }
+// Whether `found` has just the indexes of this hash, from the lowest up.
+spec fn are_indexes_of(hashes: [Text], hash: [u8], found: [Size]) -> Bool {
+  found.is_sorted()
+    and (every i in found { i < hashes.size and hashes[i] == hash })
+    and every i, listed in hashes {
+      if listed == hash { found.has(i) }
+    }
 }
 
-pub fn Catalog.new(count: Size?, hashes: [Text]) -> Catalog {
-  claim result.count == count and result.hashes == hashes
+pub fn Catalog.new(hashes: [Text]) -> Catalog {
+  claim result.hashes == hashes and result.accepted == 0 and result.corrected.is_empty()
 
-  var first_indexes = Map<Text, Size>()
-  for index, hash in hashes {
-    if not first_indexes.has(hash) { first_indexes[hash] = index }
+  var indexes = Map<Text, List<Size>>()
+  for index, hash in hashes { indexes.get_or_insert(hash, []).push(index) }
+
+  Catalog { hashes, indexes }
+}
+
+// Whether the chapter at this index in the editor's list is the next to be compared.
+pub fn Catalog.is_next(self, index: Size) -> Bool { @accepted == index }
+
+// Whether the service listed this hash under this number, and that isn't one of `ignored`.
+spec fn Catalog.lists(self, hash: [u8], number: Int, ignored: Set<Int>) -> Bool {
+  1 <= number <= @hashes.size and @hashes[number - 1] == hash and not ignored.has(number)
+}
+
+fn Catalog.lowest_number_of(self, hash: Str, ignored: Set<Int>) -> Int? {
+  claim if result is some(lowest) { @lists(hash, lowest, ignored) }
+  claim every i, _ in @hashes {
+    if @lists(hash, i + 1, ignored) { result is some(lowest) and lowest <= i + 1 }
   }
 
-  Catalog { count, hashes, first_indexes }
+  found = try @indexes.get(hash)
+  found[try found.find_where(index => not ignored.has(index + 1))] + 1
 }
 
 // Fails if the chapter's number is live with another text, unless it's a correction. `is_named`
 // says whether --revise names it.
-pub fn Catalog.action_for(self, number: Number, text: [u8], is_named: Bool) -> Action {
+pub fn Catalog.action_for(self, number: Number, text: [u8], is_named: Bool) -> Action
+    fails Refusal {
   spec own = codec.hex_of(sha256.sha256_of(text))
   spec is_live = number <= @hashes.size
   spec is_unchanged = is_live and @hashes[number - 1] == own
@@ -42,27 +70,66 @@ pub fn Catalog.action_for(self, number: Number, text: [u8], is_named: Bool) -> A
   claim (succeeds and result is :skip) == is_unchanged
   claim (succeeds and result is :add) == not is_live
 
-  // It only replaces the text that was listed under a named number, and never by one that's live.
+  // It only replaces the text that was listed under a named number, and never by one that stays
+  // live.
   claim (succeeds and result is :replace(_))
-    == (is_live and is_named and every listed in @hashes { listed != own })
+    == (is_live
+      and not is_unchanged
+      and is_named
+      and every i, _ in @hashes { not @lists(own, i + 1, @corrected) })
   claim if succeeds and result is :replace(replaced) { replaced == @hashes[number - 1] }
 
-  // The reason gives the lowest number that has this text, if any does.
-  claim if fails Failure(failure) {
-    not failure.may_be_published and every i, _ in @hashes {
-      if is_first(@hashes, own, i) { failure.reason == "its text is published as chapter {i + 1}" }
+  // The reason gives the lowest number that keeps this text, and no number if none does.
+  claim if fails Refusal(refusal) {
+    every i, _ in @hashes {
+      if @lists(own, i + 1, @corrected)
+          and every lower in 0..i { not @lists(own, lower + 1, @corrected) } {
+        refusal.reason == "its text is published as chapter {i + 1}"
+      }
     }
+  }
+
+  claim if fails Refusal(refusal) {
+    (any i, _ in @hashes { @lists(own, i + 1, @corrected) })
+      or refusal.reason == "it differs from the published text, and --revise doesn't name it"
   }
 
   listed = @hashes.get(number - 1) else return :add
   hash = codec.hex(sha256.sha256(text))
   if hash == listed { return :skip }
 
-  if @first_indexes.get(hash) is some(other) {
-    fail Failure { reason: "its text is published as chapter {other + 1}" }
+  if @lowest_number_of(hash, ignored: @corrected) is some(other) {
+    fail Refusal { reason: "its text is published as chapter {other}" }
   }
 
   if is_named { return :replace(listed) }
 
-  fail Failure { reason: "it differs from the published text, and --revise doesn't name it" }
+  fail Refusal { reason: "it differs from the published text, and --revise doesn't name it" }
+}
+
+// Records what the next chapter needs. A correction counts from now on, since no later chapter can
+// be due until it has its receipt.
+pub fn Catalog.accept(edit self, number: Number, action: Action) {
+  claim @accepted == old @accepted + 1
+  claim every other: Number {
+    @corrected.has(other)
+      == ((old @corrected).has(other) or (other == number and action is :replace(_)))
+  }
+
+  @accepted += 1
+  if action is :replace(_) { @corrected.add(number) }
+}
+
+// Whether the chapter would be misplaced under an earlier number, if that weren't corrected.
+pub fn Catalog.depends_on_correction(self, number: Number, text: [u8]) -> Bool {
+  spec own = codec.hex_of(sha256.sha256_of(text))
+  claim result
+    == (number <= @hashes.size and @hashes[number - 1] != own and any i in 0..number - 1 {
+      @hashes[i] == own and @corrected.has(i + 1) and every lower in 0..i { @hashes[lower] != own }
+    })
+
+  listed = @hashes.get(number - 1) else return false
+  hash = codec.hex(sha256.sha256(text))
+  first = @indexes.get(hash)?.first() else return false
+  hash != listed and first + 1 < number and @corrected.has(first + 1)
 }

@@ -1617,9 +1617,9 @@ test "however a run ends, a text that's said to be published as a chapter is sti
 
     expect process.wait_for_exit(2m) is not none
     wait(1m)  // The service may still act on a call that was given up on.
+    lines = process.stdout().lines().filter(printed => printed.contains(".md: "))
     for index, move in moves {
-      (_, some(rest)) =
-        process.stdout().lines()[index + 1].cut_text("published as chapter ") else continue
+      (_, some(rest)) = lines[index + 1].cut_text("published as chapter ") else continue
       expect rest.cut(' ').0.to_int() is some(other)
         and Peers.chapters[other - 1] == move.wording.text
         and Peers.conditions.all(((sent, _)) => sent != other)

@@ -28,6 +28,7 @@ pub data Pipeline {
 shared port Progress = Schedule {
   has_checks_to_start,
   is_finished,
+  is_due,
   is_canceled,
   start_check,
   pass,
@@ -39,6 +40,11 @@ shared port Progress = Schedule {
 
 // This has to be woken after each change that another task may be waiting for.
 const progressed = tasks.Notify.new()
+
+shared port Book = Catalog { is_next, action_for, accept, depends_on_correction }
+
+// A key is derived from this for each chapter's index, and woken when it's the next to be compared.
+const turns = tasks.Notify.new()
 
 // Returns once every checker has exited. Canceling the task stops the checkers and starts nothing
 // more, but waits for the reply to an upload that's been sent.
@@ -61,14 +67,22 @@ pub fn Pipeline.run(self) -> Outcome {
     Pipeline.upload_chapters returned _ and Pipeline.run_checkers returned _
   }
 
+  // Chapters are compared with what the service listed.
+  claim Catalog.new.calls.size == 1
+  claim before Catalog.new(hashes) {
+    any Service.list_chapters(_) returned listing { hashes == (listing?.hashes else []) }
+  }
+
+  claim before Catalog.accept(_, number, action) {
+    Catalog.action_for(_, number, _, _) returned action
+  }
+
   // These three rules follow a text from its file to the service. The schedule's claims cover the
   // part in between, where it waits under its chapter's index.
-  claim before Pipeline.prepare(pipeline, index, catalog) {
+  claim before Pipeline.prepare(pipeline, index, live_count) {
     identical(pipeline, self)
       and Schedule.start_check(_) returned some(index)
-      and any Service.list_chapters(_) returned listing {
-        catalog.count == listing?.count and catalog.hashes == (listing?.hashes else [])
-      }
+      and any Service.list_chapters(_) returned listing { live_count == listing?.count }
   }
 
   claim before Schedule.pass(_, index, draft) { Pipeline.prepare(_, index, _) returned draft }
@@ -95,6 +109,7 @@ pub fn Pipeline.run(self) -> Outcome {
     Pipeline.check_chapters.calls.size == max(min(@jobs, @files.size), 0)
   }
 
+  claim never uses Book except [Pipeline.prepare]
   claim never uses Checks.run except [Pipeline.prepare]
   claim never uses Pipeline.prepare except [Pipeline.check_chapters]
   claim never uses Progress.start_check except [Pipeline.check_chapters]
@@ -105,13 +120,13 @@ pub fn Pipeline.run(self) -> Outcome {
 
   // This comes first, or an upload whose reply was lost could pass for an earlier run's.
   listing = @service.list_chapters()
-  catalog = Catalog.new(listing?.count, listing?.hashes else [])
+  catalog = Catalog.new(listing?.hashes else [])
   if listing?.hashes is none and not @revisions.is_empty() {
     backlog.add("--revise can't be used, since the service didn't list the chapters' hashes")
   }
 
-  with Progress = Schedule.new(@files.size, @buffer_size) {
-    _ = tasks.all(() => @upload_chapters(), () => @run_checkers(catalog))
+  with Progress = Schedule.new(@files.size, @buffer_size), Book = take catalog {
+    _ = tasks.all(() => @upload_chapters(), () => @run_checkers(listing?.count))
     Outcome { schedule: Progress.snapshot(), numbering: @numbering, earlier_count: listing?.count }
   }
 }
@@ -143,11 +158,11 @@ spec fn Pipeline.is_upload_of(
 fn may_go_on() -> Bool { tasks.may_wait() }
 fn is_interrupted() -> Bool { tasks.is_canceled() }
 
-fn Pipeline.run_checkers(self, catalog: Catalog) {
-  tasks.each_index(min(@jobs, @files.size), _ => @check_chapters(catalog))
+fn Pipeline.run_checkers(self, live_count: Size?) {
+  tasks.each_index(min(@jobs, @files.size), _ => @check_chapters(live_count))
 }
 
-fn Pipeline.check_chapters(self, catalog: Catalog) {
+fn Pipeline.check_chapters(self, live_count: Size?) {
   // It checks each chapter that it takes, once, before it takes another.
   claim before Pipeline.check(_, index, _) {
     last Progress.start_check returned some(index)
@@ -164,7 +179,7 @@ fn Pipeline.check_chapters(self, catalog: Catalog) {
 
   while may_go_on() and Progress.has_checks_to_start() {
     if Progress.start_check() is some(index) {
-      @check(index, catalog)
+      @check(index, live_count)
     } else {
       _ = progressed.wait()
     }
@@ -175,7 +190,7 @@ spec fn checks_taken() -> Int {
   Progress.start_check.calls.count(call => call.result is some(some(_)))
 }
 
-fn Pipeline.check(self, index: Size, catalog: Catalog) {
+fn Pipeline.check(self, index: Size, live_count: Size?) {
   // The result of this chapter's checks is recorded once, unless an interrupt may have caused it.
   claim Pipeline.prepare.calls.size == 1
   claim before Pipeline.prepare(_, prepared, _) { prepared == index }
@@ -189,7 +204,7 @@ fn Pipeline.check(self, index: Size, catalog: Catalog) {
   claim before wait_until_canceled(watched) { watched == index }
 
   {
-    draft = tasks.cancel_when(() => @prepare(index, catalog), () => wait_until_canceled(index))
+    draft = tasks.cancel_when(() => @prepare(index, live_count), () => wait_until_canceled(index))
     Progress.pass(index, draft)
   } catch failure {
     // An interrupt also fails the checks, but that's no fault of the chapter's.
@@ -200,10 +215,10 @@ fn Pipeline.check(self, index: Size, catalog: Catalog) {
 }
 
 // Reads a chapter, decides what it needs, and checks it if it needs that.
-fn Pipeline.prepare(self, index: Size, catalog: Catalog) -> Draft {
+fn Pipeline.prepare(self, index: Size, live_count: Size?) -> Draft {
   // A chapter that would leave a gap goes no further.
-  claim before Numbering.refuse_gap(numbering, tested, live_count) {
-    numbering == @numbering and tested == index and live_count == catalog.count
+  claim before Numbering.refuse_gap(numbering, tested, count) {
+    numbering == @numbering and tested == index and count == live_count
   }
 
   claim before checks.read_chapter(_, _) { Numbering.refuse_gap returned _ }
@@ -214,12 +229,18 @@ fn Pipeline.prepare(self, index: Size, catalog: Catalog) -> Draft {
     @has_file(index, file) and at_start == @lookups.get(index)
   }
 
-  claim before Catalog.action_for(used, compared, text, is_named) {
-    identical(used, catalog)
+  claim before Book.action_for(compared, text, is_named) {
+    wait_until_next(index) returned true
       and @has_number(index, compared)
       and is_named == @revisions.any(span => span.first <= compared <= span.last)
       and last checks.read_chapter returned as_read
       and as_read.text == text
+  }
+
+  // Later chapters are compared in the light of what the catalog said of this one.
+  claim Book.accept.calls.size == if Book.action_for returned _ { 1 } else { 0 }
+  claim before Book.accept(accepted, action) {
+    @has_number(index, accepted) and Book.action_for returned action
   }
 
   claim before Checks.run(used, file, as_read) {
@@ -231,7 +252,7 @@ fn Pipeline.prepare(self, index: Size, catalog: Catalog) -> Draft {
     last checks.read_chapter returned as_read
       and as_read.text == result.text
       and as_read.stat == result.source
-      and Catalog.action_for returned result.action
+      and Book.action_for returned result.action
   }
 
   // It passed its checks, unless it's unchanged. Then they're run just if that was asked for.
@@ -240,22 +261,61 @@ fn Pipeline.prepare(self, index: Size, catalog: Catalog) -> Draft {
   }
 
   // A chapter that the catalog refuses isn't checked.
-  claim before Checks.run(_, _, _) { Catalog.action_for returned _ }
+  claim before Checks.run(_, _, _) { Book.action_for returned _ }
   claim fails
     == (Numbering.refuse_gap failed _
       or checks.read_chapter failed _
-      or Catalog.action_for failed _
+      or wait_until_next returned false
+      or Book.action_for failed _
       or Checks.run failed _)
   claim if fails Failure(failure) { not failure.may_be_published }
 
-  @numbering.refuse_gap(index, catalog.count)
+  // A failure that depends on a correction is held back until the chapter is due or given up.
+  claim if fails {
+    Book.action_for never called
+      or Book.depends_on_correction returned false
+      or wait_until_due(index) returned _
+  }
+
+  claim before Book.depends_on_correction(asked, text) { Book.action_for(asked, text) called }
+
+  @numbering.refuse_gap(index, live_count)
   file = @files[index].path()
   as_read = checks.read_chapter(file, @lookups[index])
   number = @numbering.numbers[index]
   is_named = @revisions.any(span => span.first <= number <= span.last)
-  action = catalog.action_for(number, as_read.text, is_named)
-  if action is not :skip or @rechecks { @checks.run(file, as_read) }
+  if not wait_until_next(index) { fail Failure { reason: "it was stopped" } }
+
+  action = {
+    needed = Book.action_for(number, as_read.text, is_named) catch refusal {
+      fail Failure { reason: refusal.reason }
+    }
+
+    Book.accept(number, needed)
+    turns.derive(index + 1).wake_all()
+    if needed is not :skip or @rechecks { @checks.run(file, as_read) }
+    needed
+  } catch failure {
+    // If that correction gets no receipt, this chapter is given up before it's due.
+    if Book.depends_on_correction(number, as_read.text) { wait_until_due(index) }
+    fail failure
+  }
+
   Draft { text: as_read.text, source: as_read.stat, action }
+}
+
+// Waits until the earlier chapters have been read and compared, but not for their checks. Returns
+// false if the task is canceled first.
+fn wait_until_next(index: Size) -> Bool {
+  claim before Book.is_next(watched) { watched == index }
+
+  turns.derive(index).wait_until(forever, () => Book.is_next(index))
+}
+
+fn wait_until_due(index: Size) {
+  claim before Progress.is_due(watched) { watched == index }
+
+  _ = progressed.wait_until(forever, () => Progress.is_due(index))
 }
 
 fn wait_until_canceled(index: Size) {

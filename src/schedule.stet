@@ -105,6 +105,14 @@ pub fn Schedule.is_finished(self) -> Bool {
   @due == @cutoff
 }
 
+pub fn Schedule.is_due(self, index: Size) -> Bool {
+  claim if result {
+    every i in 0..index { @stages[i] is :published(_) }
+  }
+
+  index == @due
+}
+
 pub fn Schedule.is_canceled(self, index: Size) -> Bool {
   // A chapter is given up just if an earlier one has failed.
   claim if index < @stages.size {

@@ -330,6 +330,13 @@ class Delivery(unittest.TestCase):
         self.assertEqual(report.count(": already published\n"), 20_000)
         self.assertTrue(report.endswith("20001.md: published\n\nPublished 20001 of 20001 chapters.\n"))
 
+    def test_one_run_inserts_a_chapter_at_the_start_of_a_long_book(self):
+        chapters = [f"# {number}".encode() for number in range(2001)]
+        self.service.books["tale"] = chapters[1:]
+        report = self.finish(self.start(chapters, "--revise", "1-2000"), code=0, published=2001)
+        self.assertTrue(self.service.books["tale"] == chapters)
+        self.assertTrue(report.endswith("\nRevised 2000 chapters.\n"))
+
     def test_a_long_book_in_the_order_of_the_shell_is_numbered_by_its_names(self):
         chapters = [f"# {number}".encode() for number in range(1, 20_013)]
         for index, text in enumerate(chapters):
