@@ -1627,6 +1627,24 @@ test "however a run ends, a text that's said to be published as a chapter is sti
   })
 }
 
+test "a renamed chapter isn't published again under its new number, but a listed copy is" {
+  with_letters("AB", "ABB", () => {
+    run = run_command("{numbered_command} ch1.md ch3.md {each("", "--revise 3")}")
+    expect run.exit_code == 1 and Exec.calls.is_empty() and Peers.uploads == 0
+    expect run.stdout == """
+      1. ch1.md: already published
+      3. ch3.md: FAILED: its text is published as chapter 2
+
+      Published 1 of 2 chapters.
+      The cutoff is chapter 3 (ch3.md).
+
+      """
+
+    expect run_command("{numbered_command} ch1.md ch2.md ch3.md").exit_code == 0
+    expect Peers.chapters == lettered("ABB")
+  })
+}
+
 // ## Any timing, and any failure
 
 type Seconds = Int where 0 <= it <= 5
