@@ -1645,6 +1645,33 @@ test "a renamed chapter isn't published again under its new number, but a listed
   })
 }
 
+test "a new number gets any text but one that's live under a number that the list leaves out" (
+  book: [(Wording, Bool); 4],
+  additions: [Wording; 2],
+) {
+  with_book(() => {
+    Exec.register("spell", Script {})
+    var line = "--book tale --check spell --numbered", chapters = List<Text>()
+    for index, (wording, is_listed) in book[..] + additions.map(wording => (wording, true)) {
+      chapters.push(wording.text)
+      write_file("{index + 1}.md", wording.text)
+      if is_listed { line.add(" {index + 1}.md") }
+    }
+
+    Peers.chapters = chapters[..4]
+    run = run_command(line)
+
+    fresh = additions.find_where(wording => book.has((wording, false))) else 2
+    expect Peers.chapters == chapters[..4 + fresh] and Exec.calls.size == fresh
+    expect run.exit_code == Int(fresh < 2)
+    if additions.get(fresh) is some(wording) and book.find((wording, false)) is some(lowest) {
+      expect run.stdout.contains(
+        "{5 + fresh}.md: FAILED: its text is published as chapter {lowest + 1}\n"
+      )
+    }
+  })
+}
+
 // ## Any timing, and any failure
 
 type Seconds = Int where 0 <= it <= 5
