@@ -31,6 +31,7 @@ There are none.
 15. With `--numbered`, the order of the list makes no difference to what readers get.
 16. The report never says that a text is published under a number where this run has, or may have,
     replaced it.
+17. A new number never gets a text that the service lists under a number that I left out.
 
 ## Other rules
 - If several names have mistakes in their numbers, standard error gives just one.
@@ -58,8 +59,8 @@ There are none.
   can't be started. So does one that's the command's own input or output, by any name. An empty
   chapter is left to the checkers.
 - A file that's listed twice, even by another name, is a mistake in the command line. One that's
-  missing when the run begins is only known by its name, apart from a leading `./`. Two files with
-  the same text are two chapters.
+  missing when the run begins is only known by its name, apart from a leading `./`. Two listed files
+  with the same text are two chapters.
 - A file that's moved or linked to a later chapter's name during the run isn't published again. That
   chapter fails when it's due, with `it's the same file as chapter N`.
 - A chapter that changes during its checks fails, even if the change is undone, or is only to its

@@ -103,7 +103,7 @@ The cutoff is chapter 4 (ch4.md).
 ## Keeping a live book up to date
 
 The service lists the hash of each chapter that it has. A readable chapter whose number is live is
-the first of these that fits. A new number is checked and uploaded, whatever its text.
+the first of these that fits.
 
 | The chapter | When | What happens |
 |-|-|-|
@@ -112,7 +112,11 @@ the first of these that fits. A new number is checked and uploaded, whatever its
 | A correction | `--revise` names it | It's checked, replaces the published text in its turn, and reads `revised` |
 | Changed | Otherwise | It fails with `it differs from the published text, and --revise doesn't name it` |
 
-So after you fix a typo in 2.md and add 4.md, `--revise 2` gives:
+A new number is misplaced too if its text is live under a number that your list leaves out, as after
+you rename ch2.md to ch3.md. The reason gives the lowest such number. Otherwise it's checked and
+uploaded, even if another listed file has the same text.
+
+After you fix a typo in 2.md and add 4.md, `--revise 2` gives:
 
 ```text
 1. 1.md: already published
@@ -225,6 +229,8 @@ other. These gaps apply to all of them:
   number that has its text, apart from those corrections, or no number if there's none.
 - That those are just the numbers that are revised before it's due is only tested. So is that it's
   canceled if one that it depends on gets no receipt.
+- A new number is misplaced exactly when its text is live under a number that the list leaves out,
+  and the reason gives the lowest. It then fails without being checked.
 
 **Checks** (src/checks.stet)
 - A chapter only passes if each checker ran once, in order, with the chapter's file as its last

@@ -1,5 +1,8 @@
 fn catalog_of(texts: [Str]) -> Catalog {
-  Catalog.new(texts.map(text => codec.hex(sha256.sha256(text))))
+  Catalog.new(
+    texts.map(text => codec.hex(sha256.sha256(text))),
+    List.filled_by(texts.size, index => index + 1),
+  )
 }
 
 test "a text that's live under several numbers is unchanged at each, and misplaced elsewhere" {
@@ -11,7 +14,7 @@ test "a text that's live under several numbers is unchanged at each, and misplac
   }
 }
 
-test "a new number is added, whatever its text" {
+test "if the list leaves nothing out, a new number is added whatever its text" {
   is_named = each(false, true)
   expect catalog_of(["one"]).action_for(2, each("one", "two"), is_named) is :add
   expect catalog_of([]).action_for(1, "one", is_named) is :add

@@ -69,8 +69,9 @@ pub fn Pipeline.run(self) -> Outcome {
 
   // Chapters are compared with what the service listed.
   claim Catalog.new.calls.size == 1
-  claim before Catalog.new(hashes) {
-    any Service.list_chapters(_) returned listing { hashes == (listing?.hashes else []) }
+  claim before Catalog.new(hashes, numbers) {
+    numbers == @numbering.numbers
+      and any Service.list_chapters(_) returned listing { hashes == (listing?.hashes else []) }
   }
 
   claim before Catalog.accept(_, number, action) {
@@ -120,7 +121,7 @@ pub fn Pipeline.run(self) -> Outcome {
 
   // This comes first, or an upload whose reply was lost could pass for an earlier run's.
   listing = @service.list_chapters()
-  catalog = Catalog.new(listing?.hashes else [])
+  catalog = Catalog.new(listing?.hashes else [], @numbering.numbers)
   if listing?.hashes is none and not @revisions.is_empty() {
     backlog.add("--revise can't be used, since the service didn't list the chapters' hashes")
   }
