@@ -193,6 +193,26 @@ test "a check that's written as two commands is refused before anything is done"
   })
 }
 
+test "a shell that would take the path as $0 is refused, and the working form is shown" {
+  with_book(() => {
+    for program in ["sh", "bash"] { Exec.register(program, Script {}) }
+    check = each(`sh -c '! grep -q teh "$1"'`, `bash -o pipefail -ec '! cat "$@" | grep -q teh'`)
+    run = run_command("--book tale --check {shlex.quote(check)} 1.md")
+    expect run.exit_code == 2 and run.stdout == ""
+    expect Exec.calls.is_empty() and Peers.questions == 0 and Peers.uploads == 0
+    expect run.stderr.contains("would take the path as $0") and run.stderr.contains("{check} sh")
+  })
+}
+
+test "a shell that names its $0, or reads it, is given the chapter" {
+  with_book(() => {
+    Exec.register("sh", Script { code: 1 })
+    check = each(`sh -c '! grep -q teh "$1"' sh`, `sh -c '! grep -q teh "$0"'`)
+    expect run_command("--book tale --check {shlex.quote(check)} 1.md").exit_code == 1
+    expect checked_files() == ["1.md"] and Peers.uploads == 0
+  })
+}
+
 test "an operator that's quoted or escaped is passed to the checker" {
   with_book(() => {
     Exec.register("grep", Script {})
