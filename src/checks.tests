@@ -69,6 +69,34 @@ test "a command is accepted, but never with an operator and more after it" (
   }
 }
 
+// Pairs each choice with whether it's one of `suspect`.
+fn choices(suspect: [Str], innocent: [Str]) -> List<(Text, Bool)> {
+  suspect.map(text => (Text(text), true)) + innocent.map(text => (Text(text), false))
+}
+
+test "a check is refused just if it ends with a shell's -c and a script that would miss the path" {
+  programs = choices(
+    ["sh", "bash", "dash", "ksh", "zsh", "/usr/bin/sh", "./zsh", "'bash' -o pipefail"],
+    ["ssh", "shx", "SH", "sh/lint", "sh/", "env sh", "awk"],
+  )
+  flags =
+    choices(["-c", "-ec", "-cE", "'-c'"], ["", "-", "c", "-e", "-C", "+c", "--c", "-c1", "-c -e"])
+  scripts = choices(
+    [`cat "$1"`, `cat ${1%.md}`, `cat "$@"`, `cat $*`, `$1`],
+    ["", "cat 1", `cat $2`, `cat "$0"`, `cat "$0" "$@"`, `cat ${1:-${0}}`],
+  )
+  for (program, is_shell) in programs {
+    for (flag, takes_script) in flags {
+      for (script, misses_path) in scripts {
+        line = "{program} {flag} {shlex.quote(script)}"
+        is_refused = is_shell and takes_script and misses_path
+        expect (line, Checker.parse(line) is none) == (line, is_refused)
+        expect Checker.parse("{line} sh") is not none
+      }
+    }
+  }
+}
+
 test "each checker is given the file, after its own arguments" {
   register(Script { steps: [:stderr("a warning")] })
   expect run_checks() == "Once upon a time".bytes
