@@ -64,6 +64,15 @@ a check that has `&`, `|`, `;`, `<`, `>` or a line break outside quotes is a mis
 line, unless a backslash escapes that character. Give each program a `--check` of its own, and quote
 a pattern, as in `--check "grep -qE 'One|Two'"`.
 
+To use a shell, put one more word after its script, since it takes that word as `$0`:
+
+    sh -c '! grep -q teh "$1"' sh
+
+Without the last `sh`, the script would never see the chapter. So that's a mistake in the command
+line, if the program is `sh`, `bash`, `dash`, `ksh` or `zsh` in any folder, and the check ends with
+a flag such as `-c` or `-ec` and a script that has `$1`, `${1`, `$@` or `$*` but neither `$0` nor
+`${0`. Other forms, such as `env sh -c`, aren't noticed.
+
 **Ctrl-C,** SIGTERM or SIGHUP stops the checkers, waits for the reply to an upload that's been sent,
 prints the report, and ends the program by that signal. A second Ctrl-C ends it at once.
 
@@ -241,8 +250,9 @@ other. These gaps apply to all of them:
   and then swapped back.
 - The checks fail exactly when a checker fails, or the file wasn't found when the run began, can't
   be read, has changed, or is found to be the command's own input or output.
-- A `--check` is refused if a shell's operator is found outside its quotes, and is otherwise split
-  into words by Stet's library. Finding those operators is only tested.
+- A `--check` is refused if a shell's operator is found outside its quotes, or a shell's script is
+  found to miss the path. It's otherwise split into words by Stet's library. Finding those mistakes
+  is only tested.
 
 **Order, the buffer and the cutoff** (src/schedule.stet, src/pipeline.stet), whatever finishes first
 - Chapters are uploaded or skipped one at a time, in reading order, with none passed over. A run

@@ -20,12 +20,15 @@ pub fn Checker.parse(command_line: Str) -> Checker? {
     some(checker) => checker.command_line == command_line
       and shlex.split(command_line) == [checker.program] + checker.arguments
       and not has_bare_operator(command_line)
+      and not misses_path(command_line)
     none => has_bare_operator(command_line)
+      or misses_path(command_line)
       or not (shlex.split(command_line) is some([program, ..]) and program != "")
   }
 
   // No shell runs it, so a second command would only be more arguments to the first.
   if has_bare_operator(command_line) { return none }
+  if misses_path(command_line) { return none }
 
   words = try shlex.split(command_line)
   program = try words.first()
@@ -57,6 +60,20 @@ pub fn has_bare_operator(command_line: Str) -> Bool {
   }
 
   false
+}
+
+// Whether it ends with a shell's -c and a script that looks for the path in its arguments. The
+// shell would take the word after the script as $0, and give it none.
+pub fn misses_path(command_line: Str) -> Bool {
+  some([program, .., flags, script]) = shlex.split(command_line) else return false
+  (before, after) = program.cut_last('/')
+  letters = flags.strip_prefix("-") else return false
+
+  (after else before) is "sh" | "bash" | "dash" | "ksh" | "zsh"
+    and letters.has('c')
+    and letters.bytes.all(byte => byte.is_letter())
+    and [`$1`, `${1`, `$@`, `$*`].any(argument => script.contains(argument))
+    and not [`$0`, `${0`].any(name => script.contains(name))
 }
 
 // What a chapter's name led to when the run began.

@@ -164,13 +164,20 @@ fn refuse_unlisted(revisions: [Span], chapter_numbers: Numbering) {
 }
 
 fn bad_check(line: Str) -> BadUsage {
-  if not checks.has_bare_operator(line) {
-    return BadUsage { message: "--check {line} has no program, or an open quote" }
+  if checks.has_bare_operator(line) {
+    problem = "the check `{line}` has one of & | ; < > or a line break outside quotes"
+    advice = "Give each program its own --check, or quote the character."
+    return BadUsage { message: system.unquoted_line("{problem}, but no shell runs it. {advice}") }
   }
 
-  problem = "the check `{line}` has one of & | ; < > or a line break outside quotes"
-  advice = "Give each program its own --check, or quote the character."
-  BadUsage { message: system.unquoted_line("{problem}, but no shell runs it. {advice}") }
+  if checks.misses_path(line) {
+    problem = "the shell would take the path as $0, so this check would never see the chapter"
+    return BadUsage {
+      message: system.unquoted_line("{problem}. Add a word at its end: `{line} sh`"),
+    }
+  }
+
+  BadUsage { message: "--check {line} has no program, or an open quote" }
 }
 
 // A file that's listed twice, under any names, would be published twice.
