@@ -181,6 +181,8 @@ test "a check that's written as two commands is refused before anything is done"
       "wc <",
       "grep -qE One|Two",
       "true\nfalse",
+      "grep -q . # it isn't empty\ngrep -q ^# # it's got a heading",
+      "grep -q . # not empty \\\ngrep -q ^#",
       `grep -q "\." && grep -q '^#'`,
     )
     run = run_command(
@@ -220,6 +222,14 @@ test "an operator that's quoted or escaped is passed to the checker" {
     run = run_command("--book tale --check {shlex.quote(check)} 1.md 2.md")
     expect run.exit_code == 0 and Peers.chapters == ["one", "two"]
     expect Exec.calls[0] == ["grep", "-qE", "One|Two", "1.md"]
+  })
+}
+
+test "a # with no line break after it is passed to the checker" {
+  with_book(() => {
+    Exec.register("grep", Script { code: 1 })
+    expect run_command("--book tale --check 'grep -q #' 1.md").exit_code == 1
+    expect Exec.calls == [["grep", "-q", "#", "1.md"]] and Peers.uploads == 0
   })
 }
 
