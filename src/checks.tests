@@ -28,7 +28,7 @@ fn register(markup: Script) {
 expect ["", "  ", "''", "spell 'en"].all(line => Checker.parse(line) is none)
 
 // These are all the kinds of character that matter to the splitting.
-const alphabet: List<Text> = ["a", " ", "'", `"`, `\`, "$", ";", "\n", "\r"]
+const alphabet: List<Text> = ["a", " ", "'", `"`, `\`, "$", "#", ";", "\n", "\r"]
 
 fn for_each_line(start: Str, room: Int, visit: fn(Str)) {
   visit(start)
@@ -42,6 +42,14 @@ fn has_operator_by_shlex(line: Str) -> Bool {
   text = line.replace("\r\n", "\n")  // That's one line break, which one backslash escapes.
   for at, byte in text.bytes {
     if "&|;<>\n\r".bytes.has(byte) and shlex.split(text[..at]) is not none { return true }
+
+    // Nothing quotes a line break after a # that starts one more word.
+    if byte == '#'
+        and (text[at..].has('\n') or text[at..].has('\r'))
+        and shlex.split(text[..at]) is some(words)
+        and shlex.split(text[..at + 1]) == words + ["#"] {
+      return true
+    }
   }
 
   false
@@ -65,6 +73,22 @@ test "a command is accepted, but never with an operator and more after it" (
   for operator in ["&&", "||", "&", "|", ";", "<", ">", "\n", "\r\n", "\r"] {
     for gap in ["", " "] {
       expect Checker.parse("{command}{gap}{operator}{gap}{rest}") is none
+    }
+  }
+}
+
+test "two lines are refused, whatever their comments hold" (
+  arguments: List<Text>,
+  comment: Text,
+  rest: Text,
+) {
+  command = shlex.join(["spell"] + arguments)
+  for start in ["", "{command} ", "{command}\t", "{command} \\\n"] {
+    for (opening, closing) in [("", ""), ("'", "'"), (`"`, `"`), ("$'", "'"), (`\`, "")] {
+      for line_break in ["\n", "\r\n", "\r"] {
+        line = "{start}#{comment}{opening}{line_break}markup # {closing}{rest}"
+        expect Checker.parse(line) is none
+      }
     }
   }
 }
