@@ -18,8 +18,8 @@ There are none.
 7. The report never counts fewer chapters than the service had when the run began, among those
    listed, unless it says "at least".
 8. The report never counts a chapter that the service doesn't have.
-9. A check that I wrote as two commands never passes a chapter on the strength of one of them. It's
-   refused before anything is done.
+9. A check that I wrote as two commands never passes a chapter on the strength of one of them,
+   whatever its comments hold. It's refused before anything is done.
 10. However I name a file, and whenever it first appears, one run never publishes it as two
     chapters.
 11. A failed upload reads UNCONFIRMED just if an attempt may have stored it and no 409, or 412 to a

@@ -64,6 +64,9 @@ a check that has `&`, `|`, `;`, `<`, `>` or a line break outside quotes is a mis
 line, unless a backslash escapes that character. Give each program a `--check` of its own, and quote
 a pattern, as in `--check "grep -qE 'One|Two'"`.
 
+A check has no comments, so `grep -q #` looks for a `#`. But a line break anywhere after an
+unescaped `#` that begins a word outside quotes is a mistake too, even if it's quoted or escaped.
+
 To use a shell, put one more word after its script, since it takes that word as `$0`:
 
     sh -c '! grep -q teh "$1"' sh
@@ -250,9 +253,9 @@ other. These gaps apply to all of them:
   and then swapped back.
 - The checks fail exactly when a checker fails, or the file wasn't found when the run began, can't
   be read, has changed, or is found to be the command's own input or output.
-- A `--check` is refused if a shell's operator is found outside its quotes, or a shell's script is
-  found to miss the path. It's otherwise split into words by Stet's library. Finding those mistakes
-  is only tested.
+- A `--check` is refused if it's found to have a shell's operator outside its quotes, a line break
+  after a comment, or a shell's script that would miss the path. It's otherwise split into words by
+  Stet's library. Finding those mistakes is only tested.
 
 **Order, the buffer and the cutoff** (src/schedule.stet, src/pipeline.stet), whatever finishes first
 - Chapters are uploaded or skipped one at a time, in reading order, with none passed over. A run

@@ -40,12 +40,15 @@ pub fn Checker.parse(command_line: Str) -> Checker? {
 // The kinds of quote that `shlex.split` knows. The last is $'…'.
 type Quoting = bare | single | double | dollar
 
-// Whether a shell's operator or a line break is neither in quotes nor escaped.
+// Whether a shell's operator or a line break is neither in quotes nor escaped. No line break counts
+// as either after a # that begins a word, since a shell would take what follows it for a comment.
 pub fn has_bare_operator(command_line: Str) -> Bool {
-  var quoting = Quoting.bare, at = 0
+  last_break = command_line.bytes.find_last_where(byte => byte is '\n' | '\r')
+  var quoting = Quoting.bare, begins_word = true, at = 0
   while at < command_line.size {
     (next, size) = match (quoting, command_line.bytes[at..]) {
       (:bare, ['&' | '|' | ';' | '<' | '>' | '\n' | '\r', ..]) => return true
+      (:bare, ['#', ..]) if begins_word and last_break is some(later) and later > at => return true
       (:bare, ['\\', '\r', '\n', ..]) => (quoting, 3)
       (:bare | :double | :dollar, ['\\', _, ..]) => (quoting, 2)
       (:bare, ['\'', ..]) => (Quoting.single, 1)
@@ -53,6 +56,12 @@ pub fn has_bare_operator(command_line: Str) -> Bool {
       (:bare, ['$', '\'', ..]) => (Quoting.dollar, 2)
       (:single | :dollar, ['\'', ..]) | (:double, ['"', ..]) => (Quoting.bare, 1)
       else => (quoting, 1)
+    }
+
+    begins_word = match command_line.bytes[at..at + size] {
+      [' ' | '\t'] => true
+      ['\\', '\n'] | ['\\', '\r', '\n'] => begins_word  // These only join two lines.
+      else => false
     }
 
     quoting = next
