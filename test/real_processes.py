@@ -110,6 +110,12 @@ class Delivery(unittest.TestCase):
         report = self.finish(self.start(["# One", "Two"], check=check), code=1, published=1)
         self.assertIn(f"1. 1.md: published\n2. 2.md: FAILED: the check `{check}` exited with code 1\n", report)
 
+    def test_awk_does_not_take_a_name_for_an_assignment(self):
+        (self.folder / "ch1=x.md").write_text("teh\n")
+        check = "awk '/teh/{exit 1}'"
+        report = self.finish(self.start_in_shell(f'deliver --numbered --check "{check}" ch1=x.md'), code=1, published=0)
+        self.assertIn(f"1. ch1=x.md: FAILED: the check `{check}` exited with code 1\n", report)
+
     def test_a_flood_of_output_is_cut(self):
         report = self.finish(self.start(["yes typo | head -c 200000000; exit 1"]), code=1, published=0)
         self.assertLess(len(report), 20_000)
