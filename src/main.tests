@@ -233,6 +233,21 @@ test "a # with no line break after it is passed to the checker" {
   })
 }
 
+test "a checker never gets a name that could be an option or an assignment" {
+  with_book(() => {
+    Exec.register("spell", Script {})
+    file = "{each("", "part/", "v=2/")}{each("", "-", ".")}{each("a.md", "a=b.md", "=", "a=")}"
+    write_file(file, "text")
+    start = each("", "./", "/here/", "../here/")
+    name = "{start}{file}"
+    run = run_command("--book tale --check spell -- {name}")
+    expect run.stdout.starts_with("1. {name}: published\n")
+
+    is_unclear = name.starts_with("-") or (name.has('=') and start is "" | "../here/")
+    expect checked_files() == [if is_unclear { "./{name}" } else { name }]
+  })
+}
+
 test "a list is refused just if it has a file twice, whether or not that's there yet" (
   entries: [(Position, Bool); 4],
   is_missing: [Bool; 5],
