@@ -67,6 +67,9 @@ a pattern, as in `--check "grep -qE 'One|Two'"`.
 A check has no comments, so `grep -q #` looks for a `#`. But a line break anywhere after an
 unescaped `#` that begins a word outside quotes is a mistake too, even if it's quoted or escaped.
 
+A checker gets a relative name that has `=` with `./` in front, unless it begins with that already,
+since awk would take it for an assignment. The report shows the name as you gave it.
+
 To use a shell, put one more word after its script, since it takes that word as `$0`:
 
     sh -c '! grep -q teh "$1"' sh

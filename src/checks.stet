@@ -236,11 +236,11 @@ fn Checker.run(self, file: Path, timeout: Duration) {
   // What's run is this checker, with the file as its last argument, and under the time limit.
   claim before exec.run_streaming(command, _, limit, _, _, _) {
     limit == timeout and any exec.path_argument(path) returned name {
-      path == file and identical(command, @command(name))
+      path == file and identical(command, @command(unlike_assignment(name)))
     }
   }
 
-  command = @command(exec.path_argument(file))
+  command = @command(unlike_assignment(exec.path_argument(file)))
 
   options = exec.Start {
     error: :same_as_output,
@@ -278,6 +278,19 @@ fn Checker.run(self, file: Path, timeout: Duration) {
   }
 
   fail Failure { reason: "the check `{@command_line}` {problem}", details: output.text() }
+}
+
+// Awk takes a name such as a=b.md for an assignment, and then reads nothing.
+fn unlike_assignment(name: Str) -> Text {
+  // It still names the same file.
+  claim result == name or (result == "./{name}" and not name.starts_with("/"))
+  claim if name.has('=') { result.starts_with("/") or result.starts_with("./") }
+
+  if name.has('=') and not name.starts_with("/") and not name.starts_with("./") {
+    "./{name}"
+  } else {
+    name
+  }
 }
 
 fn Checker.command(self, file_name: Text) -> exec.Command {
