@@ -1672,6 +1672,18 @@ test "however a run ends, a text that's said to be published as a chapter is sti
   })
 }
 
+test "whatever fails, an insertion leaves at most one text out, and one more run finishes it" {
+  with_insertion(() => {
+    line = "{insertion_command} --revise 2-7 --attempts 2"
+    run = simulate(() => run_command(line))
+    wait(1m)  // The service may still act on a call that was given up on.
+    expect not run.stdout.contains("is published as")
+    expect lettered("ABCDEF").count(text => not Peers.chapters.has(text)) <= 1
+
+    expect run_command(line).exit_code == 0 and Peers.chapters == lettered("ANBCDEF")
+  })
+}
+
 test "a renamed chapter isn't published again under its new number, but a listed copy is" {
   with_letters("AB", "ABB", () => {
     run = run_command("{numbered_command} ch1.md ch3.md {each("", "--revise 3")}")
