@@ -1,7 +1,10 @@
 # Notes
 
 ## Open questions about the spec
-There are none.
+- **Should an insertion get past a text that the book has twice?** Say the service has A, X, B, X,
+  and the files hold A, N, X, B, X. N replaces the first X, and chapter 3 then fails with
+  `its text is published as chapter 4`, on every rerun too. That follows the ticket, in which a
+  later number's hash still counts. Should it not count if `--revise` names that number?
 
 ## Rules that must always hold
 1. Readers get the chapters in reading order, with no gaps.
@@ -47,7 +50,8 @@ There are none.
   before it's read.
 - A chapter depends on a correction if it would otherwise be misplaced under that earlier number.
   It's checked without waiting for the receipt, but only fails once it's due, even for a check. So
-  later checkers run on until then, and any earlier failure leaves it `canceled`.
+  later checkers run on until then, and it reads `canceled` if an earlier chapter fails first, or
+  `unfinished` if an interrupt comes first.
 - A count of 0 needs no `sha256`. Otherwise standard error says that `--revise` can't be used
   whenever the asking ends without hashes, even if it's by an interrupt.
 - The numbers in `--revise` are plain digits, with no sign or space. Leading zeros are allowed.

@@ -65,7 +65,8 @@ line, unless a backslash escapes that character. Give each program a `--check` o
 a pattern, as in `--check "grep -qE 'One|Two'"`.
 
 A check has no comments, so `grep -q #` looks for a `#`. But a line break anywhere after an
-unescaped `#` that begins a word outside quotes is a mistake too, even if it's quoted or escaped.
+unescaped `#` that begins a word outside quotes is a mistake too, even if that line break is quoted
+or escaped.
 
 A checker gets a relative name that has `=` with `./` in front, unless it begins with that already,
 since awk would take it for an assignment. The report shows the name as you gave it.
@@ -169,6 +170,7 @@ nothing is replaced. Standard error then says that `--revise` can't be used, if 
 - A correction can't give a chapter the very text that a later one has, since it then counts as
   misplaced. So two live chapters can't be swapped in one run, and an insertion stops at a text
   that the book repeats further on.
+- A renamed chapter is only noticed if the service lists its hashes.
 - Only the first 16 MiB of what the service lists is read, which is about 240,000 hashes. A longer
   answer counts as none.
 - Time limits run on while the command is suspended, so after Ctrl-Z a checker that passed can be
