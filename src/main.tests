@@ -83,41 +83,152 @@ fn Press.listing(self) -> Text {
 fn hash_of(text: Str) -> Text { codec.hex(sha256.sha256(text)) }
 fn tag_of(text: Str) -> Text { "\"{hash_of(text)}\"" }
 
+// Changes how the service responds to uploads, and to nothing else.
+fn set_uploads(response: PeerResponse, optional: Bool = false) {
+  set_peer_behavior("press", Behavior { response, path: "/books/tale/chapters/" }, optional)
+}
+
 with Peers = Press {}
 
-// ## A book of five chapters
+// ## Setting up a book
 
-const command = "--book tale --check spell 1.md 2.md 3.md 4.md 5.md"
-const texts: List<Text> = ["one", "two", "three", "four", "five"]
+// What's at the service and on the disk when a test begins.
+data Book {
+  live: List<Text> = [],
+  // These are written to 1.md, 2.md and so on, with `prefix` in front of each name.
+  files: List<Text>,
+  prefix: Text = "",
+  // How long `grep` takes on each file.
+  check_time: Duration = 0s,
+  lists_hashes: Bool = true,
+}
 
-fn with_book(scene: fn()) {
+fn with_book(book: Book, scene: fn()) {
   variables: [Str] = ["PUBLISH_URL={peer_address("press")}", "PUBLISH_TOKEN=placeholder"]
   scenarios.run(main, autostart: false, settings: variables, () => {
-    for index, text in texts { write_file("{index + 1}.md", text) }
+    Peers.chapters = book.live
+    Peers.lists_hashes = book.lists_hashes
+    for index, text in book.files {
+      write_chapter("{book.prefix}{index + 1}.md", text, book.check_time)
+    }
+
     scene()
   })
 }
 
+// ## Checking with `grep`, which passes a text that begins with #
+
+const grep_command = "--book tale --check 'grep -q ^#'"
+const numbered_command = "{grep_command} --numbered"
+
+// Writes a file, and has `grep` answer as the real one would.
+fn write_chapter(name: Str, text: Str, check_time: Duration = 0s) {
+  write_file(name, text)
+  script_grep(name, check_time, code: if text.starts_with("#") { 0 } else { 1 })
+}
+
+fn script_grep(name: Str, time: Duration, code: Int = 0) {
+  Exec.register("grep", Script { code, steps: [:sleep(time)] }, ["-q", "^#", name])
+}
+
+// ## Checking a new book of five chapters with `spell`, which each test has to script
+
+const texts: List<Text> = ["one", "two", "three", "four", "five"]
+const five_chapters = Book { files: texts }
+const spell_command = "--book tale --check spell 1.md 2.md 3.md 4.md 5.md"
+
 // Gives each chapter's check a number of seconds to take, and an exit code.
-fn script_checks(plans: [(Int, Int)]) {
+fn script_spell(plans: [(Int, Int)]) {
   for index, (seconds, code) in plans {
     script = Script { code, steps: [:sleep(1s * seconds), :stdout("checked\n")] }
     Exec.register("spell", script, ["{index + 1}.md"])
   }
 }
 
-// Changes how the service responds to uploads, and to nothing else.
-fn set_uploads(response: PeerResponse, optional: Bool = false) {
-  set_peer_behavior("press", Behavior { response, path: "/books/tale/chapters/" }, optional)
+// ## Generated inputs
+
+type Position = Int where 0 <= it < 5  // An index among five chapters.
+type LiveCount = Int where 0 <= it <= 6
+type Seconds = Int where 0 <= it <= 5
+type Small = Int where 0 <= it <= 4
+
+// Few enough texts that they often coincide. One fails the check.
+table Wording | text: Str {
+  a           | "# A"
+  b           | "# B"
+  c           | "# C"
+  d           | "# D"
+  bad         | "E"
+}
+
+// ## Looking at what a run did
+
+const mark = "(an earlier run published this number)"
+
+fn checked_files() -> List<Text> { Exec.calls.map(words => words[words.size - 1]).sorted() }
+
+// The command line was refused with a message, before any checker or call to the service.
+fn expect_nothing_done(run: CommandResult) {
+  expect run.exit_code == 2 and run.stdout == "" and run.stderr != ""
+  expect Exec.calls.is_empty() and Peers.questions == 0 and Peers.uploads == 0
+}
+
+// Holds a report against the service, which had `live_count` chapters when the run began.
+fn expect_true_report(report: Str, live_count: Int = 0) {
+  lines = report.lines().filter(line => line.contains(".md: "))
+  is_lower_bound = report.contains("at least")
+  var receipts = 0, in_doubt = 0
+  for index, line in lines {
+    has_receipt = line.ends_with(": published") or line.ends_with(": already published")
+    is_marked = line.ends_with(" {mark}")
+    expect is_marked == (index < live_count and not has_receipt and not is_lower_bound)
+    if has_receipt { receipts += 1 }
+
+    if index < live_count { continue }
+
+    is_live = index < Peers.chapters.size
+    if line.contains("UNCONFIRMED") {
+      if is_live { in_doubt += 1 }
+    } else {
+      expect has_receipt == is_live
+    }
+  }
+
+  expect lines.size == 5
+  if is_lower_bound {
+    expect receipts < 5 and report.contains("""
+      Published at least {receipts} of 5 chapters.
+      The service didn't say what it already has.
+      """)
+  } else {
+    expect report.contains("Published {min(Peers.chapters.size, 5) - in_doubt} of 5 chapters.")
+    expect not report.contains("didn't say")
+  }
+}
+
+// A plain model of how long the chapters up to the cutoff take, which later ones mustn't add to.
+// Each check starts as soon as a job and a place in the buffer are free, and each upload as soon as
+// its chapter has passed and the one before is published.
+fn seconds_to_end(check_times: [Int], upload_times: [Int], jobs: Int, buffer: Int) -> Int {
+  var job_free_at = List.filled(jobs, 0), done_at = List<Int>()
+  for index, check_time in check_times {
+    job_free_at.sort()
+    has_room_at = if index > buffer { done_at[index - buffer - 1] } else { 0 }
+    checked_at = max(job_free_at[0], has_room_at) + check_time
+    job_free_at[0] = checked_at
+    done_at.push(max(checked_at, done_at.last() else 0) + upload_times[index])
+  }
+
+  done_at.last() else 0
 }
 
 // ## Tests
 
 test "chapters are checked together, and published in reading order" {
-  with_book(() => {
-    script_checks([(50, 0), (40, 0), (30, 0), (20, 0), (10, 0)])
+  with_book(five_chapters, () => {
+    script_spell([(50, 0), (40, 0), (30, 0), (20, 0), (10, 0)])
     began = Clock.monotonic()
-    run = run_command("{command} --jobs 5")
+    run = run_command("{spell_command} --jobs 5")
     expect Clock.monotonic() - began < 55s
     expect run.exit_code == 0 and run.stdout.ends_with("Published 5 of 5 chapters.\n")
     expect Peers.chapters == texts and Peers.uploads == 5
@@ -125,10 +236,10 @@ test "chapters are checked together, and published in reading order" {
 }
 
 test "a failure stops the later checkers, and the earlier chapters still finish" {
-  with_book(() => {
-    script_checks([(20, 0), (10, 0), (5, 1), (50, 0), (1, 0)])
+  with_book(five_chapters, () => {
+    script_spell([(20, 0), (10, 0), (5, 1), (50, 0), (1, 0)])
     began = Clock.monotonic()
-    run = run_command("{command} --jobs 5")
+    run = run_command("{spell_command} --jobs 5")
     expect Clock.monotonic() - began < 25s and Exec.signals.has(:term)
     expect run.exit_code == 1 and Peers.chapters == ["one", "two"]
     expect run.stdout == """
@@ -147,30 +258,29 @@ test "a failure stops the later checkers, and the earlier chapters still finish"
 }
 
 test "a mistake in the command line stops it before anything is checked" {
-  with_book(() => {
+  with_book(five_chapters, () => {
     run = run_command(
       each(
         "--book tale --check spell",
         "--book tale 1.md",
         "--book .. --check spell 1.md",
-        "{command} ./2.md",
-        "{command} missing.md ./2.md",
-        "{command} --check \"spell 'en\"",
-        "{command} --jobs 0",
-        "{command} --buffer=-1",
-        "{command} --attempts 0",
-        "{command} --check-timeout 0s",
-        "PUBLISH_URL=nowhere {command}",
-        "PUBLISH_TOKEN= {command}",
+        "{spell_command} ./2.md",
+        "{spell_command} missing.md ./2.md",
+        "{spell_command} --check \"spell 'en\"",
+        "{spell_command} --jobs 0",
+        "{spell_command} --buffer=-1",
+        "{spell_command} --attempts 0",
+        "{spell_command} --check-timeout 0s",
+        "PUBLISH_URL=nowhere {spell_command}",
+        "PUBLISH_TOKEN= {spell_command}",
       )
     )
-    expect run.exit_code == 2 and run.stdout == "" and run.stderr != ""
-    expect Exec.calls.is_empty() and Peers.uploads == 0
+    expect_nothing_done(run)
   })
 }
 
 test "a check that's written as two commands is refused before anything is done" {
-  with_book(() => {
+  with_book(five_chapters, () => {
     for program in ["spell", "grep", "true", "cat", "wc"] { Exec.register(program, Script {}) }
     check = each(
       "grep -q . && grep -q ^#",
@@ -188,26 +298,24 @@ test "a check that's written as two commands is refused before anything is done"
     run = run_command(
       "--book tale {each("", "--check spell")} --check {shlex.quote(check)} 1.md 2.md"
     )
-    expect run.exit_code == 2 and run.stdout == ""
-    expect Exec.calls.is_empty() and Peers.questions == 0 and Peers.uploads == 0
+    expect_nothing_done(run)
     expect run.stderr.contains(check.replace("\n", `\x0a`))
     expect run.stderr.ends_with("Give each program its own --check, or quote the character.\n")
   })
 }
 
 test "a shell that would take the path as $0 is refused, and the working form is shown" {
-  with_book(() => {
+  with_book(five_chapters, () => {
     for program in ["sh", "bash"] { Exec.register(program, Script {}) }
     check = each(`sh -c '! grep -q teh "$1"'`, `bash -o pipefail -ec '! cat "$@" | grep -q teh'`)
     run = run_command("--book tale --check {shlex.quote(check)} 1.md")
-    expect run.exit_code == 2 and run.stdout == ""
-    expect Exec.calls.is_empty() and Peers.questions == 0 and Peers.uploads == 0
+    expect_nothing_done(run)
     expect run.stderr.contains("would take the path as $0") and run.stderr.contains("{check} sh")
   })
 }
 
 test "a shell that names its $0, or reads it, is given the chapter" {
-  with_book(() => {
+  with_book(five_chapters, () => {
     Exec.register("sh", Script { code: 1 })
     check = each(`sh -c '! grep -q teh "$1"' sh`, `sh -c '! grep -q teh "$0"'`)
     expect run_command("--book tale --check {shlex.quote(check)} 1.md").exit_code == 1
@@ -216,7 +324,7 @@ test "a shell that names its $0, or reads it, is given the chapter" {
 }
 
 test "an operator that's quoted or escaped is passed to the checker" {
-  with_book(() => {
+  with_book(five_chapters, () => {
     Exec.register("grep", Script {})
     check = each(`grep -qE 'One|Two'`, `grep -qE "One|Two"`, `grep -qE One\|Two`)
     run = run_command("--book tale --check {shlex.quote(check)} 1.md 2.md")
@@ -226,7 +334,7 @@ test "an operator that's quoted or escaped is passed to the checker" {
 }
 
 test "a # with no line break after it is passed to the checker" {
-  with_book(() => {
+  with_book(five_chapters, () => {
     Exec.register("grep", Script { code: 1 })
     expect run_command("--book tale --check 'grep -q #' 1.md").exit_code == 1
     expect Exec.calls == [["grep", "-q", "#", "1.md"]] and Peers.uploads == 0
@@ -234,7 +342,7 @@ test "a # with no line break after it is passed to the checker" {
 }
 
 test "a checker never gets a name that could be an option or an assignment" {
-  with_book(() => {
+  with_book(five_chapters, () => {
     Exec.register("spell", Script {})
     file = "{each("", "part/", "v=2/")}{each("", "-", ".")}{each("a.md", "a=b.md", "=", "a=")}"
     write_file(file, "text")
@@ -252,7 +360,7 @@ test "a list is refused just if it has a file twice, whether or not that's there
   entries: [(Position, Bool); 4],
   is_missing: [Bool; 5],
 ) {
-  with_book(() => {
+  with_book(five_chapters, () => {
     Exec.register("spell", Script {})
     for index in 0..5 {
       if is_missing[index] { remove_file("{index + 1}.md") }
@@ -265,8 +373,8 @@ test "a list is refused just if it has a file twice, whether or not that's there
 }
 
 test "a file that's listed twice isn't published twice if it arrives late" {
-  with_book(() => {
-    script_checks([(10, 0), (0, 0)])
+  with_book(five_chapters, () => {
+    script_spell([(10, 0), (0, 0)])
     remove_file("2.md")
     process = start_command("--book tale --check spell --buffer 0 1.md 2.md 2.md")
     wait(5s)
@@ -290,7 +398,7 @@ test "by any name, a file that appears after the run began fails in its turn" (
   entries: [(Position, Route); 3],
   is_late: [Bool; 5],
 ) {
-  with_book(() => {
+  with_book(five_chapters, () => {
     Exec.register("spell", Script { steps: [:sleep(10s)] })
     for index in 0..5 {
       file_details.make_symlink(system.any_path("{index + 1}.md"), at: "./link-{index + 1}.md")
@@ -324,11 +432,11 @@ test "by any name, a file that appears after the run began fails in its turn" (
 type Arrival = moved | hard_linked | linked | copied
 
 test "a file that comes to have a later chapter's name too isn't published again, but a copy is" {
-  with_book(() => {
+  with_book(five_chapters, () => {
     // Chapter 1 has been checked by the time of the change, and may be published or on its way.
-    script_checks([(1, 0), (10, 0), (1, 0), (1, 0), (1, 0)])
+    script_spell([(1, 0), (10, 0), (1, 0), (1, 0), (1, 0)])
     set_uploads(:slow(each(0s, 20s)))
-    process = start_command("{command} --jobs 1")
+    process = start_command("{spell_command} --jobs 1")
     wait(5s)
     remove_file("3.md")
     arrival = each(Arrival.all)
@@ -350,9 +458,9 @@ test "a file that comes to have a later chapter's name too isn't published again
 }
 
 test "an earlier chapter that then times out becomes the cutoff" {
-  with_book(() => {
-    script_checks([(30, 0), (1000, 0), (1, 0), (5, 1), (1, 0)])
-    run = run_command("{command} --check-timeout 40s")
+  with_book(five_chapters, () => {
+    script_spell([(30, 0), (1000, 0), (1, 0), (5, 1), (1, 0)])
+    run = run_command("{spell_command} --check-timeout 40s")
     expect run.exit_code == 1 and Peers.chapters == ["one"]
     expect run.stdout == """
       1. 1.md: published
@@ -371,12 +479,12 @@ test "an earlier chapter that then times out becomes the cutoff" {
 }
 
 test "a refused upload becomes the cutoff, and stops the later checkers" {
-  with_book(() => {
+  with_book(five_chapters, () => {
     Peers.chapters = ["one", "another two"]
     Peers.lists_hashes = false
-    script_checks([(10, 0), (10, 0), (50, 0), (5, 1), (1, 0)])
+    script_spell([(10, 0), (10, 0), (50, 0), (5, 1), (1, 0)])
     began = Clock.monotonic()
-    run = run_command(command)
+    run = run_command(spell_command)
     expect Clock.monotonic() - began < 15s
     expect run.exit_code == 1 and Peers.chapters == ["one", "another two"]
     expect run.stdout.starts_with("""
@@ -390,10 +498,10 @@ test "a refused upload becomes the cutoff, and stops the later checkers" {
 }
 
 test "a full buffer holds back new checks, until the chapter that's due is published" {
-  with_book(() => {
+  with_book(five_chapters, () => {
     buffer = each(0..4)
-    script_checks([(50, 0), (1, 0), (1, 0), (1, 0), (1, 0)])
-    process = start_command("{command} --jobs {each(2, 5)} --buffer {buffer}")
+    script_spell([(50, 0), (1, 0), (1, 0), (1, 0), (1, 0)])
+    process = start_command("{spell_command} --jobs {each(2, 5)} --buffer {buffer}")
     wait(45s)
     expect Exec.calls.size == 1 + buffer and Peers.uploads == 0
     expect process.wait_for_exit(15s) == 0 and Peers.chapters == texts
@@ -401,9 +509,9 @@ test "a full buffer holds back new checks, until the chapter that's due is publi
 }
 
 test "no more chapters are checked at once than --jobs allows" {
-  with_book(() => {
-    script_checks(List.filled(5, (10, 0)))
-    process = start_command("{command} --jobs 2")
+  with_book(five_chapters, () => {
+    script_spell(List.filled(5, (10, 0)))
+    process = start_command("{spell_command} --jobs 2")
     wait(5s)
     for started in [2, 4, 5] {
       expect Exec.calls.size == started
@@ -415,10 +523,10 @@ test "no more chapters are checked at once than --jobs allows" {
 }
 
 test "by default 4 chapters are checked at once, for up to a minute, and 8 may get ahead" {
-  with_book(() => {
+  with_book(five_chapters, () => {
     names = List.filled_by(12, index => "{index + 1}.md")
     for name in names { write_file(name, name) }
-    script_checks([(1000, 0)] + List.filled(11, (10, 0)))
+    script_spell([(1000, 0)] + List.filled(11, (10, 0)))
     process = start_command("--book tale --check spell {names.join(" ")}")
     wait(5s)
     expect Exec.calls.size == 4
@@ -429,40 +537,40 @@ test "by default 4 chapters are checked at once, for up to a minute, and 8 may g
 }
 
 test "by default an upload is tried 5 times, for 30 s each" {
-  with_book(() => {
+  with_book(five_chapters, () => {
     Exec.register("spell", Script {})
     set_uploads(:stall)
     began = Clock.monotonic()
-    expect run_command(command).stdout.contains("the upload failed after 5 attempts: ")
+    expect run_command(spell_command).stdout.contains("the upload failed after 5 attempts: ")
     expect 150s <= Clock.monotonic() - began < 158s
   })
 }
 
 test "a check may take as long as its time limit allows" {
-  with_book(() => {
-    script_checks(List.filled(5, (86_000, 0)))
-    process = start_command("{command} --jobs 5 --check-timeout 24h")
+  with_book(five_chapters, () => {
+    script_spell(List.filled(5, (86_000, 0)))
+    process = start_command("{spell_command} --jobs 5 --check-timeout 24h")
     expect process.wait_for_exit(24h) == 0 and Peers.chapters == texts
   })
 }
 
 test "a second run carries on from a chapter that was missing" {
-  with_book(() => {
+  with_book(five_chapters, () => {
     Exec.register("spell", Script {})
     remove_file("3.md")
-    expect run_command(command).exit_code == 1 and Peers.chapters == ["one", "two"]
+    expect run_command(spell_command).exit_code == 1 and Peers.chapters == ["one", "two"]
 
     write_file("3.md", "three")
-    run = run_command(command)
+    run = run_command(spell_command)
     expect run.exit_code == 0 and Peers.chapters == texts
     expect run.stdout.contains("2. 2.md: already published\n3. 3.md: published\n")
   })
 }
 
 test "a chapter that's edited while it waits is published as it was checked" {
-  with_book(() => {
-    script_checks([(50, 0), (1, 0), (1, 0), (1, 0), (1, 0)])
-    process = start_command(command)
+  with_book(five_chapters, () => {
+    script_spell([(50, 0), (1, 0), (1, 0), (1, 0), (1, 0)])
+    process = start_command(spell_command)
     wait(20s)
     write_file("2.md", "tow")
     expect process.wait_for_exit(1m) == 0 and Peers.chapters == texts
@@ -470,10 +578,10 @@ test "a chapter that's edited while it waits is published as it was checked" {
 }
 
 test "a chapter whose replies are all too late is reported as unconfirmed" {
-  with_book(() => {
+  with_book(five_chapters, () => {
     Exec.register("spell", Script {})
     set_peer("press", :slow(3s))
-    run = run_command("{command} --upload-timeout 2s --attempts 2")
+    run = run_command("{spell_command} --upload-timeout 2s --attempts 2")
     expect run.exit_code == 3 and run.stdout.starts_with("1. 1.md: UNCONFIRMED: ")
     wait(5s)
     expect Peers.chapters == ["one"] and Peers.uploads == 2
@@ -481,7 +589,7 @@ test "a chapter whose replies are all too late is reported as unconfirmed" {
 }
 
 test "an upload that ends in a 409 has failed, whatever came before" {
-  with_book(() => {
+  with_book(five_chapters, () => {
     Exec.register("spell", Script {})
     Peers.chapters = ["another one"]
     Peers.lists_hashes = false
@@ -501,7 +609,7 @@ test "an upload that ends in a 409 has failed, whatever came before" {
 }
 
 test "any other refusal after a lost reply is reported as unconfirmed" {
-  with_book(() => {
+  with_book(five_chapters, () => {
     Exec.register("spell", Script {})
     Peers.next_statuses = [0, 401]
     run = run_command("--book tale --check spell 1.md 2.md")
@@ -515,10 +623,10 @@ test "any other refusal after a lost reply is reported as unconfirmed" {
 // ## Interrupts
 
 test "an interrupt stops the checkers, and lets the upload that's under way finish" {
-  with_book(() => {
-    script_checks([(1, 0), (1, 0), (50, 0), (2, 1), (1, 0)])
+  with_book(five_chapters, () => {
+    script_spell([(1, 0), (1, 0), (50, 0), (2, 1), (1, 0)])
     set_uploads(:slow(20s))
-    process = start_command(command)
+    process = start_command(spell_command)
     wait(10s)
     (signal, code) =
       each((unix.SignalKind.int, 130), (unix.SignalKind.term, 143), (unix.SignalKind.hup, 129))
@@ -542,10 +650,10 @@ test "an interrupt stops the checkers, and lets the upload that's under way fini
 }
 
 test "an interrupt waits for a reply for as long as --upload-timeout allows" {
-  with_book(() => {
+  with_book(five_chapters, () => {
     Exec.register("spell", Script {})
     set_uploads(:slow(9m))
-    process = start_command("{command} --upload-timeout 10m")
+    process = start_command("{spell_command} --upload-timeout 10m")
     wait(1s)
     process.signal(:int)
 
@@ -555,10 +663,10 @@ test "an interrupt waits for a reply for as long as --upload-timeout allows" {
 }
 
 test "a second Ctrl-C ends it at once" {
-  with_book(() => {
+  with_book(five_chapters, () => {
     Exec.register("spell", Script {})
     set_uploads(:stall)
-    process = start_command(command)
+    process = start_command(spell_command)
     for _ in 0..2 {
       wait(1s)
       process.signal(:int)
@@ -569,10 +677,10 @@ test "a second Ctrl-C ends it at once" {
 }
 
 test "an upload isn't retried after an interrupt" {
-  with_book(() => {
+  with_book(five_chapters, () => {
     Exec.register("spell", Script {})
     set_uploads(:stall)
-    process = start_command(command)
+    process = start_command(spell_command)
     wait(10s)
     process.signal(:int)
 
@@ -582,10 +690,10 @@ test "an upload isn't retried after an interrupt" {
 }
 
 test "whenever it's interrupted, the report is true" {
-  with_book(() => {
-    script_checks([(2, 0), (1, 0), (3, 0), (1, 0), (1, 0)])
+  with_book(five_chapters, () => {
+    script_spell([(2, 0), (1, 0), (3, 0), (1, 0), (1, 0)])
     set_uploads(:slow(1s), optional: true)  // An early interrupt comes before any upload.
-    process = start_command("{command} --buffer 2")
+    process = start_command("{spell_command} --buffer 2")
     wait(500ms * each(1..14))
     process.signal(:int)
 
@@ -597,8 +705,8 @@ test "whenever it's interrupted, the report is true" {
 }
 
 test "an interrupt just as the delivery ends doesn't lose the report" {
-  with_book(() => {
-    script_checks([(1, 0), (1, 1)])
+  with_book(five_chapters, () => {
+    script_spell([(1, 0), (1, 1)])
     process = start_command("--book tale --check spell 1.md 2.md")
     wait(1s + 1ms * each(0..40))
     if process.exit_code() is none { process.signal(:int) }
@@ -610,29 +718,16 @@ test "an interrupt just as the delivery ends doesn't lose the report" {
 
 // ## A second run, with a service that lists no hashes
 
-const serial_command = "--book tale --check 'grep -q ^#' 1.md 2.md 3.md"
+const serial_command = "{grep_command} 1.md 2.md 3.md"
 
-// The files hold `drafts`, and an earlier run published "# One" and "# Two".
-fn with_serial(drafts: [Str], check_time: Duration = 0s, scene: fn()) {
-  with_book(() => {
-    Peers.chapters = ["# One", "# Two"]
-    Peers.lists_hashes = false
-    write_drafts(drafts, check_time)
-    scene()
-  })
-}
-
-fn write_drafts(drafts: [Str], check_time: Duration = 0s) {
-  for index, draft in drafts {
-    write_file("{index + 1}.md", draft)
-    code = if draft.starts_with("#") { 0 } else { 1 }
-    script = Script { code, steps: [:sleep(check_time)] }
-    Exec.register("grep", script, ["-q", "^#", "{index + 1}.md"])
-  }
+const serial = Book {
+  live: ["# One", "# Two"],
+  files: ["# One", "# Two", "# Three"],
+  lists_hashes: false,
 }
 
 test "published chapters still count when one of them has been edited" {
-  with_serial(["# One!", "# Two", "# Three"], () => {
+  with_book(Book { ..serial, files: ["# One!", "# Two", "# Three"] }, () => {
     run = run_command(serial_command)
     expect run.exit_code == 1 and Peers.chapters == ["# One", "# Two"]
     expect run.stdout == """
@@ -649,7 +744,7 @@ test "published chapters still count when one of them has been edited" {
 }
 
 test "a published chapter still counts when it fails a check" {
-  with_serial(["# One", "Two", "# Three"], () => {
+  with_book(Book { ..serial, files: ["# One", "Two", "# Three"] }, () => {
     run = run_command(serial_command)
     expect run.exit_code == 1
     expect run.stdout == """
@@ -665,7 +760,7 @@ test "a published chapter still counts when it fails a check" {
 }
 
 test "published chapters still count after an interrupt" {
-  with_serial(["# One", "# Two", "# Three"], check_time: 50s, () => {
+  with_book(Book { ..serial, check_time: 50s }, () => {
     process = start_command(serial_command)
     wait(10s)
     process.signal(:int)
@@ -684,7 +779,7 @@ test "published chapters still count after an interrupt" {
 }
 
 test "the count says \"at least\" when the service is down" {
-  with_serial(["# One", "# Two", "# Three"], () => {
+  with_book(serial, () => {
     set_peer("press", :down)
     run = run_command("{serial_command} --attempts 1")
     expect run.exit_code == 1 and not run.stdout.contains("an earlier run")
@@ -702,7 +797,7 @@ test "the count says \"at least\" when the service is down" {
 }
 
 test "a chapter that was already live doesn't read as new after a retry" {
-  with_serial(["# One", "# Two", "# Three"], () => {
+  with_book(serial, () => {
     set_uploads(:stall)
     process = start_command(serial_command)
     wait(10s)
@@ -718,7 +813,7 @@ test "a chapter that was already live doesn't read as new after a retry" {
 }
 
 test "a service that won't say what it has still gets the book" {
-  with_serial(["# One", "# Two", "# Three"], () => {
+  with_book(serial, () => {
     Peers.tells = false
     run = run_command(serial_command)
     expect run.exit_code == 0 and Peers.chapters == ["# One", "# Two", "# Three"]
@@ -727,7 +822,7 @@ test "a service that won't say what it has still gets the book" {
 }
 
 test "only the listed chapters are counted" {
-  with_serial(["One", "# Two", "# Three"], () => {
+  with_book(Book { ..serial, files: ["One", "# Two", "# Three"] }, () => {
     Peers.chapters.append(["# Three", "# Four", "# Five"])
     run = run_command(serial_command)
     expect run.exit_code == 1
@@ -744,7 +839,7 @@ test "only the listed chapters are counted" {
 }
 
 test "a book that the service has never heard of has an exact count" {
-  with_serial(["# One", "Two", "# Three"], () => {
+  with_book(Book { ..serial, files: ["# One", "Two", "# Three"] }, () => {
     Peers.chapters = []
     expect run_command(serial_command).stdout == """
       1. 1.md: published
@@ -759,7 +854,7 @@ test "a book that the service has never heard of has an exact count" {
 }
 
 test "a question that's never answered takes no more than an upload may" {
-  with_serial(["# One", "# Two", "Three"], () => {
+  with_book(Book { ..serial, files: ["# One", "# Two", "Three"] }, () => {
     Peers.telling_time = 10m
     process = start_command("{serial_command} --attempts 3 --upload-timeout 10s")
     wait(29s)
@@ -781,7 +876,7 @@ test "a question that's never answered takes no more than an upload may" {
 }
 
 test "an interrupt doesn't wait for the service to say what it has" {
-  with_serial(["# One", "# Two", "# Three"], () => {
+  with_book(serial, () => {
     // The interrupt comes either during an attempt or between two.
     busy = Behavior { response: :status(503), headers: [("retry-after", "60")] }
     set_peer_behavior("press", each(Behavior { response: :stall }, busy))
@@ -800,7 +895,7 @@ test "an interrupt doesn't wait for the service to say what it has" {
 }
 
 test "an upload whose reply is lost isn't taken for an earlier run's" {
-  with_serial(["# One", "# Two", "# Three"], () => {
+  with_book(serial, () => {
     Peers.chapters = []
     set_peer("press", :slow(5s))
     set_uploads(:late(0s))
@@ -813,23 +908,16 @@ test "an upload whose reply is lost isn't taken for an earlier run's" {
 
 // ## Keeping a live book up to date
 
-const live_command = "{serial_command} 4.md"
+const live_command = "{grep_command} 1.md 2.md 3.md 4.md"
 const live_texts: List<Text> = ["# One", "# Two", "# Three"]
-const mark = "(an earlier run published this number)"
 
 // The service has three chapters, and the files hold those and a fourth, but with `second` in 2.md.
-fn with_live_book(second: Str, check_time: Duration = 0s, scene: fn()) {
-  with_book(() => {
-    Peers.chapters = live_texts
-    write_drafts(["# One", second, "# Three", "# Four"], check_time)
-    scene()
-  })
+fn live_book(second: Str, check_time: Duration = 0s) -> Book {
+  Book { live: live_texts, files: ["# One", second, "# Three", "# Four"], check_time }
 }
 
-fn checked_files() -> List<Text> { Exec.calls.map(words => words[words.size - 1]).sorted() }
-
 test "unchanged chapters aren't uploaded, and are only checked with --recheck" {
-  with_live_book("# Two", () => {
+  with_book(live_book("# Two"), () => {
     rechecks = each(false, true)
     run = run_command("{live_command} {if rechecks { "--recheck" } else { "" }}")
     expect checked_files() == if rechecks { ["1.md", "2.md", "3.md", "4.md"] } else { ["4.md"] }
@@ -848,7 +936,7 @@ test "unchanged chapters aren't uploaded, and are only checked with --recheck" {
 }
 
 test "an unchanged chapter can fail --recheck, which cancels the later ones" {
-  with_live_book("Two", () => {
+  with_book(live_book("Two"), () => {
     Peers.chapters[1] = "Two"
     run = run_command("{live_command} --recheck")
     expect run.exit_code == 1 and Peers.uploads == 0
@@ -866,7 +954,7 @@ test "an unchanged chapter can fail --recheck, which cancels the later ones" {
 }
 
 test "a changed chapter is neither checked nor uploaded, and cuts the book off" {
-  with_live_book("# Two!", () => {
+  with_book(live_book("# Two!"), () => {
     run = run_command(
       "{live_command} {each("", "--recheck", "--revise 3", "--revise 1 --revise 3-4")}"
     )
@@ -885,8 +973,8 @@ test "a changed chapter is neither checked nor uploaded, and cuts the book off" 
 }
 
 test "a list that leaves a chapter out fails where the next is misplaced" {
-  with_live_book("# Two", () => {
-    run = run_command("--book tale --check 'grep -q ^#' 1.md 3.md {each("", "--revise 2")}")
+  with_book(live_book("# Two"), () => {
+    run = run_command("{grep_command} 1.md 3.md {each("", "--revise 2")}")
     expect run.exit_code == 1 and Peers.uploads == 0 and Exec.calls.is_empty()
     expect run.stdout == """
       1. 1.md: already published
@@ -900,7 +988,7 @@ test "a list that leaves a chapter out fails where the next is misplaced" {
 }
 
 test "a live chapter that can't be read isn't skipped" {
-  with_live_book("# Two", () => {
+  with_book(live_book("# Two"), () => {
     remove_file("2.md")
     run = run_command(live_command)
     expect run.exit_code == 1 and Peers.uploads == 0
@@ -909,10 +997,9 @@ test "a live chapter that can't be read isn't skipped" {
 }
 
 test "the file of an unchanged chapter isn't published under a new number, but a copy is" {
-  with_live_book("# Two", () => {
-    write_file("5.md", "# Five")
-    Exec.register("grep", Script { steps: [:sleep(10s)] }, ["-q", "^#", "4.md"])
-    Exec.register("grep", Script {}, ["-q", "^#", "5.md"])
+  with_book(live_book("# Two"), () => {
+    write_chapter("5.md", "# Five")
+    script_grep("4.md", 10s)
     process = start_command("{live_command} 5.md --jobs 1")
     wait(5s)
     is_moved = each(false, true)
@@ -944,7 +1031,7 @@ const revised_report = """
   """
 
 test "a correction is checked and replaces its chapter, and the same command then does nothing" {
-  with_live_book("# Two!", () => {
+  with_book(live_book("# Two!"), () => {
     line = "{live_command} {each("--revise 2", "--revise 1-4 --revise 2", "--revise 1-2", "--revise 2-3")}"
     run = run_command(line)
     expect run.exit_code == 0 and run.stdout == revised_report and Peers.chapters == revised_texts
@@ -966,7 +1053,7 @@ test "a correction is checked and replaces its chapter, and the same command the
 }
 
 test "a correction that fails its check replaces nothing" {
-  with_live_book("Two!", () => {
+  with_book(live_book("Two!"), () => {
     run = run_command("{live_command} --revise 2")
     expect run.exit_code == 1 and Peers.uploads == 0
     expect run.stdout == """
@@ -983,7 +1070,7 @@ test "a correction that fails its check replaces nothing" {
 }
 
 test "a correction whose reply is lost is sent again, with the same condition" {
-  with_live_book("# Two!", () => {
+  with_book(live_book("# Two!"), () => {
     Peers.next_statuses = [0]
     run = run_command("{live_command} --revise 2")
     expect run.exit_code == 0 and run.stdout == revised_report and Peers.chapters == revised_texts
@@ -992,7 +1079,7 @@ test "a correction whose reply is lost is sent again, with the same condition" {
 }
 
 test "a correction that's never confirmed may have been revised" {
-  with_live_book("# Two!", () => {
+  with_book(live_book("# Two!"), () => {
     Peers.next_statuses = [0]
     run = run_command("{live_command} --revise 2 --attempts 1")
     expect run.exit_code == 3 and Peers.chapters == revised_texts[..3]
@@ -1010,7 +1097,7 @@ test "a correction that's never confirmed may have been revised" {
 }
 
 test "a correction doesn't replace a text that the service got after it listed its hashes" {
-  with_live_book("# Two!", check_time: 10s, () => {
+  with_book(live_book("# Two!", check_time: 10s), () => {
     Peers.next_statuses = [503]
     process = start_command("{live_command} --revise 2")
     wait(5s)
@@ -1025,7 +1112,7 @@ test "a correction doesn't replace a text that the service got after it listed i
 
 // A simulated run has no stream for its progress, so the warning is tested in test/.
 test "without a hash for each chapter, nothing is replaced" {
-  with_live_book("# Two!", () => {
+  with_book(live_book("# Two!"), () => {
     two_hashes = json.encode([hash_of("# One"), hash_of("# Two")])
     Peers.fixed_listing =
       "\{\"chapters\": 3{each("", ", \"sha256\": {two_hashes}", `, "sha256": 7`)}}"
@@ -1046,7 +1133,7 @@ test "without a hash for each chapter, nothing is replaced" {
 }
 
 test "a mistake in --revise stops it before anything is done" {
-  with_live_book("# Two!", () => {
+  with_book(live_book("# Two!"), () => {
     value = each(
       "0",
       "5",
@@ -1070,13 +1157,13 @@ test "a mistake in --revise stops it before anything is done" {
       "1-18446744073709551618",
     )
     run = run_command("{live_command} {each("", "--revise 2")} --revise {shlex.quote(value)}")
-    expect run.exit_code == 2 and run.stdout == "" and run.stderr.contains("--revise")
-    expect Exec.calls.is_empty() and Peers.questions == 0 and Peers.uploads == 0
+    expect_nothing_done(run)
+    expect run.stderr.contains("--revise")
   })
 }
 
 test "an interrupt waits for the reply to a correction" {
-  with_live_book("# Two!", () => {
+  with_book(live_book("# Two!"), () => {
     set_uploads(:slow(20s))
     process = start_command("{live_command} --revise 2")
     wait(10s)
@@ -1098,9 +1185,8 @@ test "an interrupt waits for the reply to a correction" {
 }
 
 test "of two editors who correct a chapter at once, just one replaces it" {
-  with_live_book("# Two!", check_time: 10s, () => {
-    write_file("deux.md", "# Deux")
-    Exec.register("grep", Script { steps: [:sleep(10s)] }, ["-q", "^#", "deux.md"])
+  with_book(live_book("# Two!", check_time: 10s), () => {
+    write_chapter("deux.md", "# Deux", check_time: 10s)
     lines: List<Text> = [live_command, live_command.replace("2.md", "deux.md")]
     runs = simulate(only: [], () => tasks.map(lines, line => run_command("{line} --revise 2")))
 
@@ -1112,7 +1198,7 @@ test "of two editors who correct a chapter at once, just one replaces it" {
 }
 
 test "whatever fails, just the named chapter is replaced, and the report is true of it" {
-  with_live_book("# Two!", check_time: 1s, () => {
+  with_book(live_book("# Two!", check_time: 1s), () => {
     write_file("3.md", "# Three!")
     run = simulate(() => run_command("{live_command} --revise 2 --attempts 2"))
     wait(1m)  // The service may still act on a call that was given up on.
@@ -1130,16 +1216,7 @@ test "whatever fails, just the named chapter is replaced, and the report is true
   })
 }
 
-// Few enough texts that they often coincide. One fails the check.
-table Wording | text: Str {
-  a           | "# A"
-  b           | "# B"
-  c           | "# C"
-  d           | "# D"
-  bad         | "E"
-}
-
-// What the tickets say of one chapter, if no earlier one has failed.
+// What README.md's table for a live book says of one chapter, if no earlier one has failed.
 data Expected { status: Text, is_checked: Bool, is_uploaded: Bool }
 
 // `live` has none for each number that's revised by the time this chapter is due.
@@ -1169,7 +1246,7 @@ fn expected_for(live: [Text?], index: Int, text: Str, is_named: Bool, rechecks: 
 
 test "any edits to a live book go as a plain model says" (
   book: [Wording; 6],
-  had: EarlierChapters,
+  live_count: LiveCount,
   edits: [(Position, Wording)?; 3],
   ranges: [(Position, Position)?; 3],
   names_all: Bool,
@@ -1177,15 +1254,15 @@ test "any edits to a live book go as a plain model says" (
   more_jobs: Small,
   buffer: Small,
 ) {
-  with_book(() => {
-    live = book[..had].map(wording => Text(wording.text))
+  with_book(five_chapters, () => {
+    live = book[..live_count].map(wording => Text(wording.text))
     var drafts = book[..5].map(wording => wording.text)
     for change in edits {
       if change is some((index, wording)) { drafts[index] = wording.text }
     }
 
     Peers.chapters = live
-    write_drafts(drafts, 1s)
+    for index, text in drafts { write_chapter("{index + 1}.md", text, 1s) }
     var line = "{live_command} 5.md --jobs {1 + more_jobs} --buffer {buffer}", named = Set<Int>()
     if rechecks { line.add(" --recheck") }
     if names_all { line.add(" --revise 1-5") }
@@ -1201,10 +1278,12 @@ test "any edits to a live book go as a plain model says" (
     var unrevised = live.map(text => some(text))
     for index, text in drafts {
       expected = expected_for(unrevised, index, text, names_all or named.has(index), rechecks)
-      if index < had and live[index] != text and expected.is_checked { unrevised[index] = none }
+      if index < live_count and live[index] != text and expected.is_checked {
+        unrevised[index] = none
+      }
 
       heading = "{index + 1}. {index + 1}.md: "
-      ending: Text = if index < had { " {mark}" } else { "" }
+      ending: Text = if index < live_count { " {mark}" } else { "" }
       has_failed = expected.status.starts_with("FAILED")
       printed = run.stdout.lines()[index]
       was_checked = checked_files().has("{index + 1}.md")
@@ -1221,7 +1300,7 @@ test "any edits to a live book go as a plain model says" (
       is_cut_off = has_failed
       if expected.is_uploaded {
         conditions.push((index + 1, live.get(index).map(replaced => tag_of(replaced))))
-        if index < had { chapters[index] = text } else { chapters.push(text) }
+        if index < live_count { chapters[index] = text } else { chapters.push(text) }
       }
     }
 
@@ -1238,31 +1317,12 @@ test "any edits to a live book go as a plain model says" (
 
 // ## Numbers from names
 
-const unnumbered_command = "--book tale --check 'grep -q ^#'"
-const numbered_command = "{unnumbered_command} --numbered"
-
 fn headings_to(count: Size) -> List<Text> { List.filled_by(count, index => "# {index + 1}") }
 
-fn write_chapter(name: Str, text: Str) {
-  write_file(name, text)
-  Exec.register("grep", Script { code: if text.starts_with("#") { 0 } else { 1 } }, [
-    "-q",
-    "^#",
-    name,
-  ])
-}
-
-// The files ch1.md to ch11.md each hold "# N", and the service has the first `had` of them.
-fn with_numbered_book(had: Size = 0, scene: fn()) {
-  with_book(() => {
-    Peers.chapters = headings_to(had)
-    for index, text in headings_to(11) { write_chapter("ch{index + 1}.md", text) }
-    scene()
-  })
-}
+const eleven_chapters = Book { files: headings_to(11), prefix: "ch" }
 
 test "a list in the shell's order is published by its names' numbers, and just once" {
-  with_numbered_book(() => {
+  with_book(eleven_chapters, () => {
     names = [1, 10, 11, 2, 3, 4, 5, 6, 7, 8, 9].map(number => "ch{number}.md")
     run = run_command("{numbered_command} {names.join(" ")}")
     expect run.exit_code == 0 and Peers.chapters == headings_to(11)
@@ -1280,15 +1340,15 @@ test "a list in the shell's order is published by its names' numbers, and just o
 }
 
 test "without --numbered, a chapter's number is its place, whatever its name" {
-  with_numbered_book(() => {
-    run = run_command("{unnumbered_command} ch2.md ch1.md")
+  with_book(eleven_chapters, () => {
+    run = run_command("{grep_command} ch2.md ch1.md")
     expect run.exit_code == 0 and Peers.chapters == ["# 2", "# 1"]
     expect run.stdout.starts_with("1. ch2.md: published\n")
   })
 }
 
 test "the report is in the order of the numbers, and has each name as it was given" {
-  with_numbered_book(() => {
+  with_book(eleven_chapters, () => {
     write_chapter("part1/003-the-39-steps.md", "# 3")
     write_chapter("./2.md", "# 2")
     write_chapter("part9/ch01.md", "# 1")
@@ -1306,7 +1366,7 @@ test "the report is in the order of the numbers, and has each name as it was giv
 }
 
 test "a failure cancels the higher numbers, wherever they are in the list" {
-  with_numbered_book(() => {
+  with_book(eleven_chapters, () => {
     write_chapter("ch2.md", "Two")
     run = run_command("{numbered_command} ch3.md ch1.md ch2.md")
     expect run.exit_code == 1 and Peers.chapters == ["# 1"] and Peers.uploads == 1
@@ -1323,7 +1383,7 @@ test "a failure cancels the higher numbers, wherever they are in the list" {
 }
 
 test "--revise names a chapter by the number in its name, and not by its place" {
-  with_numbered_book(had: 3, () => {
+  with_book(Book { ..eleven_chapters, live: headings_to(3) }, () => {
     write_chapter("ch3.md", "# 3!")
     line = "{numbered_command} ch3.md ch4.md ch1.md ch2.md"
     refused = run_command("{line} --revise 1")
@@ -1348,7 +1408,7 @@ test "--revise names a chapter by the number in its name, and not by its place" 
 }
 
 test "a mistake in the numbers stops it before anything is done" {
-  with_numbered_book(() => {
+  with_book(eleven_chapters, () => {
     (list, message): (Str, Str) = each(
       ("ch1.md epilogue.md", "there's no number in the name of epilogue.md"),
       ("ch1.md 2/notes.md", "there's no number in the name of 2/notes.md"),
@@ -1361,13 +1421,13 @@ test "a mistake in the numbers stops it before anything is done" {
       ("ch4.md ch2.md --revise 2-4", "--revise names chapter 3, which isn't in the list"),
     )
     run = run_command("{numbered_command} {list}")
-    expect run == CommandResult { exit_code: 2, stderr: "deliver: {message}\n" }
-    expect Exec.calls.is_empty() and Peers.questions == 0 and Peers.uploads == 0
+    expect_nothing_done(run)
+    expect run.stderr == "deliver: {message}\n"
   })
 }
 
 test "a chapter that would leave a gap is neither checked nor sent, until the gap is filled" {
-  with_numbered_book(() => {
+  with_book(eleven_chapters, () => {
     run = run_command("{numbered_command} ch5.md ch4.md ch2.md ch1.md")
     expect run.exit_code == 1 and Peers.uploads == 2 and not checked_files().has("ch4.md")
     expect run.stdout == """
@@ -1388,7 +1448,7 @@ test "a chapter that would leave a gap is neither checked nor sent, until the ga
 }
 
 test "a list can start after the live chapters, if the service says how many it has" {
-  with_numbered_book(had: 4, () => {
+  with_book(Book { ..eleven_chapters, live: headings_to(4) }, () => {
     Peers.lists_hashes = each(true, false)
     Peers.tells = each(true, false)
     run = run_command("{numbered_command} ch5.md")
@@ -1405,9 +1465,8 @@ test "a list can start after the live chapters, if the service says how many it 
 }
 
 test "one file isn't published under two names' numbers, whenever they're linked" {
-  with_numbered_book(had: 4, () => {
-    Exec.register("grep", Script { steps: [:sleep(10s)] }, ["-q", "^#", "six-6.md"])
-    write_file("six-6.md", "# 6")
+  with_book(Book { ..eleven_chapters, live: headings_to(4) }, () => {
+    write_chapter("six-6.md", "# 6", check_time: 10s)
     line = "{numbered_command} --jobs 1 ch7.md six-6.md ch5.md"
     process = start_command(line)
     wait(5s)
@@ -1425,12 +1484,12 @@ data Entry { place: Small, zeros: Small, is_left_out: Bool, is_edited: Bool, is_
 
 test "any part of a book, in any order, goes as a plain model says" (
   entries: [Entry; 6],
-  had: EarlierChapters,
+  live_count: LiveCount,
   more_jobs: Small,
   buffer: Small,
 ) {
-  with_book(() => {
-    var words = List<(Int, Text)>(), lines = List<Text>(), chapters = headings_to(had)
+  with_book(five_chapters, () => {
+    var words = List<(Int, Text)>(), lines = List<Text>(), chapters = headings_to(live_count)
     var is_cut_off = false, uploads = 0
     Peers.chapters = chapters
     for index, entry in entries {
@@ -1445,7 +1504,7 @@ test "any part of a book, in any order, goes as a plain model says" (
 
       status = if number > chapters.size + 1 {
         "FAILED: chapter {chapters.size + 1} isn't in the list"
-      } else if number > had {
+      } else if number > live_count {
         chapters.push(text)
         uploads += 1
         "published"
@@ -1480,24 +1539,16 @@ const insertion_command = "{numbered_command} ch1.md ch2.md ch3.md ch4.md ch5.md
 
 fn lettered(letters: Str) -> List<Text> { letters.char_list().map(letter => "# {letter}") }
 
-// The service has a chapter for each letter of `live`, and ch1.md and so on hold those of `drafts`.
-fn with_letters(live: Str, drafts: Str, scene: fn()) {
-  with_book(() => {
-    Peers.chapters = lettered(live)
-    for index, text in lettered(drafts) { write_chapter("ch{index + 1}.md", text) }
-    scene()
-  })
+// The service has a chapter for each letter of `live`, and ch1.md and so on hold those of `files`.
+fn lettered_book(live: Str, files: Str) -> Book {
+  Book { live: lettered(live), files: lettered(files), prefix: "ch" }
 }
 
-fn with_insertion(scene: fn()) { with_letters("ABCDEF", "ANBCDEF", scene) }
-
-fn script_check(number: Int, time: Duration, code: Int = 0) {
-  Exec.register("grep", Script { code, steps: [:sleep(time)] }, ["-q", "^#", "ch{number}.md"])
-}
+const insertion = lettered_book("ABCDEF", "ANBCDEF")
 
 test "one run inserts a chapter, and the same command then does nothing" {
-  with_insertion(() => {
-    script_check(2, each(0s, 1s))
+  with_book(insertion, () => {
+    script_grep("ch2.md", each(0s, 1s))
     list = insertion_command.replace("--numbered", each("--numbered", ""))
     line = "{list} --revise 2-7 {each("", "-j 1 --buffer 0")}"
     run = run_command(line)
@@ -1525,8 +1576,8 @@ test "one run inserts a chapter, and the same command then does nothing" {
 }
 
 test "an insertion that a check cuts off is finished by one more run" {
-  with_insertion(() => {
-    script_check(4, 0s, code: 1)
+  with_book(insertion, () => {
+    script_grep("ch4.md", 0s, code: 1)
     run = run_command("{insertion_command} --revise 2-7")
     expect run.exit_code == 1 and Peers.chapters == lettered("ANBDEF")
     expect run.stdout.lines()[3..] == [
@@ -1540,7 +1591,7 @@ test "an insertion that a check cuts off is finished by one more run" {
       "The cutoff is chapter 4 (ch4.md).",
     ]
 
-    script_check(4, 0s)
+    script_grep("ch4.md", 0s)
     again = run_command("{insertion_command} --revise 2-7")
     expect again.exit_code == 0 and Peers.chapters == lettered("ANBCDEF")
     expect again.stdout.ends_with("\nRevised 3 chapters.\n")
@@ -1548,7 +1599,7 @@ test "an insertion that a check cuts off is finished by one more run" {
 }
 
 test "a moved text that --revise doesn't name has changed, once its old number is revised" {
-  with_insertion(() => {
+  with_book(insertion, () => {
     run = run_command("{insertion_command} --revise 2")
     expect run.exit_code == 1 and Peers.chapters == lettered("ANCDEF")
     expect checked_files() == ["ch2.md"]
@@ -1564,10 +1615,10 @@ type Setback = bad_check | lost_reply | interrupt
 
 test "a chapter is canceled or unfinished if a correction that it depends on gets no receipt" {
   // With a receipt, chapter 3 would be revised, fail its check, be changed or be misplaced.
-  with_letters(each("ABCDEF", "ABCDBF"), "ANBCDEF", () => {
-    script_check(3, 0s, code: each(0, 1))
+  with_book(lettered_book(each("ABCDEF", "ABCDBF"), "ANBCDEF"), () => {
+    script_grep("ch3.md", 0s, code: each(0, 1))
     setback = each(Setback.all)
-    script_check(2, 10s, code: Int(setback is :bad_check))
+    script_grep("ch2.md", 10s, code: Int(setback is :bad_check))
     if setback is :lost_reply { Peers.next_statuses = [0] }
     process = start_command("{insertion_command} --revise {each("2-7", "2")} --attempts 1")
     wait(5s)
@@ -1593,7 +1644,7 @@ test "a text is misplaced under the lowest number that isn't revised before it's
     ("ABCBBF", "ANB", 3, 4, 1),
     ("BBCDEF", "NBB", 3, 2, 1),
   )
-  with_letters(live, drafts, () => {
+  with_book(lettered_book(live, drafts), () => {
     run = run_command("{numbered_command} ch1.md ch2.md ch3.md --revise 1-3")
     expect run.exit_code == 1 and Peers.uploads == uploads and Exec.calls.size == uploads
     expect run.stdout.lines()[number - 1]
@@ -1612,9 +1663,9 @@ test "any chapters are inserted in one run, which takes no longer than a new boo
     if place is some(at) { drafts.insert(at, ["X", "Y", "Z"][index]) }
   }
 
-  with_letters("ABCD", drafts, () => {
+  with_book(lettered_book("ABCD", drafts), () => {
     check_times = durations[..drafts.size].map(steps => 5 * steps)
-    for index, seconds in check_times { script_check(index + 1, 1s * seconds) }
+    for index, seconds in check_times { script_grep("ch{index + 1}.md", 1s * seconds) }
     list = List.filled_by(drafts.size, index => "ch{index + 1}.md").join(" ")
     options = "--recheck --revise 1-4 --jobs {1 + more_jobs} --buffer {buffer}"
     began = Clock.monotonic()
@@ -1637,14 +1688,13 @@ test "however a run ends, a text that's said to be published as a chapter is sti
   more_jobs: Small,
   buffer: Small,
 ) {
-  with_book(() => {
+  with_book(five_chapters, () => {
     // Chapter 1 is always corrected, so that most runs replace something.
     Peers.chapters = ["# A"] + book.map(wording => Text(wording.text))
     write_chapter("ch1.md", "# New")
     var line = "{numbered_command} --attempts 1 -j {1 + more_jobs} --buffer {buffer}"
     for index, move in moves {
-      write_file("ch{index + 2}.md", move.wording.text)
-      script_check(index + 2, 1s * move.seconds, code: Int(move.wording is :bad))
+      write_chapter("ch{index + 2}.md", move.wording.text, 1s * move.seconds)
       line.add(" ch{index + 2}.md")
       if not move.is_unnamed { line.add(" --revise {index + 2}") }
     }
@@ -1673,7 +1723,7 @@ test "however a run ends, a text that's said to be published as a chapter is sti
 }
 
 test "whatever fails, an insertion leaves at most one text out, and one more run finishes it" {
-  with_insertion(() => {
+  with_book(insertion, () => {
     line = "{insertion_command} --revise 2-7 --attempts 2"
     run = simulate(() => run_command(line))
     wait(1m)  // The service may still act on a call that was given up on.
@@ -1685,7 +1735,7 @@ test "whatever fails, an insertion leaves at most one text out, and one more run
 }
 
 test "a renamed chapter isn't published again under its new number, but a listed copy is" {
-  with_letters("AB", "ABB", () => {
+  with_book(lettered_book("AB", "ABB"), () => {
     run = run_command("{numbered_command} ch1.md ch3.md {each("", "--revise 3")}")
     expect run.exit_code == 1 and Exec.calls.is_empty() and Peers.uploads == 0
     expect run.stdout == """
@@ -1706,7 +1756,7 @@ test "a new number gets any text but one that's live under a number that the lis
   book: [(Wording, Bool); 4],
   additions: [Wording; 2],
 ) {
-  with_book(() => {
+  with_book(five_chapters, () => {
     Exec.register("spell", Script {})
     var line = "--book tale --check spell --numbered", chapters = List<Text>()
     for index, (wording, is_listed) in book[..] + additions.map(wording => (wording, true)) {
@@ -1731,8 +1781,6 @@ test "a new number gets any text but one that's live under a number that the lis
 
 // ## Any timing, and any failure
 
-type Seconds = Int where 0 <= it <= 5
-type Small = Int where 0 <= it <= 4
 data Plan { seconds: Seconds, luck: Small }
 
 test "just the chapters before the first bad one are published" (
@@ -1740,31 +1788,15 @@ test "just the chapters before the first bad one are published" (
   more_jobs: Small,
   buffer: Small,
 ) {
-  with_book(() => {
-    script_checks(plans.map(plan => (plan.seconds, if plan.luck == 4 { 1 } else { 0 })))
-    run = run_command("{command} --jobs {1 + more_jobs} --buffer {buffer}")
+  with_book(five_chapters, () => {
+    script_spell(plans.map(plan => (plan.seconds, if plan.luck == 4 { 1 } else { 0 })))
+    run = run_command("{spell_command} --jobs {1 + more_jobs} --buffer {buffer}")
 
     good = plans.find_where(plan => plan.luck == 4) else 5
     expect Peers.chapters == texts[..good] and Peers.uploads == good
     expect run.exit_code == if good == 5 { 0 } else { 1 }
     expect good == 5 or run.stdout.contains("The cutoff is chapter {good + 1} ")
   })
-}
-
-// A plain model of how long the chapters up to the cutoff take, which later ones mustn't add to.
-// Each check starts as soon as a job and a place in the buffer are free, and each upload as soon as
-// its chapter has passed and the one before is published.
-fn seconds_to_end(check_times: [Int], upload_times: [Int], jobs: Int, buffer: Int) -> Int {
-  var job_free_at = List.filled(jobs, 0), done_at = List<Int>()
-  for index, check_time in check_times {
-    job_free_at.sort()
-    has_room_at = if index > buffer { done_at[index - buffer - 1] } else { 0 }
-    checked_at = max(job_free_at[0], has_room_at) + check_time
-    job_free_at[0] = checked_at
-    done_at.push(max(checked_at, done_at.last() else 0) + upload_times[index])
-  }
-
-  done_at.last() else 0
 }
 
 type Stop = bad_check | refused_upload
@@ -1776,7 +1808,7 @@ test "nothing waits that could go ahead, and no later checker outlasts a failure
   more_jobs: Small,
   buffer: Small,
 ) {
-  with_book(() => {
+  with_book(five_chapters, () => {
     // The times are in steps of 5 s, so that the program's own time can't hide one.
     check_times = durations.map(steps => 5 * steps)
     var plans = check_times.map(seconds => (seconds, 0))
@@ -1793,10 +1825,12 @@ test "nothing waits that could go ahead, and no later checker outlasts a failure
     }
 
     Peers.lists_hashes = false
-    script_checks(plans)
+    script_spell(plans)
     set_uploads(:slow(5s * upload_duration), optional: true)
     began = Clock.monotonic()
-    run = run_command("{command} --jobs {1 + more_jobs} --buffer {buffer} --check-timeout 24h")
+    run = run_command(
+      "{spell_command} --jobs {1 + more_jobs} --buffer {buffer} --check-timeout 24h"
+    )
 
     expected = 1s * seconds_to_end(check_times[..needed], upload_times, 1 + more_jobs, buffer)
     expect expected <= Clock.monotonic() - began < expected + 1s
@@ -1805,54 +1839,19 @@ test "nothing waits that could go ahead, and no later checker outlasts a failure
   })
 }
 
-// Holds a report against the service, which had `had` chapters when the run began.
-fn expect_true_report(report: Str, had: Int = 0) {
-  lines = report.lines().filter(line => line.contains(".md: "))
-  is_lower_bound = report.contains("at least")
-  var receipts = 0, in_doubt = 0
-  for index, line in lines {
-    has_receipt = line.ends_with(": published") or line.ends_with(": already published")
-    is_marked = line.ends_with(" (an earlier run published this number)")
-    expect is_marked == (index < had and not has_receipt and not is_lower_bound)
-    if has_receipt { receipts += 1 }
-
-    if index < had { continue }
-
-    is_live = index < Peers.chapters.size
-    if line.contains("UNCONFIRMED") {
-      if is_live { in_doubt += 1 }
-    } else {
-      expect has_receipt == is_live
-    }
-  }
-
-  expect lines.size == 5
-  if is_lower_bound {
-    expect receipts < 5 and report.contains("""
-      Published at least {receipts} of 5 chapters.
-      The service didn't say what it already has.
-      """)
-  } else {
-    expect report.contains("Published {min(Peers.chapters.size, 5) - in_doubt} of 5 chapters.")
-    expect not report.contains("didn't say")
-  }
-}
-
-type EarlierChapters = Int where 0 <= it <= 6
 type Mishap = edited | fails_check | missing
 type Trouble = refuses_uploads | loses_replies | is_down | is_flaky
-type Position = Int where 0 <= it < 5
 
 test "whatever earlier runs published, and however this one ends, the report is true" (
-  had: EarlierChapters,
+  live_count: LiveCount,
   mishaps: [(Position, Mishap)?; 2],
   tells: Bool,
   lists_hashes: Bool,
   trouble: Trouble?,
   interrupt_at: Seconds?,
 ) {
-  with_book(() => {
-    Peers.chapters = (texts + ["six"])[..had]
+  with_book(five_chapters, () => {
+    Peers.chapters = (texts + ["six"])[..live_count]
     Peers.tells = tells
     Peers.lists_hashes = lists_hashes
     var plans = List.filled(5, (1, 0))
@@ -1865,7 +1864,7 @@ test "whatever earlier runs published, and however this one ends, the report is 
       }
     }
 
-    script_checks(plans)
+    script_spell(plans)
     match trouble {
       some(:refuses_uploads) => set_uploads(:status(403), optional: true)
       some(:loses_replies) => set_uploads(:slow(3s), optional: true)
@@ -1874,7 +1873,7 @@ test "whatever earlier runs published, and however this one ends, the report is 
       none => {}
     }
 
-    process = start_command("{command} --jobs 1 --attempts 2 --upload-timeout 2s")
+    process = start_command("{spell_command} --jobs 1 --attempts 2 --upload-timeout 2s")
     if interrupt_at is some(seconds) {
       wait(500ms + 1s * seconds)
       if process.exit_code() is none { process.signal(:int) }
@@ -1882,7 +1881,7 @@ test "whatever earlier runs published, and however this one ends, the report is 
 
     expect process.wait_for_exit(1m) is not none
     wait(1m)  // The service may still act on a call that was given up on.
-    expect_true_report(process.stdout(), had)
+    expect_true_report(process.stdout(), live_count)
 
     // A report can't get by on "at least" when the service would have told.
     if tells and trouble is not some(:is_down | :is_flaky) {
@@ -1892,12 +1891,12 @@ test "whatever earlier runs published, and however this one ends, the report is 
 }
 
 test "whatever fails, the report is true, and another run publishes the rest" {
-  with_book(() => {
-    had = each(0, 4)
-    Peers.chapters = texts[..had]
+  with_book(five_chapters, () => {
+    live_count = each(0, 4)
+    Peers.chapters = texts[..live_count]
     Peers.lists_hashes = false
-    script_checks([(2, 0), (1, 0), (0, 0), (0, 1), (0, 0)])
-    run = simulate(() => run_command("{command} --buffer 2 --attempts 2"))
+    script_spell([(2, 0), (1, 0), (0, 0), (0, 1), (0, 0)])
+    run = simulate(() => run_command("{spell_command} --buffer 2 --attempts 2"))
     wait(1m)  // The service may still act on a call that was given up on.
     if run.stdout == "" {
       // A fault hit the report itself, killed the program, or stopped it before it had begun.
@@ -1909,21 +1908,22 @@ test "whatever fails, the report is true, and another run publishes the rest" {
         else => false
       }
     } else {
-      expect_true_report(run.stdout, had)
+      expect_true_report(run.stdout, live_count)
     }
 
-    expect run_command(command).exit_code == 1 and Peers.chapters == texts[..max(had, 3)]
+    expect run_command(spell_command).exit_code == 1
+      and Peers.chapters == texts[..max(live_count, 3)]
   })
 }
 
 test "two editors can deliver the same book at once, to a flaky service" {
-  with_book(() => {
+  with_book(five_chapters, () => {
     Exec.register("spell", Script {})
     set_peer("press", :flaky(30))
-    runs = simulate(only: [], () => tasks.map_index(2, _ => run_command(command)))
+    runs = simulate(only: [], () => tasks.map_index(2, _ => run_command(spell_command)))
     for run in runs { expect run.exit_code != 0 or Peers.chapters == texts }
 
     set_peer("press", :ok)
-    expect run_command(command).exit_code == 0 and Peers.chapters == texts
+    expect run_command(spell_command).exit_code == 0 and Peers.chapters == texts
   })
 }
