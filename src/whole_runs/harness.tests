@@ -47,6 +47,14 @@ pub fn script_grep(name: Str, time: Duration, code: Int = 0) {
   Exec.register("grep", Script { code, steps: [:sleep(time)] }, ["-q", "^#", name])
 }
 
+pub const live_command = "{grep_command} 1.md 2.md 3.md 4.md"
+pub const live_texts: List<Text> = ["# One", "# Two", "# Three"]
+
+// The service has three chapters, and the files hold those and a fourth, but with `second` in 2.md.
+pub fn live_book(second: Str, check_time: Duration = 0s) -> Book {
+  Book { live: live_texts, files: ["# One", second, "# Three", "# Four"], check_time }
+}
+
 // ## Checking a new book of five chapters with `spell`, which each test has to script
 
 pub const texts: List<Text> = ["one", "two", "three", "four", "five"]
