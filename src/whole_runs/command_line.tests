@@ -2,7 +2,9 @@
 import exec { Script }
 import shlex
 import server/scenarios { Peers, run_command, write_file }
-import ./harness { checked_files, expect_nothing_done, five_chapters, spell_command, with_book }
+import ./harness {
+  Book, checked_files, expect_nothing_done, five_chapters, spell_command, with_book,
+}
 import ./press { Press }
 
 with scenarios
@@ -27,6 +29,27 @@ test "a mistake in the command line stops it before anything is checked" {
       )
     )
     expect_nothing_done(run)
+  })
+}
+
+test "of two mistakes, just one is reported" {
+  with_book(five_chapters, () => {
+    (arguments, message): (Str, Str) = each(
+      (`--check 'sh -c cat<$1' 1.md`, "or a line break outside quotes"),
+      (`--check 'test -s' --check "'' -q" --check 'true; false' 1.md`, "or an open quote"),
+      (`--check 'true; false' 1.md gone.md ./gone.md`, "./gone.md are the same file"),
+    )
+    run = run_command("--book tale {arguments}")
+    expect_nothing_done(run)
+    expect run.stderr.contains(message) and run.stderr.lines().size == 1
+  })
+}
+
+test "the last --book wins" {
+  with_book(Book { files: ["# A"] }, () => {
+    Peers.book = "other"
+    run = run_command("--book tale --book other --check 'grep -q ^#' 1.md")
+    expect run.exit_code == 0 and Peers.questions == 1 and Peers.chapters == ["# A"]
   })
 }
 

@@ -257,6 +257,14 @@ test "a mistake in --revise stops it before anything is done" {
   })
 }
 
+test "a range with leading zeros may not pass the end of the list either" {
+  with_book(live_book("# Two!"), () => {
+    run = run_command("{grep_command} --revise 01-007 1.md 2.md")
+    expect_nothing_done(run)
+    expect run.stderr == "deliver: --revise names chapter 7, but the list ends at 2\n"
+  })
+}
+
 test "an interrupt waits for the reply to a correction" {
   with_book(live_book("# Two!"), () => {
     set_uploads(:slow(20s))

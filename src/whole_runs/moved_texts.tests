@@ -4,8 +4,8 @@ import server/scenarios {
   Behavior, Peers, run_command, set_peer_behavior, start_command, wait, write_file,
 }
 import ./harness {
-  Book, Position, Seconds, Small, Wording, checked_files, five_chapters, mark, numbered_command,
-  script_grep, seconds_to_end, with_book, write_chapter,
+  Book, Position, Seconds, Small, Wording, checked_files, grep_command, five_chapters, mark,
+  numbered_command, script_grep, seconds_to_end, with_book, write_chapter,
 }
 import ./press { Press, tag_of }
 
@@ -126,6 +126,33 @@ test "a text is misplaced under the lowest number that isn't revised before it's
     expect run.exit_code == 1 and Peers.uploads == uploads and Exec.calls.size == uploads
     expect run.stdout.lines()[number - 1]
       == "{number}. ch{number}.md: FAILED: its text is published as chapter {other} {mark}"
+  })
+}
+
+test "two corrections in one run can have the same text" {
+  with_book(lettered_book("ABC", "ANN"), () => {
+    run = run_command("{grep_command} ch1.md ch2.md ch3.md --revise 2-3")
+    expect run.exit_code == 0 and Peers.chapters == lettered("ANN")
+    expect run.stdout.lines()[1..3] == ["2. ch2.md: revised", "3. ch3.md: revised"]
+  })
+}
+
+test "an insertion stops at a text that the book repeats further on" {
+  with_book(lettered_book("AXBX", "ANXBX"), () => {
+    run = run_command("{grep_command} ch1.md ch2.md ch3.md ch4.md ch5.md --revise 2-5")
+    expect run.exit_code == 1 and Peers.chapters == lettered("ANBX")
+    expect run.stdout == """
+      1. ch1.md: already published
+      2. ch2.md: revised
+      3. ch3.md: FAILED: its text is published as chapter 4 {mark}
+      4. ch4.md: canceled {mark}
+      5. ch5.md: canceled
+
+      Published 4 of 5 chapters.
+      Revised 1 chapter.
+      The cutoff is chapter 3 (ch3.md).
+
+      """
   })
 }
 

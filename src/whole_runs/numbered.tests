@@ -107,6 +107,10 @@ test "a mistake in the numbers stops it before anything is done" {
       ("ch1.md 2/notes.md", "there's no number in the name of 2/notes.md"),
       ("ch00.md ch1.md", "the number in ch00.md is 0, or is too large"),
       ("18446744073709551617.md", "the number in 18446744073709551617.md is 0, or is too large"),
+      (
+        "1.md ch9223372036854775808.md",
+        "the number in ch9223372036854775808.md is 0, or is too large",
+      ),
       ("ch1.md ch2.md ch02-old.md", "both ch2.md and ch02-old.md have the number 2"),
       ("ch2.md ch1.md ch2.md", "both ch2.md and ch2.md have the number 2"),
       ("ch4.md ch2.md --revise 5", "--revise names chapter 5, but the list ends at 4"),

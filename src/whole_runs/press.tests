@@ -7,6 +7,8 @@ import server/scenarios {
 }
 
 pub shared type Press {
+  // It answers 404 for any other book.
+  pub book: Text = "tale",
   pub chapters: List<Text> = [],
   pub uploads: Int = 0,
   // The number and the If-Match header of each of those.
@@ -30,13 +32,15 @@ pub Press is Peers {
       return FakeResponse { status: 401 }
     }
 
-    if @tells and request.route is ["GET", "books", "tale"] {
+    if @tells and request.route is ["GET", "books", asked] and asked == @book {
       @questions += 1
       return FakeResponse { body: @listing(), delay_ms: @telling_time.ms() }
     }
 
-    ["PUT", "books", "tale", "chapters", digits] = request.route
+    ["PUT", "books", book, "chapters", digits] = request.route
       else return FakeResponse { status: 404 }
+
+    if book != @book { return FakeResponse { status: 404 } }
 
     number = digits.to_int() else return FakeResponse { status: 404 }
     expect 1 <= number <= @chapters.size + 1  // No chapter is ever sent before its turn.
