@@ -9,5 +9,5 @@ limits src/main.stet
   // The editor names the checkers and their arguments, with --check.
   may run anything
   only src/checks may use exec.any_program
-  // The backlog starts no program, but it takes one of their operations to open standard error.
-  only src/checks, src/backlog may use programs
+  // The progress starts no program, but it takes one of their operations to open standard error.
+  only src/checks, src/progress may use programs

@@ -6,11 +6,11 @@ import sockets
 import system
 import tasks
 import web
-import ./backlog { Backlog }
 import ./checks { Checker, Checks, Lookup }
 import ./numbering { NameError, Numbering }
 import ./outcome { Outcome }
 import ./pipeline { Pipeline }
+import ./progress { Progress }
 import ./report
 import ./schedule { Schedule }
 import ./service { Service }
@@ -236,8 +236,8 @@ fn deliver(pipeline: Pipeline) -> u8 {
   grace = pipeline.service.timeout + checks.grace + 15s
   (code, received) = sockets.until_signal([:int, :term, :hup], grace, () => {
     // The service's client logs each failed attempt, so the pool needn't.
-    outcome = with Http = client.new_pool(quiet: true), Backlog = backlog.new() {
-      backlog.write_during(() => pipeline.run())
+    outcome = with Http = client.new_pool(quiet: true), Progress = progress.new() {
+      progress.write_during(() => pipeline.run())
     }
 
     // Signals are still caught here, so one that comes just as the delivery ends loses no report.
@@ -269,7 +269,7 @@ fn print_report(files: [cli.File], outcome: Outcome, was_interrupted: Bool) -> u
 }
 
 // The functions whose claims describe them are the only ways to reach the service or a checker.
-claim never uses network except [web.Client.send, exec.run_streaming, backlog.write_during]
+claim never uses network except [web.Client.send, exec.run_streaming, progress.write_during]
 claim never uses web.Client.send except [Service.list_chapters, Service.attempt]
 claim never uses Service.attempt except [Service.publish]
 claim never uses Service.publish except [Pipeline.run]

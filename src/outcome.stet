@@ -8,7 +8,7 @@ pub data Outcome {
   numbering: Numbering,
   // How many chapters the service had before this run's first upload, or none if it didn't say.
   // They're the first ones of the book, and there may be more than this run lists.
-  earlier_count: Size?,
+  live_count: Size?,
 } where numbering.numbers.size == schedule.stages.size
 
 // How many of the listed chapters the service has.
@@ -26,26 +26,27 @@ pub fn Outcome.number(self, index: Size) -> Number {
   @numbering.numbers[index]
 }
 
-pub fn Outcome.was_published_earlier(self, index: Size) -> Bool {
+// Whether the service said that it had this chapter's number when the run began.
+pub fn Outcome.is_live(self, index: Size) -> Bool {
   require index < @schedule.stages.size
 
-  @earlier_count is some(count) and @number(index) <= count
+  @live_count is some(count) and @number(index) <= count
 }
 
 pub fn Outcome.tally(self) -> Tally {
   // It's only "at least" if the service didn't say, and some chapter has no receipt.
   claim (result is :at_least(_))
-    == (@earlier_count is none and any stage in @schedule.stages { stage is not :published(_) })
+    == (@live_count is none and any stage in @schedule.stages { stage is not :published(_) })
 
   // The count is of just the listed chapters that have a receipt, or that the service said it had.
   claim 0 <= result.count() <= @schedule.stages.size
   claim every i, stage in @schedule.stages {
-    (i < result.count()) == (stage is :published(_) or @was_published_earlier(i))
+    (i < result.count()) == (stage is :published(_) or @is_live(i))
   }
 
   listed = @schedule.stages.size
   receipts = @schedule.due
-  match @earlier_count {
+  match @live_count {
     some(count) => :exactly(max(receipts, @numbering.count_up_to(count)))
     none => if receipts == listed { :exactly(receipts) } else { :at_least(receipts) }
   }
@@ -55,7 +56,7 @@ pub fn Outcome.tally(self) -> Tally {
 // answer and its receipts were true. Then the count misleads nobody.
 pub proof fn tally_is_true(outcome: Outcome, had: Size, has: Size) {
   require had <= has
-  require if outcome.earlier_count is some(told) { had <= told <= has }
+  require if outcome.live_count is some(told) { had <= told <= has }
   require every i, stage in outcome.schedule.stages {
     if stage is :published(_) { outcome.number(i) <= has }
   }

@@ -2,14 +2,14 @@
 import cli
 import io
 import tasks
-import ./backlog
-import ./catalog { Catalog }
+import ./catalog
 import ./checks { Checks, Lookup }
 import ./draft { Draft }
 import ./failure { Failure }
 import ./numbering { Number, Numbering }
 import ./outcome { Outcome }
-import ./schedule { Effect, Schedule, Upload }
+import ./progress
+import ./schedule { Effect, Upload }
 import ./service { Service }
 import ./span { Span }
 
@@ -25,7 +25,8 @@ pub data Pipeline {
   buffer_size: Size,
 } where numbering.numbers.size == files.size
 
-shared port Progress = Schedule {
+// The tasks share one schedule and one catalog, through ports of the same names.
+shared port Schedule = schedule.Schedule {
   has_checks_to_start,
   is_finished,
   is_due,
@@ -39,9 +40,9 @@ shared port Progress = Schedule {
 }
 
 // This has to be woken after each change that another task may be waiting for.
-const progressed = tasks.Notify.new()
+const schedule_changed = tasks.Notify.new()
 
-shared port Book = Catalog { is_next, action_for, accept, depends_on_correction }
+shared port Catalog = catalog.Catalog { is_next, action_for, accept, depends_on_correction }
 
 // A key is derived from this for each chapter's index, and woken when it's the next to be compared.
 const turns = tasks.Notify.new()
@@ -49,60 +50,63 @@ const turns = tasks.Notify.new()
 // Returns once every checker has exited. Canceling the task stops the checkers and starts nothing
 // more, but waits for the reply to an upload that's been sent.
 pub fn Pipeline.run(self) -> Outcome {
-  claim before Schedule.new(count, buffer) { count == @files.size and buffer == @buffer_size }
+  claim before schedule.Schedule.new(count, buffer) {
+    count == @files.size and buffer == @buffer_size
+  }
 
   // The outcome has what the service said before any check or upload.
   claim Service.list_chapters.calls.size == 1
   claim any Service.list_chapters(service) returned listing {
-    identical(service, @service) and result.earlier_count == listing?.count
+    identical(service, @service) and result.live_count == listing?.live_count
   }
 
   claim before Service.publish(_, _, _, _) { Service.list_chapters returned _ }
-  claim before Schedule.start_check(_) { Service.list_chapters returned _ }
+  claim before schedule.Schedule.start_check(_) { Service.list_chapters returned _ }
 
   // It has the schedule as the tasks left it, so no upload is still under way.
   claim result.numbering == @numbering
-  claim Schedule.snapshot returned result.schedule
-  claim before Schedule.snapshot(_) {
+  claim schedule.Schedule.snapshot returned result.schedule
+  claim before schedule.Schedule.snapshot(_) {
     Pipeline.upload_chapters returned _ and Pipeline.run_checkers returned _
   }
 
   // Chapters are compared with what the service listed.
-  claim Catalog.new.calls.size == 1
-  claim before Catalog.new(hashes, numbers) {
+  claim catalog.Catalog.new.calls.size == 1
+  claim before catalog.Catalog.new(hashes, numbers) {
     numbers == @numbering.numbers
       and any Service.list_chapters(_) returned listing { hashes == (listing?.hashes else []) }
   }
 
-  claim before Catalog.accept(_, number, action) {
-    Catalog.action_for(_, number, _, _) returned action
+  claim before catalog.Catalog.accept(_, number, action) {
+    catalog.Catalog.action_for(_, number, _, _) returned action
   }
 
   // These three rules follow a text from its file to the service. The schedule's claims cover the
   // part in between, where it waits under its chapter's index.
   claim before Pipeline.prepare(pipeline, index, live_count) {
     identical(pipeline, self)
-      and Schedule.start_check(_) returned some(index)
-      and any Service.list_chapters(_) returned listing { live_count == listing?.count }
+      and schedule.Schedule.start_check(_) returned some(index)
+      and any Service.list_chapters(_) returned listing { live_count == listing?.live_count }
   }
 
-  claim before Schedule.pass(_, index, draft) { Pipeline.prepare(_, index, _) returned draft }
+  claim before schedule.Schedule.pass(_, index, draft) {
+    Pipeline.prepare(_, index, _) returned draft
+  }
 
   claim before Service.publish(service, number, text, replaces) {
-    identical(service, @service)
-      and any Schedule.start_upload(_) returned some(upload) {
-        @is_upload_of(upload, number, text, replaces)
-      }
+    identical(service, @service) and any schedule.Schedule.start_upload(_) returned some(upload) {
+      @is_upload_of(upload, number, text, replaces)
+    }
   }
 
   // A chapter is only blamed for a failure of its own checks or upload, or for repeating a file.
-  claim before Schedule.cut_off(_, index, failure) {
+  claim before schedule.Schedule.cut_off(_, index, failure) {
     Pipeline.prepare(_, index, _) failed failure
       or (any Service.publish(_, number, _, _) failed why {
         @has_number(index, number) and why == failure
       })
       or (repeat_failure returned failure
-        and any Schedule.start_upload(_) returned some(upload) { upload.index == index })
+        and any schedule.Schedule.start_upload(_) returned some(upload) { upload.index == index })
   }
 
   // As many tasks check chapters as `jobs` allows, and just one uploads them.
@@ -110,25 +114,29 @@ pub fn Pipeline.run(self) -> Outcome {
     Pipeline.check_chapters.calls.size == max(min(@jobs, @files.size), 0)
   }
 
-  claim never uses Book except [Pipeline.prepare]
+  claim never uses Catalog except [Pipeline.prepare]
   claim never uses Checks.run except [Pipeline.prepare]
   claim never uses Pipeline.prepare except [Pipeline.check_chapters]
-  claim never uses Progress.start_check except [Pipeline.check_chapters]
+  claim never uses Schedule.start_check except [Pipeline.check_chapters]
   claim Pipeline.upload_chapters.calls.size == 1
   claim never uses Service.publish except [Pipeline.upload_chapters]
-  claim never uses Progress.start_upload except [Pipeline.upload_chapters]
-  claim never uses Progress.confirm_upload except [Pipeline.upload_chapters]
+  claim never uses Schedule.start_upload except [Pipeline.upload_chapters]
+  claim never uses Schedule.confirm_upload except [Pipeline.upload_chapters]
 
   // This comes first, or an upload whose reply was lost could pass for an earlier run's.
   listing = @service.list_chapters()
-  catalog = Catalog.new(listing?.hashes else [], @numbering.numbers)
+  listed = catalog.Catalog.new(listing?.hashes else [], @numbering.numbers)
   if listing?.hashes is none and not @revisions.is_empty() {
-    backlog.add("--revise can't be used, since the service didn't list the chapters' hashes")
+    progress.add("--revise can't be used, since the service didn't list the chapters' hashes")
   }
 
-  with Progress = Schedule.new(@files.size, @buffer_size), Book = take catalog {
-    _ = tasks.all(() => @upload_chapters(), () => @run_checkers(listing?.count))
-    Outcome { schedule: Progress.snapshot(), numbering: @numbering, earlier_count: listing?.count }
+  with Schedule = schedule.Schedule.new(@files.size, @buffer_size), Catalog = take listed {
+    _ = tasks.all(() => @upload_chapters(), () => @run_checkers(listing?.live_count))
+    Outcome {
+      schedule: Schedule.snapshot(),
+      numbering: @numbering,
+      live_count: listing?.live_count,
+    }
   }
 }
 
@@ -166,39 +174,39 @@ fn Pipeline.run_checkers(self, live_count: Size?) {
 fn Pipeline.check_chapters(self, live_count: Size?) {
   // It checks each chapter that it takes, once, before it takes another.
   claim before Pipeline.check(_, index, _) {
-    last Progress.start_check returned some(index)
+    last Schedule.start_check returned some(index)
       and Pipeline.check.calls.size + 1 == checks_taken()
   }
 
-  claim before Progress.start_check() { Pipeline.check.calls.size == checks_taken() }
+  claim before Schedule.start_check() { Pipeline.check.calls.size == checks_taken() }
   claim if succeeds { Pipeline.check.calls.size == checks_taken() }
   claim never uses Pipeline.prepare except [Pipeline.check]
 
   // Only an interrupt makes it leave a chapter unchecked, and it takes none after that.
-  claim may_go_on returned false or Progress.has_checks_to_start returned false
-  claim before Progress.start_check() { last may_go_on returned true }
+  claim may_go_on returned false or Schedule.has_checks_to_start returned false
+  claim before Schedule.start_check() { last may_go_on returned true }
 
-  while may_go_on() and Progress.has_checks_to_start() {
-    if Progress.start_check() is some(index) {
+  while may_go_on() and Schedule.has_checks_to_start() {
+    if Schedule.start_check() is some(index) {
       @check(index, live_count)
     } else {
-      _ = progressed.wait()
+      _ = schedule_changed.wait()
     }
   }
 }
 
 spec fn checks_taken() -> Int {
-  Progress.start_check.calls.count(call => call.result is some(some(_)))
+  Schedule.start_check.calls.count(call => call.result is some(some(_)))
 }
 
 fn Pipeline.check(self, index: Size, live_count: Size?) {
   // The result of this chapter's checks is recorded once, unless an interrupt may have caused it.
   claim Pipeline.prepare.calls.size == 1
   claim before Pipeline.prepare(_, prepared, _) { prepared == index }
-  claim before Progress.pass(passed, _) { passed == index }
-  claim before Progress.cut_off(failed, _) { failed == index }
-  claim Progress.pass.calls.size == if Pipeline.prepare returned _ { 1 } else { 0 }
-  claim Progress.cut_off.calls.size
+  claim before Schedule.pass(passed, _) { passed == index }
+  claim before Schedule.cut_off(failed, _) { failed == index }
+  claim Schedule.pass.calls.size == if Pipeline.prepare returned _ { 1 } else { 0 }
+  claim Schedule.cut_off.calls.size
     == if Pipeline.prepare failed _ and not is_interrupted returned true { 1 } else { 0 }
 
   // It's this chapter's cancellation that stops the checker.
@@ -206,13 +214,13 @@ fn Pipeline.check(self, index: Size, live_count: Size?) {
 
   {
     draft = tasks.cancel_when(() => @prepare(index, live_count), () => wait_until_canceled(index))
-    Progress.pass(index, draft)
+    Schedule.pass(index, draft)
   } catch failure {
     // An interrupt also fails the checks, but that's no fault of the chapter's.
-    if not is_interrupted() { Progress.cut_off(index, failure) }
+    if not is_interrupted() { Schedule.cut_off(index, failure) }
   }
 
-  progressed.wake_all()
+  schedule_changed.wake_all()
 }
 
 // Reads a chapter, decides what it needs, and checks it if it needs that.
@@ -230,7 +238,7 @@ fn Pipeline.prepare(self, index: Size, live_count: Size?) -> Draft {
     @has_file(index, file) and at_start == @lookups.get(index)
   }
 
-  claim before Book.action_for(compared, text, is_named) {
+  claim before Catalog.action_for(compared, text, is_named) {
     wait_until_next(index) returned true
       and @has_number(index, compared)
       and is_named == @revisions.any(span => span.first <= compared <= span.last)
@@ -239,9 +247,9 @@ fn Pipeline.prepare(self, index: Size, live_count: Size?) -> Draft {
   }
 
   // Later chapters are compared in the light of what the catalog said of this one.
-  claim Book.accept.calls.size == if Book.action_for returned _ { 1 } else { 0 }
-  claim before Book.accept(accepted, action) {
-    @has_number(index, accepted) and Book.action_for returned action
+  claim Catalog.accept.calls.size == if Catalog.action_for returned _ { 1 } else { 0 }
+  claim before Catalog.accept(accepted, action) {
+    @has_number(index, accepted) and Catalog.action_for returned action
   }
 
   claim before Checks.run(used, file, as_read) {
@@ -253,7 +261,7 @@ fn Pipeline.prepare(self, index: Size, live_count: Size?) -> Draft {
     last checks.read_chapter returned as_read
       and as_read.text == result.text
       and as_read.stat == result.source
-      and Book.action_for returned result.action
+      and Catalog.action_for returned result.action
   }
 
   // It passed its checks, unless it's unchanged. Then they're run just if that was asked for.
@@ -262,23 +270,23 @@ fn Pipeline.prepare(self, index: Size, live_count: Size?) -> Draft {
   }
 
   // A chapter that the catalog refuses isn't checked.
-  claim before Checks.run(_, _, _) { Book.action_for returned _ }
+  claim before Checks.run(_, _, _) { Catalog.action_for returned _ }
   claim fails
     == (Numbering.refuse_gap failed _
       or checks.read_chapter failed _
       or wait_until_next returned false
-      or Book.action_for failed _
+      or Catalog.action_for failed _
       or Checks.run failed _)
   claim if fails Failure(failure) { not failure.may_be_published }
 
   // A failure that depends on a correction is held back until the chapter is due or given up.
   claim if fails {
-    Book.action_for never called
-      or Book.depends_on_correction returned false
+    Catalog.action_for never called
+      or Catalog.depends_on_correction returned false
       or wait_until_due(index) returned _
   }
 
-  claim before Book.depends_on_correction(asked, text) { Book.action_for(asked, text) called }
+  claim before Catalog.depends_on_correction(asked, text) { Catalog.action_for(asked, text) called }
 
   @numbering.refuse_gap(index, live_count)
   file = @files[index].path()
@@ -288,17 +296,17 @@ fn Pipeline.prepare(self, index: Size, live_count: Size?) -> Draft {
   if not wait_until_next(index) { fail Failure { reason: "it was stopped" } }
 
   action = {
-    needed = Book.action_for(number, as_read.text, is_named) catch refusal {
+    needed = Catalog.action_for(number, as_read.text, is_named) catch refusal {
       fail Failure { reason: refusal.reason }
     }
 
-    Book.accept(number, needed)
+    Catalog.accept(number, needed)
     turns.derive(index + 1).wake_all()
     if needed is not :skip or @rechecks { @checks.run(file, as_read) }
     needed
   } catch failure {
     // If that correction gets no receipt, this chapter is given up before it's due.
-    if Book.depends_on_correction(number, as_read.text) { wait_until_due(index) }
+    if Catalog.depends_on_correction(number, as_read.text) { wait_until_due(index) }
     fail failure
   }
 
@@ -308,30 +316,30 @@ fn Pipeline.prepare(self, index: Size, live_count: Size?) -> Draft {
 // Waits until the earlier chapters have been read and compared, but not for their checks. Returns
 // false if the task is canceled first.
 fn wait_until_next(index: Size) -> Bool {
-  claim before Book.is_next(watched) { watched == index }
+  claim before Catalog.is_next(watched) { watched == index }
 
-  turns.derive(index).wait_until(forever, () => Book.is_next(index))
+  turns.derive(index).wait_until(forever, () => Catalog.is_next(index))
 }
 
 fn wait_until_due(index: Size) {
-  claim before Progress.is_due(watched) { watched == index }
+  claim before Schedule.is_due(watched) { watched == index }
 
-  _ = progressed.wait_until(forever, () => Progress.is_due(index))
+  _ = schedule_changed.wait_until(forever, () => Schedule.is_due(index))
 }
 
 fn wait_until_canceled(index: Size) {
-  claim before Progress.is_canceled(watched) { watched == index }
+  claim before Schedule.is_canceled(watched) { watched == index }
 
-  _ = progressed.wait_until(forever, () => Progress.is_canceled(index))
+  _ = schedule_changed.wait_until(forever, () => Schedule.is_canceled(index))
 }
 
 fn Pipeline.upload_chapters(self) {
   // It uploads or refuses each chapter that it takes, once, before it takes another.
   claim before Pipeline.upload(_, upload) {
-    last Progress.start_upload returned some(upload) and uploads_settled() + 1 == uploads_taken()
+    last Schedule.start_upload returned some(upload) and uploads_settled() + 1 == uploads_taken()
   }
 
-  claim before Progress.start_upload() { uploads_settled() == uploads_taken() }
+  claim before Schedule.start_upload() { uploads_settled() == uploads_taken() }
   claim if succeeds { uploads_settled() == uploads_taken() }
 
   // No file is uploaded as two chapters, and a chapter is only refused if its file was uploaded.
@@ -340,7 +348,7 @@ fn Pipeline.upload_chapters(self) {
   }
 
   claim before refuse_repeat(index, original) {
-    last Progress.start_upload returned some(upload)
+    last Schedule.start_upload returned some(upload)
       and upload.index == index
       and any Pipeline.upload(_, earlier) returned _ {
         @has_number(earlier.index, original) and earlier.draft.source == upload.draft.source
@@ -348,20 +356,20 @@ fn Pipeline.upload_chapters(self) {
   }
 
   claim never uses Service.publish except [Pipeline.upload]
-  claim never uses Progress.confirm_upload except [Pipeline.upload]
+  claim never uses Schedule.confirm_upload except [Pipeline.upload]
 
   // Only an interrupt makes it stop short of the cutoff, and it takes no chapter after that.
-  claim may_go_on returned false or Progress.is_finished returned true
-  claim before Progress.start_upload() { last may_go_on returned true }
+  claim may_go_on returned false or Schedule.is_finished returned true
+  claim before Schedule.start_upload() { last may_go_on returned true }
 
   // The names led to different files when the run began, but one may have been moved or linked
   // since.
   var uploaded = Map<io.Stat, Number>()
-  while may_go_on() and not Progress.is_finished() {
+  while may_go_on() and not Schedule.is_finished() {
     invariant every Pipeline.upload(_, earlier) returned _ { uploaded.has(earlier.draft.source) }
 
-    upload = Progress.start_upload() else {
-      _ = progressed.wait()
+    upload = Schedule.start_upload() else {
+      _ = schedule_changed.wait()
       continue
     }
 
@@ -377,17 +385,17 @@ fn Pipeline.upload_chapters(self) {
 spec fn uploads_settled() -> Int { Pipeline.upload.calls.size + refuse_repeat.calls.size }
 
 spec fn uploads_taken() -> Int {
-  Progress.start_upload.calls.count(call => call.result is some(some(_)))
+  Schedule.start_upload.calls.count(call => call.result is some(some(_)))
 }
 
 fn refuse_repeat(index: Size, original: Number) {
-  claim Progress.cut_off.calls.size == 1
-  claim before Progress.cut_off(refused, failure) {
+  claim Schedule.cut_off.calls.size == 1
+  claim before Schedule.cut_off(refused, failure) {
     refused == index and not failure.may_be_published
   }
 
-  Progress.cut_off(index, repeat_failure(original))
-  progressed.wake_all()
+  Schedule.cut_off(index, repeat_failure(original))
+  schedule_changed.wake_all()
 }
 
 fn repeat_failure(original: Number) -> Failure {
@@ -402,7 +410,7 @@ fn Pipeline.upload(self, upload: Upload) {
     @is_upload_of(upload, number, text, replaces)
   }
 
-  claim before Progress.confirm_upload(effect) {
+  claim before Schedule.confirm_upload(effect) {
     match upload.draft.action {
       :add => effect is not :revised
         and last Service.publish returned is_new
@@ -412,11 +420,11 @@ fn Pipeline.upload(self, upload: Upload) {
     }
   }
 
-  claim before Progress.cut_off(index, failure) {
+  claim before Schedule.cut_off(index, failure) {
     index == upload.index and Service.publish failed failure
   }
 
-  claim Progress.confirm_upload.calls.size + Progress.cut_off.calls.size == 1
+  claim Schedule.confirm_upload.calls.size + Schedule.cut_off.calls.size == 1
 
   number = @numbering.numbers[upload.index]
   {
@@ -429,11 +437,11 @@ fn Pipeline.upload(self, upload: Upload) {
       }
     }
 
-    Progress.confirm_upload(effect)
-    backlog.add("chapter {number} of {@numbering.highest()} is published")
+    Schedule.confirm_upload(effect)
+    progress.add("chapter {number} of {@numbering.highest()} is published")
   } catch failure {
-    Progress.cut_off(upload.index, failure)
+    Schedule.cut_off(upload.index, failure)
   }
 
-  progressed.wake_all()
+  schedule_changed.wake_all()
 }

@@ -68,33 +68,31 @@ fn heading(name: Str, index: Size, outcome: Outcome) -> Text {
 
   // A chapter that the service said it had never reads as new.
   spec number = outcome.numbering.numbers[index]
-  spec was_live = number <= (outcome.earlier_count else 0)
-  claim if was_live { result != "{number}. {name}: published" }
+  spec is_live = number <= (outcome.live_count else 0)
+  claim if is_live { result != "{number}. {name}: published" }
 
   // A chapter with no receipt can't pass for unpublished if the service said that it has its
   // number.
   spec own = outcome.schedule.stages[index]
-  spec is_marked = own is not :published(_) and was_live
+  spec is_marked = own is not :published(_) and is_live
   claim result
-    == "{number}. {name}: {describe(own, was_live)}"
+    == "{number}. {name}: {describe(own, is_live)}"
       + if is_marked { " (an earlier run published this number)" } else { "" }
 
   stage = outcome.schedule.stages[index]
-  was_published_earlier = outcome.was_published_earlier(index)
-  var line = "{outcome.number(index)}. {name}: {describe(stage, was_published_earlier)}"
-  if stage is not :published(_) and was_published_earlier {
+  var line = "{outcome.number(index)}. {name}: {describe(stage, outcome.is_live(index))}"
+  if stage is not :published(_) and outcome.is_live(index) {
     line.add(" (an earlier run published this number)")
   }
 
   line
 }
 
-fn describe(stage: Stage, was_published_earlier: Bool) -> Text {
+fn describe(stage: Stage, is_live: Bool) -> Text {
   // Whatever a failure's reason says, the first word tells the truth.
-  claim (result == "published") == (stage is :published(:added) and not was_published_earlier)
+  claim (result == "published") == (stage is :published(:added) and not is_live)
   claim (result == "already published")
-    == (stage is :published(:already_there)
-      or (stage is :published(:added) and was_published_earlier))
+    == (stage is :published(:already_there) or (stage is :published(:added) and is_live))
   claim (result == "revised") == (stage is :published(:revised))
   claim (result == "canceled") == (stage is :canceled)
   claim result.starts_with("FAILED: ")
@@ -106,7 +104,7 @@ fn describe(stage: Stage, was_published_earlier: Bool) -> Text {
 
   match stage {
     // After a lost reply, an upload can't tell whether it stored the chapter or found it there.
-    :published(:added) if not was_published_earlier => "published"
+    :published(:added) if not is_live => "published"
     :published(:added | :already_there) => "already published"
     :published(:revised) => "revised"
     :failed(failure) if failure.may_be_published => "UNCONFIRMED: {failure.reason}"

@@ -10,8 +10,8 @@ fn all_started() -> Schedule {
   chapters
 }
 
-fn later_run(chapters: Schedule, earlier_count: Size) -> Outcome {
-  Outcome { schedule: chapters, numbering: Numbering.by_place(chapters.stages.size), earlier_count }
+fn later_run(chapters: Schedule, live_count: Size) -> Outcome {
+  Outcome { schedule: chapters, numbering: Numbering.by_place(chapters.stages.size), live_count }
 }
 
 fn first_run(chapters: Schedule) -> Outcome { later_run(chapters, 0) }
@@ -98,7 +98,7 @@ test "the lines, the marks, the count and the cutoffs go by the chapters' number
   chapters.cut_off(1, Failure { reason: "no reply", may_be_published: true, is_correction: true })
 
   numbering = Numbering.new([3, 7, 9, 10, 1200])
-  expect text(names, Outcome { schedule: chapters, numbering, earlier_count: 9 }) == """
+  expect text(names, Outcome { schedule: chapters, numbering, live_count: 9 }) == """
     3. a.md: already published
     7. b.md: UNCONFIRMED: no reply (an earlier run published this number)
     9. c.md: canceled (an earlier run published this number)

@@ -6,8 +6,8 @@ import sha256
 import system
 import tasks
 import web
-import ./backlog
 import ./failure { Failure }
+import ./progress
 
 const first_retry_delay = 500ms
 const max_retry_delay = 30s
@@ -23,11 +23,11 @@ pub data Service { api: web.Client, book: Text, max_attempts: Int, timeout: Dura
 data Receipt is Json { sha256: Text }
 
 // These are read from the same answer, but separately, so that bad hashes don't spoil the count.
-data Book is Json { chapters: Size }
+data LiveCount is Json { chapters: Size }
 data Hashes is Json { sha256: List<Text> = [] }
 
 // What the service has of the book: how many chapters, and the hash of each, if it gave those.
-pub data Listing { count: Size, hashes: List<Text>? }
+pub data Listing { live_count: Size, hashes: List<Text>? }
 
 // What came of one attempt at an upload. `retry_after` is none if another attempt wouldn't help.
 // A conflict is a 409, or a 412 to a correction, which shows that the service doesn't have this
@@ -66,7 +66,7 @@ pub fn Service.list_chapters(self) -> Listing? {
     sent = @api.send("/books/{@book}", request)
     if listing_in(sent) is some(listing) { return listing }
 
-    backlog.add("asking what the service has failed: {system.unquoted_line(sent.describe())}")
+    progress.add("asking what the service has failed: {system.unquoted_line(sent.describe())}")
 
     // A service that only takes uploads may answer 501, and the uploads are waiting.
     if sent.status() == 501 { return none }
@@ -79,11 +79,11 @@ pub fn Service.list_chapters(self) -> Listing? {
 // A 404 isn't a count of 0, since it's also what a service that lacks this call would answer.
 fn listing_in(sent: web.SendResult) -> Listing? {
   claim every count: Size {
-    (result?.count == count)
+    (result?.live_count == count)
       == (sent is :response(response)
         and response.status == 200
         and is_utf8(response.body)
-        and json.means(response.body, Book { chapters: count }))
+        and json.means(response.body, LiveCount { chapters: count }))
   }
 
   // It has hashes just if the same answer has a well-formed one for each chapter.
@@ -91,7 +91,7 @@ fn listing_in(sent: web.SendResult) -> Listing? {
     every hashes: List<Text> {
       (listing.hashes == hashes)
         == (json.means(response.body, Hashes { sha256: hashes })
-          and hashes.size == listing.count
+          and hashes.size == listing.live_count
           and every hash in hashes { is_hash(hash) })
     }
   }
@@ -100,13 +100,13 @@ fn listing_in(sent: web.SendResult) -> Listing? {
   if response.status != 200 { return none }
 
   body = try response.body.utf8()
-  book = try json.try_decode<Book>(body)
-  Listing { count: book.chapters, hashes: hashes_in(body, book.chapters) }
+  live_count = (try json.try_decode<LiveCount>(body)).chapters
+  Listing { live_count, hashes: hashes_in(body, live_count) }
 }
 
-fn hashes_in(body: Str, count: Size) -> List<Text>? {
+fn hashes_in(body: Str, live_count: Size) -> List<Text>? {
   hashes = (try json.try_decode<Hashes>(body)).sha256
-  if hashes.size == count and hashes.all(hash => is_hash(hash)) { hashes } else { none }
+  if hashes.size == live_count and hashes.all(hash => is_hash(hash)) { hashes } else { none }
 }
 
 fn is_hash(text: Str) -> Bool {
@@ -171,7 +171,7 @@ pub fn Service.publish(self, number: Int, text: [u8], replaces: Str? = none) -> 
 
     // Any other refusal says nothing of whether an earlier attempt got through.
     may_be_published = (may_be_published and not is_conflict) or failure.may_be_published
-    backlog.add(
+    progress.add(
       "chapter {number}: attempt {attempts} failed: {system.unquoted_line(failure.reason)}"
     )
     if retry_after is some(after) and delays.wait(after) { continue }

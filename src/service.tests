@@ -6,7 +6,7 @@ const receipt = `{"sha256":"ba7816bf8f01cfea414140de5dae2223b00361a396177a9cb410
 const hash_a = "0123456789abcdef".repeat(4)
 const hash_b = "f".repeat(64)
 
-with Http = FakeHttp {}, backlog.Backlog = backlog.new()
+with Http = FakeHttp {}, progress.Progress = progress.new()
 
 fn press() -> Service {
   api = web.Client { site: web.site("https://press.example") catch _ { panic("it's valid") } }
@@ -177,7 +177,7 @@ const two_chapters = `{"chapters":2}`
 
 test "the service is asked how many chapters the book has" {
   Http.replies = [reply(200, two_chapters), reply(200, `{"chapters":0,"title":"Moby Dick"}`)]
-  expect press().list_chapters()?.count == 2 and press().list_chapters()?.count == 0
+  expect press().list_chapters()?.live_count == 2 and press().list_chapters()?.live_count == 0
   expect Http.sent[0].method == "GET" and Http.sent[0].header("connection") == "close"
   expect Http.sent[0].url == "https://press.example/books/moby%20dick"
 }
@@ -190,11 +190,11 @@ fn listing_for(body: Str) -> Listing? {
 test "the count comes with a hash for each chapter, in order" {
   hashes: List<Text> = each([], [hash_a], [hash_b, hash_a], [hash_a, hash_a])
   body = json.object().put("sha256", hashes).put("chapters", hashes.size).finish()
-  expect listing_for(body) == Listing { count: hashes.size, hashes }
+  expect listing_for(body) == Listing { live_count: hashes.size, hashes }
 }
 
 test "a book with no chapters needs no list of hashes" {
-  expect listing_for(`{"chapters":0}`) == Listing { count: 0, hashes: [] }
+  expect listing_for(`{"chapters":0}`) == Listing { live_count: 0, hashes: [] }
 }
 
 test "without just one well-formed hash for each chapter, the count still stands" {
@@ -212,7 +212,7 @@ test "without just one well-formed hash for each chapter, the count still stands
     ",\"sha256\":[{good},[{good}]]",
     ",\"sha256\":[{good},{good}],\"sha256\":[{good},{good}]",
   )
-  expect listing_for("\{\"chapters\":2{member}}") == Listing { count: 2, hashes: none }
+  expect listing_for("\{\"chapters\":2{member}}") == Listing { live_count: 2, hashes: none }
   expect Http.sent.size == 1
 }
 
@@ -220,13 +220,13 @@ test "a hash is just 64 lower-case hex digits" {
   ending = each("", "ff", "F", "g", "/", ":", "`", " ", "\"", "\n", "é")
   hashes: List<Text> = [hash_a, hash_b[1..] + ending]
   body = json.object().put("chapters", 2).put("sha256", hashes).finish()
-  expect listing_for(body) == Listing { count: 2, hashes: none }
+  expect listing_for(body) == Listing { live_count: 2, hashes: none }
 }
 
 test "the question is asked again after a temporary failure" {
   first = each(reply(408), reply(429), reply(503), :timed_out, :not_sent(:timed_out))
   Http.replies = [first, reply(200, two_chapters)]
-  expect press().list_chapters()?.count == 2
+  expect press().list_chapters()?.live_count == 2
 }
 
 test "a refusal to tell isn't a count, and isn't retried" {

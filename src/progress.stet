@@ -8,12 +8,12 @@ import tasks
 // After an interrupt, the lines that are left get this long to be read.
 const last_chance = 1s
 
-pub shared port Backlog = queue.Queue<Text> { handle }
+pub shared port Progress = queue.Queue<Text> { handle }
 
 // It's never full, since there's only about a line for each call to the service.
 pub fn new() -> queue.Queue<Text> { queue.Queue<Text>.new(1 << 56) }
 
-fn lines(take request: queue.Request<Text>) -> queue.Response<Text> { Backlog.handle(request) }
+fn lines(take request: queue.Request<Text>) -> queue.Response<Text> { Progress.handle(request) }
 
 pub fn add(line: LogLine) { _ = queue.try_put(lines, "{line}\n") }
 
@@ -39,7 +39,7 @@ pub fn write_during<T: Owned>(work: concurrent fn() -> T) -> T {
   value
 }
 
-// Returns when the backlog is closed and empty, or the task is canceled.
+// Returns when the queue is closed and empty, or the task is canceled.
 fn write_to(stream: net.ConnId) {
   while queue.pop(lines) is :ok(line) { _ = Net.write(stream, line) }
 }
