@@ -6,7 +6,9 @@ import sockets
 import system
 import tasks
 import web
-import ./checks { Checker, Checks, Lookup }
+import ./chapter_file { Lookup }
+import ./check_command { Checker }
+import ./checks { Checks }
 import ./numbering { NameError, Numbering }
 import ./outcome { Outcome }
 import ./pipeline { Pipeline }
@@ -164,13 +166,13 @@ fn refuse_unlisted(revisions: [Span], chapter_numbers: Numbering) {
 }
 
 fn bad_check(line: Str) -> BadUsage {
-  if checks.has_bare_operator(line) {
+  if check_command.has_bare_operator(line) {
     problem = "the check `{line}` has one of & | ; < > or a line break outside quotes"
     advice = "Give each program its own --check, or quote the character."
     return BadUsage { message: system.unquoted_line("{problem}, but no shell runs it. {advice}") }
   }
 
-  if checks.misses_path(line) {
+  if check_command.misses_path(line) {
     problem = "the shell would take the path as $0, so this check would never see the chapter"
     return BadUsage {
       message: system.unquoted_line("{problem}. Add a word at its end: `{line} sh`"),
@@ -275,8 +277,8 @@ claim never uses Service.attempt except [Service.publish]
 claim never uses Service.publish except [Pipeline.run]
 claim never uses Pipeline.run except [deliver]
 claim never uses programs except [exec.run_streaming, Exec.standard_stream]
-claim never uses exec.run_streaming except [Checker.run]
-claim never uses Checker.run except [Checks.run]
+claim never uses exec.run_streaming except [checks.run_checker]
+claim never uses checks.run_checker except [Checks.run]
 
 fn main() -> u8 {
   claim deliver.calls.size <= 1

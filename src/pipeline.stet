@@ -3,7 +3,8 @@ import cli
 import io
 import tasks
 import ./catalog
-import ./checks { Checks, Lookup }
+import ./chapter_file { Lookup, read_chapter }
+import ./checks { Checks }
 import ./draft { Draft }
 import ./failure { Failure }
 import ./numbering { Number, Numbering }
@@ -230,11 +231,11 @@ fn Pipeline.prepare(self, index: Size, live_count: Size?) -> Draft {
     numbering == @numbering and tested == index and count == live_count
   }
 
-  claim before checks.read_chapter(_, _) { Numbering.refuse_gap returned _ }
+  claim before read_chapter(_, _) { Numbering.refuse_gap returned _ }
 
   // This chapter's file is read once, and it's what was read that's compared and checked.
-  claim checks.read_chapter.calls.size <= 1 and Checks.run.calls.size <= 1
-  claim before checks.read_chapter(file, at_start) {
+  claim read_chapter.calls.size <= 1 and Checks.run.calls.size <= 1
+  claim before read_chapter(file, at_start) {
     @has_file(index, file) and at_start == @lookups.get(index)
   }
 
@@ -242,7 +243,7 @@ fn Pipeline.prepare(self, index: Size, live_count: Size?) -> Draft {
     wait_until_next(index) returned true
       and @has_number(index, compared)
       and is_named == @revisions.any(span => span.first <= compared <= span.last)
-      and last checks.read_chapter returned as_read
+      and last read_chapter returned as_read
       and as_read.text == text
   }
 
@@ -253,12 +254,12 @@ fn Pipeline.prepare(self, index: Size, live_count: Size?) -> Draft {
   }
 
   claim before Checks.run(used, file, as_read) {
-    used == @checks and @has_file(index, file) and checks.read_chapter returned as_read
+    used == @checks and @has_file(index, file) and read_chapter returned as_read
   }
 
   // The draft has that text, and what the catalog said of it.
   claim if succeeds {
-    last checks.read_chapter returned as_read
+    last read_chapter returned as_read
       and as_read.text == result.text
       and as_read.stat == result.source
       and Catalog.action_for returned result.action
@@ -273,7 +274,7 @@ fn Pipeline.prepare(self, index: Size, live_count: Size?) -> Draft {
   claim before Checks.run(_, _, _) { Catalog.action_for returned _ }
   claim fails
     == (Numbering.refuse_gap failed _
-      or checks.read_chapter failed _
+      or read_chapter failed _
       or wait_until_next returned false
       or Catalog.action_for failed _
       or Checks.run failed _)
@@ -290,7 +291,7 @@ fn Pipeline.prepare(self, index: Size, live_count: Size?) -> Draft {
 
   @numbering.refuse_gap(index, live_count)
   file = @files[index].path()
-  as_read = checks.read_chapter(file, @lookups[index])
+  as_read = read_chapter(file, @lookups[index])
   number = @numbering.numbers[index]
   is_named = @revisions.any(span => span.first <= number <= span.last)
   if not wait_until_next(index) { fail Failure { reason: "it was stopped" } }
