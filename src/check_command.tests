@@ -1,4 +1,20 @@
-expect ["", "  ", "''", "spell 'en"].all(line => Checker.parse(line) is none)
+fn parsed(line: Str) -> Checker? {
+  (some(Checker.parse(line))) catch _ { none }
+}
+
+test "a check that's refused says which mistake was found first" {
+  (line, error): (Str, CheckError) = each(
+    ("", :no_program),
+    ("  ", :no_program),
+    ("''", :no_program),
+    ("spell 'en", :open_quote),
+    ("spell; 'en", :bare_operator),
+    ("sh -c cat<$1", :bare_operator),
+    ("sh -c 'cat $1'", :misses_path),
+    ("spell # '\n'", :break_after_comment),
+  )
+  expect Checker.parse(line) fails found and found == error
+}
 
 // These are all the kinds of character that matter to the splitting.
 const alphabet: List<Text> = ["a", " ", "'", `"`, `\`, "$", "#", ";", "\n", "\r"]
@@ -30,7 +46,7 @@ fn has_operator_by_shlex(line: Str) -> Bool {
 
 test "a check is refused just if it has a bare operator, an open quote or no program" {
   for_each_line("p", 6, line => {
-    words = Checker.parse(line).map(checker => [checker.program] + checker.arguments)
+    words = parsed(line).map(checker => [checker.program] + checker.arguments)
     expect (line, words)
       == (line, if has_operator_by_shlex(line) { none } else { shlex.split(line) })
   })
@@ -41,12 +57,10 @@ test "a command is accepted, but never with an operator and more after it" (
   rest: Text,
 ) {
   command = shlex.join(["spell"] + arguments)
-  expect Checker.parse(command)?.arguments == arguments
+  expect parsed(command)?.arguments == arguments
 
   for operator in ["&&", "||", "&", "|", ";", "<", ">", "\n", "\r\n", "\r"] {
-    for gap in ["", " "] {
-      expect Checker.parse("{command}{gap}{operator}{gap}{rest}") is none
-    }
+    for gap in ["", " "] { expect parsed("{command}{gap}{operator}{gap}{rest}") is none }
   }
 }
 
@@ -60,7 +74,7 @@ test "two lines are refused, whatever their comments hold" (
     for (opening, closing) in [("", ""), ("'", "'"), (`"`, `"`), ("$'", "'"), (`\`, "")] {
       for line_break in ["\n", "\r\n", "\r"] {
         line = "{start}#{comment}{opening}{line_break}markup # {closing}{rest}"
-        expect Checker.parse(line) is none
+        expect parsed(line) is none
       }
     }
   }
@@ -87,8 +101,8 @@ test "a check is refused just if it ends with a shell's -c and a script that wou
       for (script, misses_path) in scripts {
         line = "{program} {flag} {shlex.quote(script)}"
         is_refused = is_shell and takes_script and misses_path
-        expect (line, Checker.parse(line) is none) == (line, is_refused)
-        expect Checker.parse("{line} sh") is not none
+        expect (line, parsed(line) is none) == (line, is_refused)
+        expect parsed("{line} sh") is not none
       }
     }
   }

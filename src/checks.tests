@@ -16,7 +16,7 @@ with Fs, Disk, FileInfo, FileControl = disk_with_chapter()
 
 fn run_checks(file: Path = "book/one.md") -> List<u8> {
   checkers =
-    ["spell --lang 'en GB'", "markup"].map(line => Checker.parse(line) else panic("invalid"))
+    ["spell --lang 'en GB'", "markup"].map(line => Checker.parse(line) catch _ { panic("invalid") })
   as_read = read_chapter(file, Lookup.of(file))
   Checks { checkers, timeout: 10s }.run(file, as_read)
   as_read.text

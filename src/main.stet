@@ -7,7 +7,7 @@ import system
 import tasks
 import web
 import ./chapter_file { Lookup }
-import ./check_command { Checker }
+import ./check_command { CheckError, Checker }
 import ./checks { Checks }
 import ./numbering { NameError, Numbering }
 import ./outcome { Outcome }
@@ -105,7 +105,7 @@ fn configure(options: Options) -> Pipeline {
 
   lookups = files.map(file => Lookup.of(file.path()))
   refuse_repeats(files, lookups)
-  checkers = options.checks.map(line => Checker.parse(line) else fail bad_check(line))
+  checkers = options.checks.map(line => Checker.parse(line) catch e { fail bad_check(line, e) })
   refuse_unlisted(options.revisions, chapter_numbers)
 
   api = web.from_env(url: "PUBLISH_URL", bearer: "PUBLISH_TOKEN") catch e {
@@ -165,21 +165,21 @@ fn refuse_unlisted(revisions: [Span], chapter_numbers: Numbering) {
   }
 }
 
-fn bad_check(line: Str) -> BadUsage {
-  if check_command.has_bare_operator(line) {
-    problem = "the check `{line}` has one of & | ; < > or a line break outside quotes"
-    advice = "Give each program its own --check, or quote the character."
-    return BadUsage { message: system.unquoted_line("{problem}, but no shell runs it. {advice}") }
-  }
-
-  if check_command.misses_path(line) {
-    problem = "the shell would take the path as $0, so this check would never see the chapter"
-    return BadUsage {
-      message: system.unquoted_line("{problem}. Add a word at its end: `{line} sh`"),
+fn bad_check(line: Str, error: CheckError) -> BadUsage {
+  message: LogLine = match error {
+    :bare_operator | :break_after_comment => {
+      problem = "the check `{line}` has one of & | ; < > or a line break outside quotes"
+      advice = "Give each program its own --check, or quote the character."
+      system.unquoted_line("{problem}, but no shell runs it. {advice}")
     }
+    :misses_path => {
+      problem = "the shell would take the path as $0, so this check would never see the chapter"
+      system.unquoted_line("{problem}. Add a word at its end: `{line} sh`")
+    }
+    :open_quote | :no_program => "--check {line} has no program, or an open quote"
   }
 
-  BadUsage { message: "--check {line} has no program, or an open quote" }
+  BadUsage { message }
 }
 
 // A file that's listed twice, under any names, would be published twice.
