@@ -133,11 +133,8 @@ fn configure(options: Options) -> Pipeline {
 fn bad_name(error: NameError) -> BadUsage {
   message: LogLine = match error {
     :repeated(number, one, other) => "both {one} and {other} have the number {number}"
-    :unusable(name) => if numbering.digits_in(name).is_empty() {
-      "there's no number in the name of {name}"
-    } else {
-      "the number in {name} is 0, or is too large"
-    }
+    :no_number(name) => "there's no number in the name of {name}"
+    :out_of_range(name) => "the number in {name} is 0, or is too large"
   }
 
   BadUsage { message }

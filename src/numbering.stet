@@ -28,7 +28,10 @@ pub fn Numbering.by_place(count: Size) -> Numbering {
   Numbering.new(List.filled_by(count, index => index + 1))
 }
 
-pub type NameError = unusable(name: Text) | repeated(number: Number, one: Text, other: Text)
+pub type NameError =
+  | no_number(name: Text)
+  | out_of_range(name: Text)  // Its number is 0, or is too large for an Int.
+  | repeated(number: Number, one: Text, other: Text)
 
 // Numbers the chapters by their names, and returns their files in that order too.
 pub fn by_name(files: [cli.File]) -> (List<cli.File>, Numbering) {
@@ -41,19 +44,21 @@ pub fn by_name(files: [cli.File]) -> (List<cli.File>, Numbering) {
   claim succeeds == has_own_numbers(files)
   claim if fails NameError(error) {
     match error {
-      :unusable(name) => number_in(name) is none and any file in files { file.text() == name }
+      :no_number(name) | :out_of_range(name) => number_in(name) is none
+        and any file in files { file.text() == name }
       :repeated(number, one, other) => number_in(one) == number
         and number_in(other) == number
         and files.count(file => number_in(file.text()) == number) >= 2
     }
   }
 
+  // A name with no usable number comes first, so it's reported before any that are repeated.
   var sorted = copy files
-  sorted.sort_by_int(file => number_in(file.text()) else 0)
+  sorted.sort_by_int(file => read_number(file.text()) catch _ { 0 })
 
   var numbers = List<Number>()
   for index, file in sorted {
-    number = number_in(file.text()) else fail NameError.unusable(file.text())
+    number = read_number(file.text())
     if numbers.last() == number {
       fail NameError.repeated(number, sorted[index - 1].text(), file.text())
     }
@@ -99,20 +104,31 @@ pub proof fn delivery_ignores_order(
   )
 }
 
-// Returns none if the name has no number, or that's 0 or too large for an Int.
-pub fn number_in(name: Str) -> Number? {
-  claim match digits_in(name).parse_digits(10) {
-    none | some(0) => result is none
-    some(number) => result == number
+fn read_number(name: Str) -> Number {
+  claim if succeeds { number_in(name) == result } else { number_in(name) is none }
+  claim if fails NameError(error) {
+    error == if digits_in(name).is_empty() { :no_number(name) } else { :out_of_range(name) }
   }
 
-  Number.of(try digits_in(name).parse_digits(10))
+  digits = digits_in(name)
+  if digits.is_empty() { fail NameError.no_number(name) }
+
+  number = digits.parse_digits(10) else fail NameError.out_of_range(name)
+  Number.of(number) else fail NameError.out_of_range(name)
+}
+
+// This is none if the name has no number, or that's 0 or too large for an Int.
+pub spec fn number_in(name: Str) -> Int? {
+  match digits_in(name).parse_digits(10) {
+    none | some(0) => none
+    some(number) => number
+  }
 }
 
 const digit = ascii_set("0123456789")
 
 // The first run of digits after the last slash, which is empty if there's none.
-pub fn digits_in(name: [u8]) -> [u8] {
+fn digits_in(name: [u8]) -> [u8] {
   claim result.is_empty() == every i, _ in name { not is_own_digit(name, i) }
   claim every first in 0..name.size {
     every end in first + 1..=name.size {

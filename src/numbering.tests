@@ -1,5 +1,5 @@
 test "a name's number is its first run of digits after the last slash" {
-  expect number_in(
+  expect read_number(
     each(
       "ch7.md",
       "007.md",
@@ -10,13 +10,15 @@ test "a name's number is its first run of digits after the last slash" {
       "{"0".repeat(40)}7",
     )
   ) == 7
-  expect number_in("book2-ch7.md") == 2 and number_in("ch1_000.md") == 1
-  expect number_in("9223372036854775807.md") == Int.max_value()
+  expect read_number("book2-ch7.md") == 2 and read_number("ch1_000.md") == 1
+  expect read_number("9223372036854775807.md") == Int.max_value()
 }
 
 test "a name may have no number that a chapter can have" {
-  expect number_in(each("", "epilogue.md", "2/notes.md", "ch2/", "٣.md")) is none
-  expect number_in(each("ch00.md", "0-1.md", "9223372036854775808", "18446744073709551617")) is none
+  expect read_number(each("", "epilogue.md", "2/notes.md", "ch2/", "٣.md")) fails :no_number(_)
+  expect read_number(
+    each("ch00.md", "0-1.md", "9223372036854775808", "18446744073709551617")
+  ) fails :out_of_range(_)
 }
 
 test "a list may only leave out the chapters that are live" {
