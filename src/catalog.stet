@@ -17,8 +17,7 @@ pub type Catalog {
   // The numbers in the editor's list, and whether every live one is among them.
   in_list: Set<Number>,
   is_list_whole: Bool,
-  // How many chapters have been accepted, and the numbers of the corrections among them.
-  accepted: Size = 0,
+  // The numbers of the corrections among the chapters that have been accepted.
   corrected: Set<Number> = Set(),
 }
   claim every hash in @hashes { @indexes.has(hash) }
@@ -38,7 +37,7 @@ spec fn are_indexes_of(hashes: [Text], hash: [u8], found: [Size]) -> Bool {
 }
 
 pub fn Catalog.new(hashes: [Text], numbers: [Number]) -> Catalog {
-  claim result.hashes == hashes and result.accepted == 0 and result.corrected.is_empty()
+  claim result.hashes == hashes and result.corrected.is_empty()
   claim every number: Number { result.in_list.has(number) == numbers.has(number) }
 
   in_list = Set.of(numbers)
@@ -50,9 +49,6 @@ pub fn Catalog.new(hashes: [Text], numbers: [Number]) -> Catalog {
 
   Catalog { hashes, indexes, in_list, is_list_whole }
 }
-
-// Whether the chapter at this index in the editor's list is the next to be compared.
-pub fn Catalog.is_next(self, index: Size) -> Bool { @accepted == index }
 
 // Whether the service listed this hash under this number, and that isn't one of `ignored`.
 spec fn Catalog.lists(self, hash: [u8], number: Int, ignored: Set<Number>) -> Bool {
@@ -129,13 +125,11 @@ pub fn Catalog.action_for(self, number: Number, text: [u8], is_named: Bool) -> A
 // Records what the next chapter needs. A correction counts from now on, since no later chapter can
 // be due until it has its receipt.
 pub fn Catalog.accept(edit self, number: Number, action: Action) {
-  claim @accepted == old @accepted + 1
   claim every other: Number {
     @corrected.has(other)
       == ((old @corrected).has(other) or (other == number and action is :replace(_)))
   }
 
-  @accepted += 1
   if action is :replace(_) { @corrected.add(number) }
 }
 

@@ -13,6 +13,7 @@ import ./progress
 import ./schedule { Effect, Upload }
 import ./service { Service }
 import ./span { Span }
+import ./turns { Turns }
 
 pub data Pipeline {
   files: List<cli.File>,
@@ -43,10 +44,7 @@ shared port Schedule = schedule.Schedule {
 // This has to be woken after each change that another task may be waiting for.
 const schedule_changed = tasks.Notify.new()
 
-shared port Catalog = catalog.Catalog { is_next, action_for, accept, depends_on_correction }
-
-// A key is derived from this for each chapter's index, and woken when it's the next to be compared.
-const turns = tasks.Notify.new()
+shared port Catalog = catalog.Catalog { action_for, accept, depends_on_correction }
 
 // Returns once every checker has exited. Canceling the task stops the checkers and starts nothing
 // more, but waits for the reply to an upload that's been sent.
@@ -116,6 +114,7 @@ pub fn Pipeline.run(self) -> Outcome {
   }
 
   claim never uses Catalog except [Pipeline.prepare]
+  claim never uses Turns except [Pipeline.prepare]
   claim never uses Checks.run except [Pipeline.prepare]
   claim never uses Pipeline.prepare except [Pipeline.check_chapters]
   claim never uses Schedule.start_check except [Pipeline.check_chapters]
@@ -131,7 +130,8 @@ pub fn Pipeline.run(self) -> Outcome {
     progress.add("--revise can't be used, since the service didn't list the chapters' hashes")
   }
 
-  with Schedule = schedule.Schedule.new(@files.size, @buffer_size), Catalog = take listed {
+  planned = schedule.Schedule.new(@files.size, @buffer_size)
+  with Schedule = take planned, Catalog = take listed, Turns = turns.Counter.new() {
     _ = tasks.all(() => @upload_chapters(), () => @run_checkers(listing?.live_count))
     Outcome {
       schedule: Schedule.snapshot(),
@@ -240,7 +240,7 @@ fn Pipeline.prepare(self, index: Size, live_count: Size?) -> Draft {
   }
 
   claim before Catalog.action_for(compared, text, is_named) {
-    wait_until_next(index) returned true
+    turns.wait_for(index) returned true
       and @has_number(index, compared)
       and is_named == @revisions.any(span => span.first <= compared <= span.last)
       and last read_chapter returned as_read
@@ -252,6 +252,9 @@ fn Pipeline.prepare(self, index: Size, live_count: Size?) -> Draft {
   claim before Catalog.accept(accepted, action) {
     @has_number(index, accepted) and Catalog.action_for returned action
   }
+
+  claim turns.end.calls.size == if Catalog.action_for returned _ { 1 } else { 0 }
+  claim before turns.end(ended) { ended == index and Catalog.accept returned _ }
 
   claim before Checks.run(used, file, as_read) {
     used == @checks and @has_file(index, file) and read_chapter returned as_read
@@ -275,7 +278,7 @@ fn Pipeline.prepare(self, index: Size, live_count: Size?) -> Draft {
   claim fails
     == (Numbering.refuse_gap failed _
       or read_chapter failed _
-      or wait_until_next returned false
+      or turns.wait_for returned false
       or Catalog.action_for failed _
       or Checks.run failed _)
   claim if fails Failure(failure) { not failure.may_be_published }
@@ -294,7 +297,7 @@ fn Pipeline.prepare(self, index: Size, live_count: Size?) -> Draft {
   as_read = read_chapter(file, @lookups[index])
   number = @numbering.numbers[index]
   is_named = @revisions.any(span => span.first <= number <= span.last)
-  if not wait_until_next(index) { fail Failure { reason: "it was stopped" } }
+  if not turns.wait_for(index) { fail Failure { reason: "it was stopped" } }
 
   action = {
     needed = Catalog.action_for(number, as_read.text, is_named) catch refusal {
@@ -302,7 +305,7 @@ fn Pipeline.prepare(self, index: Size, live_count: Size?) -> Draft {
     }
 
     Catalog.accept(number, needed)
-    turns.derive(index + 1).wake_all()
+    turns.end(index)
     if needed is not :skip or @rechecks { @checks.run(file, as_read) }
     needed
   } catch failure {
@@ -312,14 +315,6 @@ fn Pipeline.prepare(self, index: Size, live_count: Size?) -> Draft {
   }
 
   Draft { text: as_read.text, source: as_read.stat, action }
-}
-
-// Waits until the earlier chapters have been read and compared, but not for their checks. Returns
-// false if the task is canceled first.
-fn wait_until_next(index: Size) -> Bool {
-  claim before Catalog.is_next(watched) { watched == index }
-
-  turns.derive(index).wait_until(forever, () => Catalog.is_next(index))
 }
 
 fn wait_until_due(index: Size) {
