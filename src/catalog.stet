@@ -1,13 +1,44 @@
 // Decides what a chapter needs, by comparing its text with the hashes that the service listed.
-// Chapters are compared and accepted in reading order, so each is compared with the book as it will
+// Chapters have to be compared in reading order, so that each is compared with the book as it will
 // be when that chapter is due.
 import codec
 import sha256
 import ./draft { Action }
+import ./failure { Failure }
 import ./numbering { Number }
 
-// Why a chapter can't go under its number.
-pub data Refusal { reason: Text }
+pub type Verdict =
+  | needs(Action)
+  | misplaced(other: Int)  // Its text is live under this other number.
+  | changed                // It differs from the live text, and --revise doesn't name it.
+
+// Fails if the chapter can't go under its number.
+pub fn Verdict.action(self) -> Action {
+  claim if succeeds { self == :needs(result) } else { self is not :needs(_) }
+  claim if fails Failure(failure) {
+    not failure.may_be_published
+      and failure.reason
+        == if self is :misplaced(other) {
+          "its text is published as chapter {other}"
+        } else {
+          "it differs from the published text, and --revise doesn't name it"
+        }
+  }
+
+  match self {
+    :needs(action) => action
+    :misplaced(other) => fail Failure { reason: "its text is published as chapter {other}" }
+    :changed => fail Failure {
+      reason: "it differs from the published text, and --revise doesn't name it",
+    }
+  }
+}
+
+pub data Comparison {
+  verdict: Verdict,
+  // The chapter would be misplaced under an earlier number, if that weren't corrected.
+  depends_on_correction: Bool,
+}
 
 pub type Catalog {
   // One for each live chapter, in reading order. There are none if the service didn't list them.
@@ -17,7 +48,7 @@ pub type Catalog {
   // The numbers in the editor's list, and whether every live one is among them.
   in_list: Set<Number>,
   is_list_whole: Bool,
-  // The numbers of the corrections among the chapters that have been accepted.
+  // The numbers of the corrections among the chapters that have been compared.
   corrected: Set<Number> = Set(),
 }
   claim every hash in @hashes { @indexes.has(hash) }
@@ -65,84 +96,87 @@ fn Catalog.lowest_number_of(self, hash: Str, ignored: Set<Number>) -> Int? {
   found[try found.find_where(index => not ignored.has(index + 1))] + 1
 }
 
-// Fails if the chapter's number is live with another text, unless it's a correction, or if it's new
-// and has the text of a number that the list leaves out. `is_named` says whether --revise names it.
-pub fn Catalog.action_for(self, number: Number, text: [u8], is_named: Bool) -> Action
-    fails Refusal {
+// Compares the next chapter, and remembers it if it's a correction. That counts from now on, since
+// no later chapter can be due until it has its receipt. `is_named` says whether --revise names it.
+pub fn Catalog.compare(edit self, number: Number, text: [u8], is_named: Bool) -> Comparison {
   spec own = codec.hex_of(sha256.sha256_of(text))
-  spec is_live = number <= @hashes.size
-  spec is_unchanged = is_live and @hashes[number - 1] == own
+  spec is_live = number <= (old @hashes).size
+  spec is_unchanged = is_live and (old @hashes)[number - 1] == own
+  spec corrected = old @corrected
 
   // A chapter is skipped just if the service listed exactly its text under its number.
-  claim (succeeds and result is :skip) == is_unchanged
+  claim (result.verdict is :needs(:skip)) == is_unchanged
 
   // A new number never gets a text that the service listed under a number that's left out.
-  claim (succeeds and result is :add)
+  claim (result.verdict is :needs(:add))
     == (not is_live and every i, listed in @hashes { listed != own or @in_list.has(i + 1) })
 
   // It only replaces the text that was listed under a named number, and never by one that stays
   // live.
-  claim (succeeds and result is :replace(_))
+  claim (result.verdict is :needs(:replace(_)))
     == (is_live
       and not is_unchanged
       and is_named
-      and every i, _ in @hashes { not @lists(own, i + 1, @corrected) })
-  claim if succeeds and result is :replace(replaced) { replaced == @hashes[number - 1] }
+      and every i, _ in @hashes { not @lists(own, i + 1, corrected) })
+  claim if result.verdict is :needs(:replace(replaced)) { replaced == @hashes[number - 1] }
 
-  // The reason gives the lowest number that makes it misplaced, and no number if none does.
-  spec harmless = if is_live { @corrected } else { @in_list }
-  claim if fails Refusal(refusal) {
+  // Any other chapter is misplaced under the lowest number that makes it so, or else has changed.
+  spec harmless = if is_live { corrected } else { old @in_list }
+  claim if result.verdict is not :needs(_) {
     every i, _ in @hashes {
       if @lists(own, i + 1, harmless)
           and every lower in 0..i { not @lists(own, lower + 1, harmless) } {
-        refusal.reason == "its text is published as chapter {i + 1}"
+        result.verdict == :misplaced(i + 1)
       }
     }
   }
 
-  claim if fails Refusal(refusal) {
-    (any i, _ in @hashes { @lists(own, i + 1, harmless) })
-      or refusal.reason == "it differs from the published text, and --revise doesn't name it"
+  claim if result.verdict is :misplaced(_) {
+    any i, _ in @hashes { @lists(own, i + 1, harmless) }
+  }
+
+  // It depends on a correction just if the lowest number that has its text is an earlier one that's
+  // corrected.
+  claim result.depends_on_correction
+    == (is_live and not is_unchanged and any i in 0..number - 1 {
+      @hashes[i] == own and corrected.has(i + 1) and every lower in 0..i { @hashes[lower] != own }
+    })
+
+  // Just a correction is remembered.
+  claim every other: Number {
+    @corrected.has(other)
+      == (corrected.has(other) or (other == number and result.verdict is :needs(:replace(_))))
   }
 
   // A long text takes a while to hash, and most new ones needn't be.
-  is_new = number > @hashes.size
-  if is_new and @is_list_whole { return :add }
-
-  hash = codec.hex(sha256.sha256(text))
-  if @hashes.get(number - 1) == hash { return :skip }
-
-  if @lowest_number_of(hash, ignored: if is_new { @in_list } else { @corrected }) is some(other) {
-    fail Refusal { reason: "its text is published as chapter {other}" }
+  if number > @hashes.size and @is_list_whole {
+    return Comparison { verdict: :needs(:add), depends_on_correction: false }
   }
 
-  listed = @hashes.get(number - 1) else return :add
-  if is_named { return :replace(listed) }
+  hash = codec.hex(sha256.sha256(text))
+  verdict = @verdict_on(number, hash, is_named)
+  depends_on_correction = @depends_on_correction(number, hash)
+  if verdict is :needs(:replace(_)) { @corrected.add(number) }
 
-  fail Refusal { reason: "it differs from the published text, and --revise doesn't name it" }
+  Comparison { verdict, depends_on_correction }
 }
 
-// Records what the next chapter needs. A correction counts from now on, since no later chapter can
-// be due until it has its receipt.
-pub fn Catalog.accept(edit self, number: Number, action: Action) {
-  claim every other: Number {
-    @corrected.has(other)
-      == ((old @corrected).has(other) or (other == number and action is :replace(_)))
+fn Catalog.verdict_on(self, number: Number, hash: Str, is_named: Bool) -> Verdict {
+  if @hashes.get(number - 1) == hash { return :needs(:skip) }
+
+  is_live = number <= @hashes.size
+  if @lowest_number_of(hash, ignored: if is_live { @corrected } else { @in_list }) is some(other) {
+    return :misplaced(other)
   }
 
-  if action is :replace(_) { @corrected.add(number) }
+  if not is_live { return :needs(:add) }
+  if is_named { :needs(:replace(@hashes[number - 1])) } else { :changed }
 }
 
-// Whether the chapter would be misplaced under an earlier number, if that weren't corrected.
-pub fn Catalog.depends_on_correction(self, number: Number, text: [u8]) -> Bool {
-  spec own = codec.hex_of(sha256.sha256_of(text))
-  claim result
-    == (number <= @hashes.size and @hashes[number - 1] != own and any i in 0..number - 1 {
-      @hashes[i] == own and @corrected.has(i + 1) and every lower in 0..i { @hashes[lower] != own }
-    })
-
-  listed = @hashes.get(number - 1) else return false
-  hash = codec.hex(sha256.sha256(text))
-  first = @indexes.get(hash)?.first() else return false
-  hash != listed and first + 1 < number and @corrected.has(first + 1)
+fn Catalog.depends_on_correction(self, number: Number, hash: Str) -> Bool {
+  @hashes.get(number - 1) is some(listed)
+    and listed != hash
+    and @lowest_number_of(hash, ignored: Set()) is some(lowest)
+    and lowest < number
+    and @corrected.has(lowest)
 }

@@ -2,8 +2,8 @@
 import cli
 import io
 import tasks
-import ./catalog
-import ./chapter_file { Lookup, read_chapter }
+import ./catalog { Comparison, Verdict }
+import ./chapter_file { Lookup, Snapshot, read_chapter }
 import ./checks { Checks }
 import ./draft { Draft }
 import ./failure { Failure }
@@ -44,7 +44,7 @@ shared port Schedule = schedule.Schedule {
 // This has to be woken after each change that another task may be waiting for.
 const schedule_changed = tasks.Notify.new()
 
-shared port Catalog = catalog.Catalog { action_for, accept, depends_on_correction }
+shared port Catalog = catalog.Catalog { compare }
 
 // Returns once every checker has exited. Canceling the task stops the checkers and starts nothing
 // more, but waits for the reply to an upload that's been sent.
@@ -74,10 +74,6 @@ pub fn Pipeline.run(self) -> Outcome {
   claim before catalog.Catalog.new(hashes, numbers) {
     numbers == @numbering.numbers
       and any Service.list_chapters(_) returned listing { hashes == (listing?.hashes else []) }
-  }
-
-  claim before catalog.Catalog.accept(_, number, action) {
-    catalog.Catalog.action_for(_, number, _, _) returned action
   }
 
   // These three rules follow a text from its file to the service. The schedule's claims cover the
@@ -113,9 +109,11 @@ pub fn Pipeline.run(self) -> Outcome {
     Pipeline.check_chapters.calls.size == max(min(@jobs, @files.size), 0)
   }
 
-  claim never uses Catalog except [Pipeline.prepare]
-  claim never uses Turns except [Pipeline.prepare]
-  claim never uses Checks.run except [Pipeline.prepare]
+  claim never uses Catalog except [Pipeline.compare_in_turn]
+  claim never uses Turns except [Pipeline.compare_in_turn]
+  claim never uses Checks.run except [Pipeline.approve]
+  claim never uses Pipeline.compare_in_turn except [Pipeline.prepare]
+  claim never uses Pipeline.approve except [Pipeline.prepare]
   claim never uses Pipeline.prepare except [Pipeline.check_chapters]
   claim never uses Schedule.start_check except [Pipeline.check_chapters]
   claim Pipeline.upload_chapters.calls.size == 1
@@ -234,38 +232,91 @@ fn Pipeline.prepare(self, index: Size, live_count: Size?) -> Draft {
   claim before read_chapter(_, _) { Numbering.refuse_gap returned _ }
 
   // This chapter's file is read once, and it's what was read that's compared and checked.
-  claim read_chapter.calls.size <= 1 and Checks.run.calls.size <= 1
+  claim read_chapter.calls.size <= 1
+  claim Pipeline.compare_in_turn.calls.size <= 1 and Pipeline.approve.calls.size <= 1
   claim before read_chapter(file, at_start) {
     @has_file(index, file) and at_start == @lookups.get(index)
   }
 
-  claim before Catalog.action_for(compared, text, is_named) {
-    turns.wait_for(index) returned true
-      and @has_number(index, compared)
-      and is_named == @revisions.any(span => span.first <= compared <= span.last)
+  claim before Pipeline.compare_in_turn(pipeline, compared, text) {
+    identical(pipeline, self)
+      and compared == index
       and last read_chapter returned as_read
       and as_read.text == text
   }
 
-  // Later chapters are compared in the light of what the catalog said of this one.
-  claim Catalog.accept.calls.size == if Catalog.action_for returned _ { 1 } else { 0 }
-  claim before Catalog.accept(accepted, action) {
-    @has_number(index, accepted) and Catalog.action_for returned action
+  claim before Pipeline.approve(pipeline, file, as_read, verdict) {
+    identical(pipeline, self)
+      and @has_file(index, file)
+      and read_chapter returned as_read
+      and last Pipeline.compare_in_turn returned comparison
+      and comparison.verdict == verdict
   }
 
-  claim turns.end.calls.size == if Catalog.action_for returned _ { 1 } else { 0 }
-  claim before turns.end(ended) { ended == index and Catalog.accept returned _ }
+  // The draft is the one that was approved, and the chapter fails just if one of the steps does.
+  claim if succeeds { Pipeline.approve returned result }
+  claim fails
+    == (Numbering.refuse_gap failed _
+      or read_chapter failed _
+      or Pipeline.compare_in_turn failed _
+      or Pipeline.approve failed _)
+  claim if fails Failure(failure) { not failure.may_be_published }
 
-  claim before Checks.run(used, file, as_read) {
-    used == @checks and @has_file(index, file) and read_chapter returned as_read
+  // A failure that depends on a correction is held back until the chapter is due or given up.
+  claim if fails {
+    Pipeline.compare_in_turn never returned Comparison { depends_on_correction: true, .. }
+      or wait_until_due(index) returned _
   }
 
-  // The draft has that text, and what the catalog said of it.
+  @numbering.refuse_gap(index, live_count)
+  file = @files[index].path()
+  as_read = read_chapter(file, @lookups[index])
+  comparison = @compare_in_turn(index, as_read.text)
+  @approve(file, as_read, comparison.verdict) catch failure {
+    // If that correction gets no receipt, this chapter is given up before it's due.
+    if comparison.depends_on_correction { wait_until_due(index) }
+    fail failure
+  }
+}
+
+// Waits until the earlier chapters have been read and compared, but not for their checks, and then
+// compares this one with the live book. Fails if the task is canceled first.
+fn Pipeline.compare_in_turn(self, index: Size, text: [u8]) -> Comparison {
+  // The result is what the catalog said of this chapter's text and number, once and in its turn.
+  claim Catalog.compare.calls.size <= 1
+  claim before Catalog.compare(number, compared, is_named) {
+    turns.wait_for(index) returned true
+      and @has_number(index, number)
+      and compared == text
+      and is_named == @revisions.any(span => span.first <= number <= span.last)
+  }
+
+  claim if succeeds { Catalog.compare returned result }
+  claim fails == turns.wait_for returned false
+  claim if fails Failure(failure) { not failure.may_be_published }
+
+  // The next chapter gets its turn just if this one wasn't refused.
+  claim turns.end.calls.size == if succeeds and result.verdict is :needs(_) { 1 } else { 0 }
+  claim before turns.end(ended) { ended == index and Catalog.compare returned _ }
+
+  if not turns.wait_for(index) { fail Failure { reason: "it was stopped" } }
+
+  number = @numbering.numbers[index]
+  is_named = @revisions.any(span => span.first <= number <= span.last)
+  comparison = Catalog.compare(number, text, is_named)
+
+  // A refused chapter keeps the turn, so that the later ones are canceled without being checked.
+  if comparison.verdict is :needs(_) { turns.end(index) }
+  comparison
+}
+
+// Makes a chapter's draft, unless the catalog refused it or it fails the checks that it needs.
+fn Pipeline.approve(self, file: Path, as_read: Snapshot, verdict: Verdict) -> Draft {
+  // The draft has the text that was read, and what the catalog said of it.
   claim if succeeds {
-    last read_chapter returned as_read
-      and as_read.text == result.text
-      and as_read.stat == result.source
-      and Catalog.action_for returned result.action
+    result.text == as_read.text
+      and result.source == as_read.stat
+      and verdict == :needs(result.action)
   }
 
   // It passed its checks, unless it's unchanged. Then they're run just if that was asked for.
@@ -273,46 +324,19 @@ fn Pipeline.prepare(self, index: Size, live_count: Size?) -> Draft {
     (Checks.run returned _) == (result.action is not :skip or @rechecks)
   }
 
-  // A chapter that the catalog refuses isn't checked.
-  claim before Checks.run(_, _, _) { Catalog.action_for returned _ }
-  claim fails
-    == (Numbering.refuse_gap failed _
-      or read_chapter failed _
-      or turns.wait_for returned false
-      or Catalog.action_for failed _
-      or Checks.run failed _)
-  claim if fails Failure(failure) { not failure.may_be_published }
-
-  // A failure that depends on a correction is held back until the chapter is due or given up.
-  claim if fails {
-    Catalog.action_for never called
-      or Catalog.depends_on_correction returned false
-      or wait_until_due(index) returned _
+  // It's this file and text that are checked, once, and not if the catalog refused them.
+  claim Checks.run.calls.size <= 1
+  claim before Checks.run(used, checked, snapshot) {
+    used == @checks and checked == file and snapshot == as_read and verdict is :needs(_)
   }
 
-  claim before Catalog.depends_on_correction(asked, text) { Catalog.action_for(asked, text) called }
-
-  @numbering.refuse_gap(index, live_count)
-  file = @files[index].path()
-  as_read = read_chapter(file, @lookups[index])
-  number = @numbering.numbers[index]
-  is_named = @revisions.any(span => span.first <= number <= span.last)
-  if not turns.wait_for(index) { fail Failure { reason: "it was stopped" } }
-
-  action = {
-    needed = Catalog.action_for(number, as_read.text, is_named) catch refusal {
-      fail Failure { reason: refusal.reason }
-    }
-
-    Catalog.accept(number, needed)
-    turns.end(index)
-    if needed is not :skip or @rechecks { @checks.run(file, as_read) }
-    needed
-  } catch failure {
-    // If that correction gets no receipt, this chapter is given up before it's due.
-    if Catalog.depends_on_correction(number, as_read.text) { wait_until_due(index) }
-    fail failure
+  claim fails == (verdict is not :needs(_) or Checks.run failed _)
+  claim if fails Failure(failure) {
+    Verdict.action(verdict) failed failure or Checks.run failed failure
   }
+
+  action = verdict.action()
+  if action is not :skip or @rechecks { @checks.run(file, as_read) }
 
   Draft { text: as_read.text, source: as_read.stat, action }
 }
