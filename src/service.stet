@@ -29,10 +29,24 @@ data Hashes is Json { sha256: List<Text> = [] }
 // What the service has of the book: how many chapters, and the hash of each, if it gave those.
 pub data Listing { live_count: Size, hashes: List<Text>? }
 
-// What came of one attempt at an upload. `retry_after` is none if another attempt wouldn't help.
-// A conflict is a 409, or a 412 to a correction, which shows that the service doesn't have this
-// text under this number.
-type Attempt = stored(is_new: Bool) | failed(Failure, retry_after: Duration?, is_conflict: Bool)
+// What came of one attempt at an upload.
+type Attempt = stored(is_new: Bool) | failed(AttemptError)
+
+data AttemptError {
+  reason: Text,
+  details: Text,
+  may_have_stored: Bool,
+  // It got a 409, or a 412 to a correction, which shows that the service doesn't have this text
+  // under this number.
+  is_conflict: Bool,
+  retry: Retry,
+}
+
+// Whether to make a call again, when it didn't get what it was after.
+type Retry =
+  | after(least_wait: Duration)
+  | useless        // Another attempt wouldn't help.
+  | wait_too_long  // The service asked for a wait of over `max_retry_after`.
 
 // Asks what the service has of the book, within the limits of one upload. Returns none if the
 // service can't or won't tell, and at once if the task is canceled.
@@ -71,8 +85,8 @@ pub fn Service.list_chapters(self) -> Listing? {
     // A service that only takes uploads may answer 501, and the uploads are waiting.
     if sent.status() == 501 { return none }
 
-    after = try least_wait(sent, Clock.now())
-    if after > max_retry_after or not delays.wait(after) { return none }
+    :after(least_wait) = retry_for(sent, Clock.now()) else return none
+    if not delays.wait(least_wait) { return none }
   }
 }
 
@@ -130,12 +144,16 @@ pub fn Service.publish(self, number: Int, text: [u8], replaces: Str? = none) -> 
   claim before Service.attempt(_, _, _, _) { Service.attempt never returned :stored(_) }
 
   // It only tries again if that may help, and no more often than it's allowed to.
-  claim before Service.attempt(_, _, _, _) { Service.attempt never returned :failed(_, none, _) }
+  claim before Service.attempt(_, _, _, _) {
+    Service.attempt never returned :failed(AttemptError { retry: :useless | :wait_too_long, .. })
+  }
+
   claim Service.attempt.calls.size <= max(@max_attempts, 1)
 
   // After a temporary failure, it only gives up if the backoff says to.
   claim if fails {
-    last Service.attempt returned :failed(_, none, _) or last backoff.Backoff.wait returned false
+    last Service.attempt returned :failed(AttemptError { retry: :useless | :wait_too_long, .. })
+      or last backoff.Backoff.wait returned false
   }
 
   // It only says that the service had the chapter already if the service said so.
@@ -145,16 +163,19 @@ pub fn Service.publish(self, number: Int, text: [u8], replaces: Str? = none) -> 
   // conflict.
   claim if fails Failure(failure) {
     (not failure.may_be_published)
-      == after Service.attempt(_, _, _, _) returned :failed(
-        Failure { may_be_published: true, .. },
-        _,
-        _,
-      ) { Service.attempt returned :failed(_, _, true) }
+      == after Service.attempt(_, _, _, _) returned :failed(AttemptError {
+        may_have_stored: true,
+        ..,
+      }) {
+        Service.attempt returned :failed(AttemptError { is_conflict: true, .. })
+      }
   }
 
   // The editor is never warned about a text that the service ended by refusing as a conflict.
   claim if fails Failure(failure) {
-    if last Service.attempt returned :failed(_, _, true) { not failure.may_be_published }
+    if last Service.attempt returned :failed(AttemptError { is_conflict: true, .. }) {
+      not failure.may_be_published
+    }
   }
 
   claim if fails Failure(failure) { failure.is_correction == (replaces is not none) }
@@ -163,22 +184,22 @@ pub fn Service.publish(self, number: Int, text: [u8], replaces: Str? = none) -> 
   var attempts = 0, may_be_published = false
   loop {
     attempts += 1
-    (failure, retry_after, is_conflict) = match @attempt(number, text, replaces) {
+    error = match @attempt(number, text, replaces) {
       // If an earlier attempt's reply was lost, that attempt is probably why the service has it.
       :stored(is_new) => return is_new or may_be_published
-      :failed(failure, retry_after, is_conflict) => (failure, retry_after, is_conflict)
+      :failed(error) => error
     }
 
     // Any other refusal says nothing of whether an earlier attempt got through.
-    may_be_published = (may_be_published and not is_conflict) or failure.may_be_published
+    may_be_published = (may_be_published and not error.is_conflict) or error.may_have_stored
     progress.add(
-      "chapter {number}: attempt {attempts} failed: {system.unquoted_line(failure.reason)}"
+      "chapter {number}: attempt {attempts} failed: {system.unquoted_line(error.reason)}"
     )
-    if retry_after is some(after) and delays.wait(after) { continue }
+    if error.retry is :after(least_wait) and delays.wait(least_wait) { continue }
 
     fail Failure {
-      reason: "the upload failed after {attempts.with_noun("attempt", "attempts")}: {failure.reason}",
-      details: failure.details,
+      reason: "the upload failed after {attempts.with_noun("attempt", "attempts")}: {error.reason}",
+      details: error.details,
       may_be_published,
       is_correction: replaces is not none,
     }
@@ -215,7 +236,7 @@ fn Service.attempt(self, number: Int, text: [u8], replaces: Str?) -> Attempt {
   }
 
   claim last judge returned judgment and judgment == result
-  claim if result is :failed(failure, _, true) { not failure.may_be_published }
+  claim if result is :failed(error) and error.is_conflict { not error.may_have_stored }
 
   condition = replaces.map(hash => "\"{hash}\"")
   headers: List<(Str, Str)> = if condition is some(tag) { [("if-match", tag)] } else { [] }
@@ -243,38 +264,45 @@ fn judge(sent: web.SendResult, digest: Str, is_correction: Bool, now: Moment) ->
   claim if result is :stored(is_new) { is_new == (sent.status() == 201) }
 
   // It counts as unpublished just if the request never left, or the service turned it down.
-  claim if result is :failed(failure, _, _) {
-    (not failure.may_be_published)
+  claim if result is :failed(error) {
+    (not error.may_have_stored)
       == (sent is :not_sent(_) | :invalid(_) or sent.status() is some(400..=407 | 409..=498))
   }
 
-  claim (result is :failed(_, _, true))
+  claim (result is :failed(AttemptError { is_conflict: true, .. }))
     == (sent.status() == 409 or (is_correction and sent.status() == 412))
-  claim if result is :failed(_, retry_after, _) {
-    (retry_after is not none) == is_worth_retrying(sent, now)
+  claim if result is :failed(error) { (error.retry is :after(_)) == is_worth_retrying(sent, now) }
+
+  if sent is :response(response) and is_receipt(response, digest) {
+    return :stored(response.status == 201)
   }
 
-  may_be_published = not rules_out_storing(sent)
-  is_conflict = sent.status() == 409 or (is_correction and sent.status() == 412)
-  wait = least_wait(sent, now)
-  :response(response) = sent
-    else return :failed(Failure { reason: sent.describe(), may_be_published }, wait, is_conflict)
+  retry = retry_for(sent, now)
+  :failed(AttemptError {
+    reason: reason_for(sent, retry),
+    details: details_of(sent),
+    may_have_stored: not rules_out_storing(sent),
+    is_conflict: sent.status() == 409 or (is_correction and sent.status() == 412),
+    retry,
+  })
+}
 
-  if is_receipt(response, digest) { return :stored(response.status == 201) }
+// Words what an upload got in place of a receipt.
+fn reason_for(sent: web.SendResult, retry: Retry) -> Text {
+  :response(response) = sent else return sent.describe()
 
-  details = response.body.first_items(max_shown_bytes).utf8_lossy()
   answer = "the service answered {response.status}"
-  if response.ok() {
-    reason = "{answer} without a receipt for this text"
-    return :failed(Failure { reason, details, may_be_published }, wait, is_conflict)
+  if response.ok() { return "{answer} without a receipt for this text" }
+  if retry is :wait_too_long {
+    return "{answer} and asked for a wait of over {max_retry_after}"
   }
 
-  if wait is some(after) and after > max_retry_after {
-    reason = "{answer} and asked for a wait of over {max_retry_after}"
-    return :failed(Failure { reason, details, may_be_published }, none, is_conflict)
-  }
+  answer
+}
 
-  :failed(Failure { reason: answer, details, may_be_published }, wait, is_conflict)
+fn details_of(sent: web.SendResult) -> Text {
+  :response(response) = sent else return ""
+  response.body.first_items(max_shown_bytes).utf8_lossy()
 }
 
 // The temporary failures in README.md, unless the service asks for a wait of over five minutes.
@@ -291,19 +319,18 @@ spec fn is_worth_retrying(sent: web.SendResult, now: Moment) -> Bool {
   }
 }
 
-// For a call that didn't get what it was after, returns the least time to wait before another
-// attempt, or none if that wouldn't help.
-fn least_wait(sent: web.SendResult, now: Moment) -> Duration? {
+fn retry_for(sent: web.SendResult, now: Moment) -> Retry {
   :response(response) = sent else {
     is_lasting = sent is :invalid(_) or (sent is :not_sent(why) and why.is_lasting())
-    return if is_lasting { none } else { 0s }
+    return if is_lasting { :useless } else { :after(0s) }
   }
 
   // The reply may have been cut short, or have come from something other than the service.
-  if response.ok() { return 0s }
-  if not is_temporary(response.status) { return none }
+  if response.ok() { return :after(0s) }
+  if not is_temporary(response.status) { return :useless }
 
-  response.retry_after(now) else 0s
+  asked = response.retry_after(now) else 0s
+  if asked > max_retry_after { :wait_too_long } else { :after(asked) }
 }
 
 fn is_receipt(response: web.Response, digest: Str) -> Bool {
