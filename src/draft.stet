@@ -14,3 +14,6 @@ pub data Draft {
   source: io.Stat,
   action: Action,
 }
+
+// What this run did to a chapter that the service is known to have.
+pub type Effect = added | already_there | revised

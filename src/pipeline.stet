@@ -5,12 +5,12 @@ import tasks
 import ./catalog { Comparison, Verdict }
 import ./chapter_file { Lookup, Snapshot, read_chapter }
 import ./checks { Checks }
-import ./draft { Draft }
+import ./draft { Draft, Effect }
 import ./failure { Failure }
 import ./numbering { Number, Numbering }
 import ./outcome { Outcome }
 import ./progress
-import ./schedule { Effect, Upload }
+import ./schedule { Upload }
 import ./service { Service }
 import ./span { Span }
 import ./turns { Turns }
@@ -431,13 +431,12 @@ fn Pipeline.upload(self, upload: Upload) {
   }
 
   claim before Schedule.confirm_upload(effect) {
-    match upload.draft.action {
-      :add => effect is not :revised
-        and last Service.publish returned is_new
-        and is_new == (effect is :added)
-      :skip => effect is :already_there
-      :replace(_) => effect is :revised and Service.publish returned _
-    }
+    (effect is :revised) == (upload.draft.action is :replace(_))
+      and if upload.draft.action is :skip {
+        effect is :already_there
+      } else {
+        last Service.publish returned published and published == effect
+      }
   }
 
   claim before Schedule.cut_off(index, failure) {
@@ -449,12 +448,9 @@ fn Pipeline.upload(self, upload: Upload) {
   number = @numbering.numbers[upload.index]
   {
     effect: Effect = match upload.draft.action {
-      :add => if @service.publish(number, upload.draft.text) { :added } else { :already_there }
+      :add => @service.publish(number, upload.draft.text)
       :skip => :already_there
-      :replace(hash) => {
-        _ = @service.publish(number, upload.draft.text, replaces: hash)
-        :revised
-      }
+      :replace(hash) => @service.publish(number, upload.draft.text, replaces: hash)
     }
 
     Schedule.confirm_upload(effect)

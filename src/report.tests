@@ -1,6 +1,7 @@
+import ./draft { Effect }
 import ./helpers { blank_draft }
 import ./numbering { Numbering }
-import ./schedule { Effect }
+import ./schedule
 
 const names: List<Text> = ["a.md", "b.md", "c.md", "d.md", "e.md"]
 

@@ -2,7 +2,7 @@
 // is named by its index in reading order. Here it's only "published" once this run has its receipt,
 // so ask an Outcome what the service has. An unchanged chapter goes through the same stages, as if
 // it were checked and uploaded.
-import ./draft { Draft }
+import ./draft { Draft, Effect }
 import ./failure { Failure }
 
 pub type Stage =
@@ -13,9 +13,6 @@ pub type Stage =
   | published(Effect)
   | failed(Failure)
   | canceled
-
-// What this run did to a chapter that the service is known to have.
-pub type Effect = added | already_there | revised
 
 pub data Upload { index: Size, draft: Draft }
 

@@ -6,6 +6,7 @@ import sha256
 import system
 import tasks
 import web
+import ./draft { Effect }
 import ./failure { Failure }
 import ./progress
 
@@ -127,10 +128,9 @@ fn is_hash(text: Str) -> Bool {
   text.size == 64 and text.bytes.all(digit => digit is '0'..='9' | 'a'..='f')
 }
 
-// Publishes `text` as the chapter with this number, and returns false if the service had it
-// already. A correction gives the hash of the text that it replaces, and its result doesn't tell
-// which it was. Repeating an upload is harmless, since the service replaces no other text.
-pub fn Service.publish(self, number: Int, text: [u8], replaces: Str? = none) -> Bool {
+// Publishes `text` as the chapter with this number. A correction gives the hash of the text that it
+// replaces. Repeating an upload is harmless, since the service replaces no other text.
+pub fn Service.publish(self, number: Int, text: [u8], replaces: Str? = none) -> Effect {
   claim succeeds == (last Service.attempt returned :stored(_))
 
   // Each attempt is for this number, this text and this hash, and none follows a receipt.
@@ -156,8 +156,10 @@ pub fn Service.publish(self, number: Int, text: [u8], replaces: Str? = none) -> 
       or last backoff.Backoff.wait returned false
   }
 
-  // It only says that the service had the chapter already if the service said so.
-  claim if succeeds and not result { last Service.attempt returned :stored(false) }
+  // Just a correction is a revision. It only says that the service had the chapter already if the
+  // service said so.
+  claim if succeeds { (result is :revised) == (replaces is not none) }
+  claim if succeeds and result is :already_there { last Service.attempt returned :stored(false) }
 
   // A chapter is called unpublished just if each attempt that may have stored it was followed by a
   // conflict.
@@ -185,8 +187,9 @@ pub fn Service.publish(self, number: Int, text: [u8], replaces: Str? = none) -> 
   loop {
     attempts += 1
     error = match @attempt(number, text, replaces) {
+      :stored(_) if replaces is not none => return :revised
       // If an earlier attempt's reply was lost, that attempt is probably why the service has it.
-      :stored(is_new) => return is_new or may_be_published
+      :stored(is_new) => return if is_new or may_be_published { :added } else { :already_there }
       :failed(error) => error
     }
 

@@ -13,11 +13,11 @@ fn press() -> Service {
   Service { api, book: "moby dick", max_attempts: 3, timeout: 10s }
 }
 
-fn publish() -> Bool { press().publish(7, "abc") }
+fn publish() -> Effect { press().publish(7, "abc") }
 
 test "a chapter is put at its number" {
   Http.replies = [reply(201, receipt), reply(200, receipt)]
-  expect publish() and not publish()
+  expect publish() is :added and publish() is :already_there
   expect Http.sent[0].method == "PUT" and Http.sent[0].body == "abc".bytes
   expect Http.sent[0].url == "https://press.example/books/moby%20dick/chapters/7"
 }
@@ -32,15 +32,20 @@ test "every attempt at a correction has the hash that it replaces, and no other 
   }
 }
 
+test "a correction is a revision, whichever receipt it gets" {
+  Http.replies = [each(reply(200, receipt), reply(201, receipt))]
+  expect press().publish(7, "abc", replaces: hash_a) is :revised
+}
+
 test "a temporary failure is retried" {
   first = each(reply(408), reply(429), reply(500), reply(503), :timed_out, :not_sent(:timed_out))
   Http.replies = [first, reply(201, receipt)]
-  expect publish() and Http.sent.size == 2
+  expect publish() is :added and Http.sent.size == 2
 }
 
 test "a chapter whose reply was lost still counts as new" {
   Http.replies = [:timed_out, reply(200, receipt)]
-  expect publish()
+  expect publish() is :added
 }
 
 test "a refusal isn't retried" {
@@ -134,7 +139,7 @@ test "only a receipt for the same text confirms an upload" {
 
 test "a receipt may say more, but its hash has to be whole and in lower case" {
   Http.replies = [reply(201, receipt.replace("}", `, "words": 1}`))]
-  expect publish()
+  expect publish() is :added
 
   body = each(receipt.replace("ba", "BA"), receipt.replace("15ad", ""), `{"sha256":""}`, "\{}")
   Http.replies = List.filled(3, reply(201, body))
