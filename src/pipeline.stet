@@ -311,7 +311,7 @@ fn Pipeline.compare_in_turn(self, index: Size, text: [u8]) -> Comparison {
 }
 
 // Makes a chapter's draft, unless the catalog refused it or it fails the checks that it needs.
-fn Pipeline.approve(self, file: Path, as_read: Snapshot, verdict: Verdict) -> Draft {
+fn Pipeline.approve(self, file: Path, take as_read: Snapshot, verdict: Verdict) -> Draft {
   // The draft has the text that was read, and what the catalog said of it.
   claim if succeeds {
     result.text == as_read.text
